@@ -1,0 +1,25 @@
+// Paths inside a mirrored folder, such as docs/a.txt. They're spelled as a folder's listing spells
+// them, so a name that isn't UTF-8 has exactly one spelling too.
+import system
+
+const max_name_size = 255  // The most that the usual file systems allow.
+pub const max_path_size = 4096
+
+// Reads a path from a line of the protocol. Returns none for one that could lead out of the folder,
+// or that a disk couldn't hold.
+pub fn from_wire(word: [u8]) -> Text? {
+  bytes = try word.percent_decode()
+  if bytes.size > max_path_size or not bytes.split('/').all(name => is_name(name)) { return none }
+  system.decode_file_name(bytes)
+}
+
+fn is_name(name: [u8]) -> Bool {
+  1 <= name.size <= max_name_size and name != "." and name != ".." and not name.has(0)
+}
+
+const plain_bytes = ascii_set_where(c => c is '!'..='~' and c != '%')
+
+pub fn to_wire(path: Str) -> Text { system.raw_name_bytes(path).percent_encode(plain_bytes) }
+
+// The folder that holds `path`, which is "" at the top.
+pub fn parent(path: Str) -> Str { path[..(path.find_last('/') else 0)] }

@@ -1,0 +1,24 @@
+test "a path can't lead out of the folder" {
+  word =
+    each("", "/", "/etc", "a/", "a//b", ".", "..", "a/../b", "%2E%2E/a", "a%2F..", "a%00", "a%")
+  expect from_wire(word) is none
+}
+
+test "names and paths may be as long as a disk allows" {
+  expect from_wire("n".repeat(255)) is not none
+  expect from_wire("n".repeat(256)) is none
+  expect from_wire("n/".repeat(2047) + "nn") is not none
+  expect from_wire("n/".repeat(2047) + "nnn") is none
+}
+
+expect from_wire("docs/a%20b.txt") == "docs/a b.txt"
+expect to_wire("docs/100% é\n") == "docs/100%25%20%C3%A9%0A"
+
+test "any name that a disk can hold crosses the wire as one word" (name: List<u8>) {
+  if not is_name(name) or name.has('/') { return }
+  path = system.decode_file_name(name)
+  expect to_wire(path).bytes.all(c => c is '!'..='~')
+  expect from_wire(to_wire(path)) == path
+}
+
+expect parent("a/b/c") == "a/b" and parent("a") == ""

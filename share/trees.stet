@@ -1,0 +1,12 @@
+// What a folder holds, as a plain value.
+
+pub type Checksum = [u8; 32]  // SHA-256
+
+// Two files with the same Content are taken to have the same bytes.
+pub data Content { size: Size, checksum: Checksum }
+
+// `special` is a link, a pipe or a device, which a caller can't list.
+pub type Node = file(Content) | folder | special
+
+// Everything below a folder, by its path. The folders above each path are in it too.
+pub type Tree = Map<Text, Node>

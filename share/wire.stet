@@ -1,0 +1,47 @@
+// The protocol's lines. README.md describes the conversation.
+import codec
+import ./paths
+import ./trees { Checksum, Content }
+
+// Leaves room for two paths in which every byte is escaped.
+pub const max_line_size = 6 * paths.max_path_size + 256
+
+// What a caller says.
+pub type Request =
+  | hello(token: Text)
+  | file(path: Text, content: Content)
+  | folder(path: Text)
+  | end
+
+pub fn parse_request(line: [u8]) -> Request? {
+  match (try line.utf8()).split(' ').list() {
+    ["MIRROR", token] => :hello(token)
+    ["FILE", path, size, checksum] => :file(try paths.from_wire(path), Content {
+      size: try parse_size(size),
+      checksum: try parse_checksum(checksum),
+    })
+    ["FOLDER", path] => :folder(try paths.from_wire(path))
+    ["END"] => :end
+    else => none
+  }
+}
+
+pub fn Request.line(self) -> Text {
+  match self {
+    :hello(token) => "MIRROR {token}\n"
+    :file(path, content) =>
+      "FILE {paths.to_wire(path)} {content.size} {codec.hex(content.checksum)}\n"
+    :folder(path) => "FOLDER {paths.to_wire(path)}\n"
+    :end => "END\n"
+  }
+}
+
+fn parse_size(word: Str) -> Size? { Size.of(try word.parse_digits(10)) }
+
+fn parse_checksum(word: Str) -> Checksum? {
+  bytes = try codec.from_hex(word)
+  if bytes.size != 32 { return none }
+  var checksum: Checksum = [0; 32]
+  for i, byte in bytes { checksum[i] = byte }
+  checksum
+}

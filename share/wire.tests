@@ -1,0 +1,21 @@
+test "a request reads back as it was written" (content: Content) {
+  requests: List<Request> = [:hello("token"), :file("a b/é", content), :folder("a\n"), :end]
+  for request in requests { expect parse_request(request.line().trim_end()) == request }
+}
+
+test "a malformed line isn't a request" {
+  checksum = "00".repeat(32)
+  expect parse_request("FILE a 1 {checksum}") is not none
+  for line in [
+    "",
+    "END now",
+    "FOLDER a b",
+    "FILE ../a 1 {checksum}",
+    "FILE a -1 {checksum}",
+    "FILE a 9000000000000000000 {checksum}",
+    "FILE a 1 {checksum}00",
+    "FILE a 1 00",
+  ] {
+    expect parse_request(line) is none
+  }
+}
