@@ -9,12 +9,12 @@ pub const max_path_size = 4096
 // or that a disk couldn't hold.
 pub fn from_wire(word: [u8]) -> Text? {
   bytes = try word.percent_decode()
-  if bytes.size > max_path_size or not bytes.split('/').all(name => is_name(name)) { return none }
+  if bytes.size > max_path_size or not bytes.split('/').all(is_name) { return none }
   system.decode_file_name(bytes)
 }
 
-fn is_name(name: [u8]) -> Bool {
-  1 <= name.size <= max_name_size and name != "." and name != ".." and not name.has(0)
+fn is_name(bytes: [u8]) -> Bool {
+  1 <= bytes.size <= max_name_size and bytes != "." and bytes != ".." and not bytes.has(0)
 }
 
 const plain_bytes = ascii_set_where(c => c is '!'..='~' and c != '%')
@@ -23,3 +23,7 @@ pub fn to_wire(path: Str) -> Text { system.raw_name_bytes(path).percent_encode(p
 
 // The folder that holds `path`, which is "" at the top.
 pub fn parent(path: Str) -> Str { path[..(path.find_last('/') else 0)] }
+
+pub fn name(path: Str) -> Str {
+  if path.find_last('/') is some(at) { path[at + 1..] } else { path }
+}

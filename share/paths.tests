@@ -14,11 +14,12 @@ test "names and paths may be as long as a disk allows" {
 expect from_wire("docs/a%20b.txt") == "docs/a b.txt"
 expect to_wire("docs/100% é\n") == "docs/100%25%20%C3%A9%0A"
 
-test "any name that a disk can hold crosses the wire as one word" (name: List<u8>) {
-  if not is_name(name) or name.has('/') { return }
-  path = system.decode_file_name(name)
+test "any name that a disk can hold crosses the wire as one word" (bytes: List<u8>) {
+  if not is_name(bytes) or bytes.has('/') { return }
+  path = system.decode_file_name(bytes)
   expect to_wire(path).bytes.all(c => c is '!'..='~')
   expect from_wire(to_wire(path)) == path
 }
 
 expect parent("a/b/c") == "a/b" and parent("a") == ""
+expect name("a/b/c") == "c" and name("a") == "a"

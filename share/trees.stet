@@ -10,3 +10,17 @@ pub type Node = file(Content) | folder | special
 
 // Everything below a folder, by its path. The folders above each path are in it too.
 pub type Tree = Map<Text, Node>
+
+pub data File { path: Text, content: Content }
+
+// The paths of `tree` at which `other` has something else, or nothing. They're sorted, so a folder
+// comes before what's in it.
+pub fn differing_paths(tree: Tree, other: Tree) -> List<Text> {
+  var found = List<Text>()
+  for path, node in tree {
+    if other.get(path) != node { found.push(path) }
+  }
+
+  found.sort()
+  found
+}

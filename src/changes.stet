@@ -1,0 +1,58 @@
+// The list of changes that a run ends with. It compares two trees, so it never shows the steps or
+// the temporary names between them.
+import /share/paths { to_wire }
+import /share/trees { Tree }
+import ./matching
+
+// `from` is always a path of the old tree, so the changes are simultaneous and not a sequence.
+pub type Change =
+  | removed(path: Text)
+  | removed_folder(path: Text)
+  | added_folder(path: Text)
+  | moved(from: Text, to: Text)
+  | copied(from: Text, to: Text)
+  | changed(path: Text)
+  | added(path: Text)
+
+pub fn between(found: Tree, wanted: Tree) -> List<Change> {
+  files = matching.match_files(found, wanted)
+  moved_away = Set.of(files.moves.map(route => route.from))
+  rewritten = Set.of(
+    files.new
+      .map(file => file.path)
+      .filter(path => found.get(path) is some(:file(_)) and not moved_away.has(path))
+  )
+
+  var list = List<Change>()
+  for path in trees.differing_paths(found, wanted) {
+    if moved_away.has(path) or rewritten.has(path) { continue }
+    list.push(if found[path] is :folder { :removed_folder(path) } else { :removed(path) })
+  }
+
+  for path in trees.differing_paths(wanted, found) {
+    if wanted[path] is :folder { list.push(:added_folder(path)) }
+  }
+
+  for route in files.moves.sorted_by(route => route.to[..]) {
+    list.push(:moved(route.from, route.to))
+  }
+
+  for route in files.copies { list.push(:copied(route.from, route.to)) }
+  for file in files.new {
+    list.push(if rewritten.has(file.path) { :changed(file.path) } else { :added(file.path) })
+  }
+
+  list
+}
+
+pub fn Change.line(self) -> Text {
+  match self {
+    :removed(path) => "removed {to_wire(path)}\n"
+    :removed_folder(path) => "removed {to_wire(path)}/\n"
+    :added_folder(path) => "added {to_wire(path)}/\n"
+    :moved(from, to) => "moved {to_wire(from)} {to_wire(to)}\n"
+    :copied(from, to) => "copied {to_wire(from)} {to_wire(to)}\n"
+    :changed(path) => "changed {to_wire(path)}\n"
+    :added(path) => "added {to_wire(path)}\n"
+  }
+}

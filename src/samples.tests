@@ -1,0 +1,54 @@
+// Small trees for tests.
+import sha256
+import /share/trees { Content, Node, Tree }
+import ./listing { Listing }
+
+pub fn content_of(bytes: [u8]) -> Content {
+  Content { size: bytes.size, checksum: sha256.sha256(bytes) }
+}
+
+// Reads a tree such as "a=1 b/c=2 empty/", where each file's bytes follow its path.
+pub fn tree_of(text: Str) -> Tree {
+  var listing = Listing()
+  for word in text.words() {
+    (path, bytes) = word.cut('=')
+    node: Node = if bytes is some(given) { :file(content_of(given)) } else { :folder }
+    listing.add(path.trim_suffix("/"), node) catch e { panic("{e.detail}") }
+  }
+
+  listing.tree
+}
+
+// Generated trees have few names and few contents, so that two of them overlap in many ways.
+pub type Name = a | b | c
+pub type Kind = one | two | three | four | folder | special
+pub data Sketch { top: Name, middle: Name?, bottom: Name?, kind: Kind }
+
+// Leaves out each sketch that contradicts an earlier one.
+pub fn drawn_tree(sketches: [Sketch]) -> Tree {
+  var listing = Listing()
+  for sketch in sketches {
+    var path: Text = sketch.top.name
+    if sketch.middle is some(middle) {
+      path.add("/{middle.name}")
+      if sketch.bottom is some(bottom) { path.add("/{bottom.name}") }
+    }
+
+    node: Node = match sketch.kind {
+      :folder => :folder
+      :special => :special
+      else => :file(content_of(sketch.kind.name))
+    }
+
+    var extended = copy listing
+    extended.add(path, node) catch _ { continue }
+    listing = extended
+  }
+
+  listing.tree
+}
+
+// The same, without what a caller can't list.
+pub fn drawn_listing(sketches: [Sketch]) -> Tree {
+  drawn_tree(sketches.filter(sketch => sketch.kind is not :special))
+}
