@@ -1,0 +1,11 @@
+// Where the server keeps its own files. They're inside the mirrored folder so that they're on the
+// same disk, which lets a finished file take its place by a rename.
+
+pub const own = ".mirror"
+
+// Whole files that wait for their place: new content, and files under a temporary name. All of
+// them are safely on disk, so a run that was interrupted can use whatever it finds here.
+pub const held = ".mirror/held"
+
+// Files that are being written. After an interruption, only what the journal vouches for is used.
+pub const incoming = ".mirror/incoming"

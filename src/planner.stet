@@ -1,0 +1,160 @@
+// Orders the steps that turn one tree into another.
+import /share/layout
+import /share/paths
+import /share/trees { Tree }
+import ./matching { Route }
+import ./steps { Step }
+
+// `found` has to hold every content that's wanted, in the tree or among the held files.
+pub fn propose(found: Tree, wanted: Tree) -> List<Step> {
+  files = matching.match_files(found, wanted)
+  if not files.new.is_empty() {
+    panic("new content has to be fetched before the steps are planned")
+  }
+
+  var draft = Draft { found, wanted, moving: Set.of(files.moves.map(route => route.from)) }
+
+  // Copies come first, while each source is where it was found. A full disk then stops the run
+  // before it has changed the tree.
+  routes = draft.make_copies(files.copies) + draft.move_aside(files.moves)
+  leftovers = draft.leftovers()
+  draft.remove(leftovers.filter(path => draft.is_in_the_way(path)))
+  draft.make_folders()
+  draft.move_in_order(routes)
+  draft.remove(leftovers.filter(path => not draft.is_in_the_way(path)))
+  draft.steps
+}
+
+type Draft {
+  found: read Tree,
+  wanted: read Tree,
+  moving: Set<Text>,  // the found files that move
+  names_tried: Int = 0,
+  steps: List<Step> = [],
+}
+
+// Adds steps that are safe for a power failure to keep or undo in any combination.
+fn Draft.add_wave(edit self, take wave: List<Step>) {
+  if wave.is_empty() { return }
+  @steps.append(wave)
+  @steps.push(:sync)
+}
+
+fn Draft.temporary_name(edit self, folder: Str) -> Text {
+  loop {
+    @names_tried += 1
+    name = "{folder}/{@names_tried}"
+    if not @found.has(name) { return name }
+  }
+}
+
+// Makes each copy under a temporary name, and returns the moves that put them in place.
+fn Draft.make_copies(edit self, copies: [Route]) -> List<Route> {
+  var wave = List<Step>(), moves = List<Route>()
+  for route in copies {
+    name = @temporary_name(layout.incoming)
+    wave.push(:duplicate(Route { ..route, to: name }))
+    moves.push(Route { ..route, from: name })
+  }
+
+  @add_wave(wave)
+  moves
+}
+
+// Gives a temporary name to each moving file that's in the way, and returns the moves that are
+// left.
+fn Draft.move_aside(edit self, take moves: List<Route>) -> List<Route> {
+  var wave = List<Step>()
+  for edit route in moves {
+    if not @is_in_the_way(route.from) { continue }
+    name = @temporary_name(layout.held)
+    wave.push(:move(Route { ..route, to: name }))
+    route.from = name
+  }
+
+  @add_wave(wave)
+  moves
+}
+
+// Whether a found path has to go before a file can become a folder, or a folder a file.
+fn Draft.is_in_the_way(self, path: Str) -> Bool {
+  if @wanted.get(path) is some(node) { return (node is :folder) != (@found[path] is :folder) }
+
+  var above = paths.parent(path)
+  while not above.is_empty() {
+    if @wanted.get(above) is some(node) { return node is not :folder }
+    above = paths.parent(above)
+  }
+
+  false
+}
+
+// Whether a move to this path finds something there that nobody needs, and can simply replace it.
+fn Draft.is_replaced(self, path: Str) -> Bool {
+  @wanted.get(path) is some(:file(_))
+    and @found.get(path) is some(:file(_) | :special)
+    and not @moving.has(path)
+}
+
+// What has to be removed, with each folder after what's in it.
+fn Draft.leftovers(self) -> List<Text> {
+  trees.differing_paths(@found, @wanted)
+    .filter(path => not @moving.has(path) and not @is_replaced(path))
+    .reversed()
+}
+
+fn Draft.remove(edit self, leftovers: [Text]) {
+  @add_wave(leftovers.map(path => Step.remove(path)))
+}
+
+fn Draft.make_folders(edit self) {
+  folders = trees.differing_paths(@wanted, @found).filter(path => @wanted[path] is :folder)
+  @add_wave(folders.map(path => Step.make_folder(path)))
+}
+
+// A move waits for the file at its destination to leave. No two moves share a source or a
+// destination, so they form chains and rings.
+fn Draft.move_in_order(edit self, routes: [Route]) {
+  sources = Set.of(routes.map(route => route.from))
+  var queue = MoveQueue {}
+  for route in routes {
+    if sources.has(route.to) { queue.waiting[route.to] = route }
+  }
+
+  for route in routes {
+    if not sources.has(route.to) { queue.start_chain(route) }
+  }
+
+  // Whatever still waits is in a ring, such as a swap. One temporary name makes that a chain.
+  for route in routes {
+    if not queue.waiting.has(route.to) { continue }
+    name = @temporary_name(layout.held)
+    queue.waiting[route.to] = Route { ..route, from: name }
+    queue.start_chain(Route { ..route, to: name })
+  }
+
+  for wave in queue.waves {
+    @add_wave(wave.map(route => if @is_replaced(route.to) {
+      Step.replace(route)
+    } else {
+      Step.move(route)
+    }))
+  }
+}
+
+type MoveQueue {
+  waiting: Map<Text, Route> = Map(),  // by destination
+  waves: List<List<Route>> = [],      // Wave n has the nth move of each chain.
+}
+
+// Schedules a move whose destination is free, then the one that waited for its source, and so on.
+fn MoveQueue.start_chain(edit self, take first: Route) {
+  var route = first, wave = 0
+  loop {
+    next = @waiting.swap_remove(route.from)
+    if wave == @waves.size { @waves.push([]) }
+    @waves[wave].push(route)
+    route = next else return
+    wave += 1
+  }
+}

@@ -1,0 +1,97 @@
+import /share/trees { Node }
+import ./samples { Sketch, drawn_listing, drawn_tree, tree_of }
+
+fn describe(step: Step) -> Text {
+  match step {
+    :duplicate(route) => "copy {route.from} {route.to}"
+    :move(route) => "move {route.from} {route.to}"
+    :replace(route) => "replace {route.from} {route.to}"
+    :remove(path) => "remove {path}"
+    :make_folder(path) => "make {path}"
+    :sync => "|"
+  }
+}
+
+// A bar stands for a sync.
+fn steps_between(found: Str, wanted: Str) -> Text {
+  propose(tree_of(found), tree_of(wanted)).map(describe).join(" ").replace(".mirror/", "")
+}
+
+expect steps_between("a=1 d/", "a=1 d/") == ""
+expect steps_between("a=1 b=2", "b=1") == "replace a b |"
+expect steps_between("old/a=1", "new/a=1") == "make new | move old/a new/a | remove old |"
+
+test "a chain starts at its free end, and needs no temporary name" {
+  expect steps_between("a=1 b=2", "b=1 c=2") == "move b c | move a b |"
+}
+
+test "a swap or a longer ring takes one temporary name" {
+  expect steps_between("a=1 b=2", "a=2 b=1") == "move b held/1 | move a b | move held/1 a |"
+  expect steps_between("a=1 b=2 c=3", "a=3 b=1 c=2")
+    == "move c held/1 | move b c | move a b | move held/1 a |"
+}
+
+test "a copy is made before its source moves" {
+  expect steps_between("a=1", "b=1 c=1") == "copy a incoming/1 | move incoming/1 c move a b |"
+}
+
+test "a file can move into a folder of its own name, and back" {
+  expect steps_between("a=1", "a/a=1") == "move a held/1 | make a | move held/1 a/a |"
+  expect steps_between("a/a=1", "a=1") == "move a/a held/1 | remove a | move held/1 a |"
+}
+
+test "a temporary name that an interrupted run left isn't used again" {
+  found = tree_of("a=1 b=2 .mirror/held/1=3")
+  expect describe(propose(found, tree_of("a=2 b=1 c=3 .mirror/held/"))[1])
+    == "move b .mirror/held/2"
+}
+
+// A disk that refuses what a real one would.
+type ModelDisk { tree: Tree }
+
+fn ModelDisk.create(edit self, path: Str, node: Node) {
+  above = paths.parent(path)
+  expect above == ""
+    or above == layout.held
+    or above == layout.incoming
+    or @tree.get(above) == :folder
+  expect @tree.put(path, node) is none
+}
+
+fn ModelDisk.delete(edit self, path: Str) -> Node {
+  expect not @tree.keys().any(other => paths.parent(other) == path)
+  @tree.swap_remove(path) else panic("{path} is missing")
+}
+
+fn ModelDisk.perform(edit self, step: Step) {
+  match step {
+    :duplicate(route) => @create(route.to, copy @tree[route.from])
+    :move(route) => @create(route.to, @delete(route.from))
+    :replace(route) => {
+      expect @delete(route.to) is not :folder
+      @create(route.to, @delete(route.from))
+    }
+    :remove(path) => _ = @delete(path)
+    :make_folder(path) => @create(path, :folder)
+    :sync => {}
+  }
+}
+
+test "any tree can be reached, and no wanted content is lost on the way" (
+  before: [Sketch],
+  after: [Sketch],
+) {
+  wanted = drawn_listing(after)
+  var found = drawn_tree(before)
+  for i, node in wanted.values() {
+    if node is :file(_) and not found.values().has(node) { found["{layout.held}/{i}"] = node }
+  }
+
+  var disk = ModelDisk { tree: found }
+  for step in propose(found, wanted) {
+    disk.perform(step)
+    expect wanted.values().all(node => node is :folder or disk.tree.values().has(node))
+  }
+
+  expect disk.tree == wanted
+}
