@@ -27,3 +27,10 @@ pub fn parent(path: Str) -> Str { path[..(path.find_last('/') else 0)] }
 pub fn name(path: Str) -> Str {
   if path.find_last('/') is some(at) { path[at + 1..] } else { path }
 }
+
+// Whether `path` is `top`, or is anywhere below it.
+pub fn is_within(path: Str, top: Str) -> Bool {
+  claim result == (path.bytes == top.bytes or path.bytes.starts_with(top.bytes + ['/']))
+
+  path.starts_with(top) and (path.size == top.size or path[top.size] == '/')
+}

@@ -1,5 +1,5 @@
 import /share/trees { Node }
-import ./samples { Sketch, drawn_listing, drawn_tree, tree_of }
+import ./samples { Sketch, drawn_listing, drawn_tree, tree_of, with_new_content_held }
 
 fn describe(step: Step) -> Text {
   match step {
@@ -82,11 +82,7 @@ test "any tree can be reached, and no wanted content is lost on the way" (
   after: [Sketch],
 ) {
   wanted = drawn_listing(after)
-  var found = drawn_tree(before)
-  for i, node in wanted.values() {
-    if node is :file(_) and not found.values().has(node) { found["{layout.held}/{i}"] = node }
-  }
-
+  found = with_new_content_held(drawn_tree(before), wanted)
   var disk = ModelDisk { tree: found }
   for step in propose(found, wanted) {
     disk.perform(step)

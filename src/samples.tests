@@ -1,5 +1,6 @@
 // Small trees for tests.
 import sha256
+import /share/layout
 import /share/trees { Content, Node, Tree }
 import ./listing { Listing }
 
@@ -51,4 +52,13 @@ pub fn drawn_tree(sketches: [Sketch]) -> Tree {
 // The same, without what a caller can't list.
 pub fn drawn_listing(sketches: [Sketch]) -> Tree {
   drawn_tree(sketches.filter(sketch => sketch.kind is not :special))
+}
+
+// The tree as it is once the content that it lacks has been fetched.
+pub fn with_new_content_held(take tree: Tree, wanted: Tree) -> Tree {
+  for i, node in wanted.values() {
+    if node is :file(_) and not tree.values().has(node) { tree["{layout.held}/{i}"] = node }
+  }
+
+  tree
 }

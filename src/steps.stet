@@ -1,4 +1,6 @@
-// The steps that a plan is made of.
+// The steps that a plan is made of, and what each one means.
+import /share/protection { Protection }
+import /share/trees { Content, Node, Tree }
 import ./matching { Route }
 
 pub type Step =
@@ -8,3 +10,65 @@ pub type Step =
   | remove(path: Text)  // anything but a folder that still holds something
   | make_folder(path: Text)
   | sync  // The steps before it reach the disk before any later one begins.
+
+// Whether the step neither reads nor changes a protected path.
+pub fn Step.avoids(self, protection: Protection) -> Bool {
+  match self {
+    :duplicate(route) | :move(route) | :replace(route) =>
+      not protection.covers(route.from) and not protection.covers(route.to)
+    :remove(path) | :make_folder(path) => not protection.covers(path)
+    :sync => true
+  }
+}
+
+// What a disk has at `path` after the first `count` steps, if it starts with `found`.
+pub spec fn node_after(found: Tree, steps: [Step], count: Int, path: Text) -> Node? {
+  if count <= 0 or count > steps.size { return found.get(path) }
+  unchanged = node_after(found, steps, count - 1, path)
+  match steps[count - 1] {
+    :duplicate(route) => if path == route.to {
+      node_after(found, steps, count - 1, route.from)
+    } else {
+      unchanged
+    }
+    :move(route) | :replace(route) => if path == route.to {
+      node_after(found, steps, count - 1, route.from)
+    } else if path == route.from {
+      none
+    } else {
+      unchanged
+    }
+    :remove(removed) => if path == removed { none } else { unchanged }
+    :make_folder(made) => if path == made { :folder } else { unchanged }
+    :sync => unchanged
+  }
+}
+
+// Whether some file has this content after the first `count` steps.
+pub spec fn survives(found: Tree, steps: [Step], count: Int, content: Content) -> Bool {
+  any path: Text {
+    node_after(found, steps, count, path) == some(:file(content))
+  }
+}
+
+// No step creates content. So what's there at the end was never lost on the way.
+pub proof fn survives_earlier(
+  found: Tree,
+  steps: [Step],
+  earlier: Int,
+  count: Int,
+  path: Text,
+  content: Content,
+) {
+  require 0 <= earlier <= count <= steps.size
+  require node_after(found, steps, count, path) == some(:file(content))
+  claim survives(found, steps, earlier, content)
+  decreases count
+
+  if earlier == count { return }
+  if steps[count - 1] is :duplicate(route) | :move(route) | :replace(route) and path == route.to {
+    survives_earlier(found, steps, earlier, count - 1, route.from, content)
+  } else {
+    survives_earlier(found, steps, earlier, count - 1, path, content)
+  }
+}

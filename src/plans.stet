@@ -1,0 +1,101 @@
+// A plan is rehearsed in memory before it may touch the disk. The planner only proposes, so it can
+// be as clever as it likes without a proof of its own.
+import /share/protection { Protection }
+import /share/trees { Content, Tree }
+import ./planner
+import ./steps { Step, node_after, survives }
+
+pub type Plan { pub readonly steps: List<Step>, pub readonly protection: Protection }
+  // **Protected paths.** No step of a plan names a protected path.
+  claim every step in @steps { step.avoids(@protection) }
+
+// `found` has to hold every content that's wanted, and neither tree may have a protected path.
+pub fn make(found: Tree, wanted: Tree, protection: Protection) -> Plan {
+  claim result.protection == protection
+
+  // **Exact match.** The steps end at the wanted tree, with no temporary name left over.
+  claim every path: Text {
+    node_after(found, result.steps, result.steps.size, path) == wanted.get(path)
+  }
+
+  // **Nothing needed is overwritten.** Each copy and move finds the content that it was planned
+  // for.
+  claim every i in 0..result.steps.size { finds_its_content(found, result.steps, i) }
+
+  // Wherever the steps are cut off, every content that the caller wants is still on the disk.
+  claim every count in 0..=result.steps.size {
+    every path: Text {
+      if wanted.get(path) is some(:file(content)) { survives(found, result.steps, count, content) }
+    }
+  }
+
+  proposal = planner.propose(found, wanted)
+  if not proposal.all(step => step.avoids(protection)) { panic("a step names a protected path") }
+  if not rehearse(found, proposal, wanted) { panic("the steps don't lead to the wanted tree") }
+
+  prove every count in 0..=proposal.size {
+    every path: Text {
+      if wanted.get(path) is some(:file(content)) { survives(found, proposal, count, content) }
+    }
+  } by {
+    if wanted.get(path) is some(:file(content)) {
+      steps.survives_earlier(found, proposal, count, proposal.size, path, content)
+    }
+  }
+
+  Plan { steps: proposal, protection }
+}
+
+spec fn finds_its_content(found: Tree, proposal: [Step], i: Int) -> Bool {
+  if proposal.get(i) is some(:duplicate(route) | :move(route) | :replace(route)) {
+    node_after(found, proposal, i, route.from) == some(:file(route.content))
+  } else {
+    true
+  }
+}
+
+fn rehearse(found: Tree, proposal: [Step], wanted: Tree) -> Bool {
+  claim if result {
+    every path: Text {
+      node_after(found, proposal, proposal.size, path) == wanted.get(path)
+    }
+  }
+
+  claim if result {
+    every i in 0..proposal.size { finds_its_content(found, proposal, i) }
+  }
+
+  var tree = copy found
+  for at, step in proposal {
+    invariant every path: Text { tree.get(path) == node_after(found, proposal, at, path) }
+    invariant every i in 0..at { finds_its_content(found, proposal, i) }
+
+    if not is_possible(tree, step) { return false }
+    match step {
+      :duplicate(route) => tree[route.to] = :file(route.content)
+      :move(route) | :replace(route) => {
+        tree.swap_remove(route.from)
+        tree[route.to] = :file(route.content)
+      }
+      :remove(path) => tree.swap_remove(path)
+      :make_folder(path) => tree[path] = :folder
+      :sync => {}
+    }
+  }
+
+  tree == wanted
+}
+
+// This leaves it to the disk to refuse a missing parent, or the removal of a folder that isn't
+// empty. Neither can lose anything.
+fn is_possible(tree: Tree, step: Step) -> Bool {
+  match step {
+    :duplicate(route) | :move(route) =>
+      tree.get(route.from) == :file(route.content) and not tree.has(route.to)
+    :replace(route) => tree.get(route.from) == :file(route.content)
+      and tree.get(route.to) is some(:file(_) | :special)
+    :remove(path) => tree.has(path)
+    :make_folder(path) => not tree.has(path)
+    :sync => true
+  }
+}

@@ -1,0 +1,36 @@
+import ./matching { Route }
+import ./samples { Sketch, content_of, drawn_listing, drawn_tree, tree_of, with_new_content_held }
+
+fn route(from: Str, to: Str, bytes: Str) -> Route { Route { from, to, content: content_of(bytes) } }
+
+test "a swap passes its rehearsal only with a temporary name" {
+  (found, wanted) = (tree_of("a=1 b=2"), tree_of("a=2 b=1"))
+  careful: List<Step> = [
+    :move(route("a", "t", "1")),
+    :move(route("b", "a", "2")),
+    :move(route("t", "b", "1")),
+  ]
+  expect rehearse(found, careful, wanted)
+  expect not rehearse(found, careful[..2], wanted)
+  expect not rehearse(found, [:replace(route("a", "b", "1")), :move(route("b", "a", "2"))], wanted)
+}
+
+test "a copy can't come after its source has gone" {
+  late: List<Step> = [:move(route("a", "b", "1")), :duplicate(route("a", "c", "1"))]
+  expect not rehearse(tree_of("a=1"), late, tree_of("b=1 c=1"))
+  expect rehearse(tree_of("a=1"), late.reversed(), tree_of("b=1 c=1"))
+}
+
+test "a step avoids protected paths at both ends" {
+  protection = Protection { tops: ["keep"] }
+  expect not Step.duplicate(route("keep/a", "b", "1")).avoids(protection)
+  expect not Step.move(route("b", "keep/a", "1")).avoids(protection)
+  expect not Step.remove("keep").avoids(protection)
+  expect Step.remove("keeper").avoids(protection)
+}
+
+test "the planner's steps pass their rehearsal" (before: [Sketch], after: [Sketch]) {
+  wanted = drawn_listing(after)
+  found = with_new_content_held(drawn_tree(before), wanted)
+  expect make(found, wanted, Protection {}).steps.is_empty() == (found == wanted)
+}
