@@ -1,5 +1,6 @@
 // Where the server keeps its own files. They're inside the mirrored folder so that they're on the
 // same disk, which lets a finished file take its place by a rename.
+import ./paths
 
 pub const own = ".mirror"
 
@@ -9,3 +10,5 @@ pub const held = ".mirror/held"
 
 // Files that are being written. After an interruption, only what the journal vouches for is used.
 pub const incoming = ".mirror/incoming"
+
+pub fn is_own(path: Str) -> Bool { paths.is_within(path, own) }

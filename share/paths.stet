@@ -9,8 +9,11 @@ pub const max_path_size = 4096
 // or that a disk couldn't hold.
 pub fn from_wire(word: [u8]) -> Text? {
   bytes = try word.percent_decode()
-  if bytes.size > max_path_size or not bytes.split('/').all(is_name) { return none }
-  system.decode_file_name(bytes)
+  if is_valid(bytes) { system.decode_file_name(bytes) } else { none }
+}
+
+pub fn is_valid(bytes: [u8]) -> Bool {
+  bytes.size <= max_path_size and bytes.split('/').all(is_name)
 }
 
 fn is_name(bytes: [u8]) -> Bool {

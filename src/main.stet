@@ -1,39 +1,57 @@
 // Starts the server. README.md describes its options and its protocol.
 import cli
+import io
 import net
 import system
 import tasks
 import server/config
 import server/listener
 import server/saved_state
+import /share/layout
+import /share/paths
+import /share/protection { Protection }
 import ./journal { database }
+import ./runs { Mirror }
 import ./talk
 
 // Makes a folder match the one that a caller lists. TOKENS holds the callers' name:token pairs.
 data Options is cli.Cli {
   listen: net.Address,  // where callers connect
   folder: cli.File,     // the folder to change
+  // a path inside that folder to leave alone, with all that's below it
+  protect: List<ProtectedPath>,
+}
+
+type ProtectedPath = Text
+  where can_protect(it.trim_suffix("/")), "has to be a path inside the folder, such as docs/private"
+
+fn can_protect(path: Str) -> Bool {
+  paths.is_valid(system.raw_name_bytes(path)) and not layout.is_own(path)
 }
 
 fn main() {
   options = cli.read<Options>("mirror")
   tokens = config.tokens_from_env("TOKENS")
   folder = options.folder.path()
+  mirror = Mirror {
+    root: io.Folder.open_or_create(folder),
+    protection: Protection { tops: options.protect.map(path => Text(path.trim_suffix("/"))) },
+  }
 
   // A listing is saved in one change, and its own quota bounds that.
   store_options = saved_state.Options { max_change_bytes: system.no_limit }
   with saved_state.Store = database.open_in("{folder}/.mirror/journal", store_options) {
-    database.upkeep().run(() => serve(options.listen, tokens))
+    database.upkeep().run(() => serve(options.listen, tokens, mirror))
   }
 }
 
-fn serve(address: net.Address, tokens: config.Tokens) {
+fn serve(address: net.Address, tokens: config.Tokens, mirror: Mirror) {
   has_listened = listener.serve(
     address.host,
     address.port,
     talk.options,
     port => Console.line("listening on {address.line_with_port(port)}"),
-    connection => talk.handle_connection(edit connection, tokens),
+    connection => talk.handle_connection(edit connection, tokens, mirror),
     talk.send_goodbye,
   )
   if not has_listened { tasks.quit(1) }

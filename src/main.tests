@@ -1,30 +1,57 @@
 // These tests run the real main on a simulated network, disk and clock.
-import server/scenarios { stored_rows, write_bytes }
+import server/scenarios { run_command, stored_rows, write_bytes }
+import ./callers { listing_of, send, token }
 
 with scenarios
 
-const token = "0123456789abcdef"
-
-fn with_server(scene: fn()) {
-  settings: [Str] = ["TOKENS=ann:{token}", "--listen", "127.0.0.1:8090", "--folder", "copy"]
-  scenarios.run(main, settings: settings, scene)
+// Starts the server on a folder that holds `tree`, written as in "a=1 b/c=2".
+fn with_server(tree: Str, scene: fn()) {
+  settings: [Str] = [
+    "TOKENS=ann:{token}",
+    "--listen",
+    "127.0.0.1:8090",
+    "--folder",
+    "copy",
+    "--protect",
+    "keep",
+    "--protect",
+    "docs/private/",
+  ]
+  files = callers.files_of(tree).map(((path, bytes)) => ("copy/{path}", bytes))
+  scenarios.run(
+    main,
+    settings: settings,
+    files: files.map(file => (file.0[..], file.1.bytes)),
+    scene,
+  )
 }
 
-// Sends text on the named connection, which stays open, and returns the reply.
-fn send(connection: Str, text: Str) -> Text {
-  write_bytes(connection, text, 10s).bytes().utf8_lossy()
-}
-
-test "a listing is saved in the journal" {
-  with_server(() => {
+test "a listing is compared with the folder" {
+  with_server("a=1 b=2 c=3 keep/k=4 docs/private=5", () => {
     expect send("ann", "MIRROR {token}\n") == "OK\n"
-    expect send("ann", "FOLDER a/b\nEND\n") == "LISTED 2\n"
-    expect stored_rows("listing").size == 2
+    expect send("ann", listing_of("a=2 b=1 keep/new=6"))
+      == "DONE 3\nremoved c\nmoved b a\nmoved a b\n"
+  })
+}
+
+test "a file can't take the place of a folder that holds a protected path" {
+  with_server("docs/private=1", () => {
+    expect send("ann", "MIRROR {token}\n") == "OK\n"
+    expect send("ann", listing_of("docs=2")) == "ERR protected docs holds a protected path\n"
+  })
+}
+
+test "a protected path that could never match stops the server from starting" {
+  scenarios.run(main, autostart: false, () => {
+    path = each("/copy/keep", "./keep", "a//b", ".mirror/held")
+    expect run_command(
+      "TOKENS=ann:{token} --listen 127.0.0.1:8090 --folder copy --protect {path}"
+    ).exit_code == 2
   })
 }
 
 test "a caller without the token gets no further" {
-  with_server(() => {
+  with_server("", () => {
     expect send("a", "MIRROR guess\nFOLDER a\nEND\n") == "ERR denied wrong token\n"
     expect send("b", "FOLDER a\nEND\n") == "ERR bad expected MIRROR token\n"
     expect send("c", "MIRROR {"x".repeat(2000)}\n") == "ERR bad expected a shorter line\n"
@@ -33,7 +60,7 @@ test "a caller without the token gets no further" {
 }
 
 test "a path that leads out of the folder is refused" {
-  with_server(() => {
+  with_server("", () => {
     expect send("ann", "MIRROR {token}\n") == "OK\n"
     reply = write_bytes("ann", "FOLDER a\nFOLDER ../b\nEND\n", 1s)
     expect reply.bytes()

@@ -1,15 +1,17 @@
-// One conversation with a caller, who signs in and lists a tree.
+// One conversation with a caller, who signs in, lists a tree and is told what differs.
 import error
+import io
 import net
 import tasks
 import server/auth_throttle
 import server/config
 import server/listener { Connection }
+import /share/paths
 import /share/trees { Tree }
 import /share/wire { Request }
-import ./journal
 import ./listing { Listing }
 import ./refusal { Refusal }
+import ./runs { Mirror }
 
 const max_hello_size = 1024
 const hello_timeout = 10s
@@ -19,11 +21,15 @@ pub const options: listener.Options = listener.Options {
   shutdown_timeout: 10s,
 }
 
-pub fn handle_connection(edit connection: Connection, tokens: config.Tokens) {
-  converse(edit connection, tokens) catch e {
+pub fn handle_connection(edit connection: Connection, tokens: config.Tokens, mirror: Mirror) {
+  converse(edit connection, tokens, mirror) catch e {
     refusal = match e {
       listener.EndReason(reason) => fail reason
       Refusal(refusal) => refusal
+      io.Error(failure) => {
+        Log.line("a run stopped: {failure}")
+        Refusal { reason: :disk, detail: "{failure.reason.name} {paths.to_wire(failure.path)}" }
+      }
       error.Error(failure) => {
         Log.line("can't write the journal: {failure}")
         Refusal { reason: :disk, detail: "the journal can't be written" }
@@ -34,12 +40,12 @@ pub fn handle_connection(edit connection: Connection, tokens: config.Tokens) {
   }
 }
 
-fn converse(edit connection: Connection, tokens: config.Tokens) {
+fn converse(edit connection: Connection, tokens: config.Tokens, mirror: Mirror) {
   sign_in(edit connection, tokens)
   connection.send("OK\n")
   listing = read_listing(edit connection)
-  journal.record(listing)
-  connection.send("LISTED {listing.size}\n")
+  changes = runs.compare(mirror, listing)
+  connection.send("DONE {changes.size}\n{changes.map(change => change.line()).join("")}")
 }
 
 fn sign_in(edit connection: Connection, tokens: config.Tokens) {

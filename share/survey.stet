@@ -1,0 +1,72 @@
+// Reads a folder on disk into a Tree.
+import io
+import sha256 { Sha256 }
+import system { FileTime }
+import tasks
+import ./layout
+import ./protection { Protection }
+import ./trees { Content, Tree }
+
+pub data Survey {
+  tree: Tree = Map(),
+  protected: List<Text> = [],  // the protected paths that exist, which aren't in the tree
+}
+
+// Doesn't follow links, open anything that's protected, or look at the server's own files.
+pub fn scan(root: io.Folder, protection: Protection, edit checksums: Checksums) -> Survey {
+  var survey = Survey {}
+  for entry in root.walk(enter: path => not layout.is_own(path) and not protection.covers(path)) {
+    if layout.is_own(entry.name) { continue }
+    if protection.covers(entry.name) {
+      survey.protected.push(entry.name)
+      continue
+    }
+
+    survey.tree[entry.name] = match entry.stat.kind {
+      :file => :file(checksums.content_of(root, entry.name, entry.stat))
+      :folder => :folder
+      :link | :pipe | :socket | :char_device | :block_device | :unknown => :special
+    }
+  }
+
+  survey
+}
+
+// The contents of the files that have been read. A run scans the folder several times, and this
+// lets it read each file once, even if it's renamed. It isn't kept for the next run, since an edit
+// can leave a file's size and time as they were.
+pub type Checksums { known: Map<Version, Content> = Map() }
+
+data Version { device: Int, inode: Int, size: Int, modified: FileTime }
+
+fn version_of(stat: io.Stat) -> Version {
+  Version { device: stat.device, inode: stat.inode, size: stat.size, modified: stat.modified }
+}
+
+pub fn Checksums.new() -> Checksums { Checksums {} }
+
+pub fn Checksums.content_of(edit self, root: io.Folder, path: Str, stat: io.Stat) -> Content {
+  if @known.get(version_of(stat)) is some(content) { return content }
+  @measure(root.open(path))
+}
+
+// Reads the file, even if it seems to be known.
+pub fn Checksums.measure(edit self, file: io.File) -> Content {
+  version = version_of(file.stat())
+  content = read_through(file, _ => {})
+  @known[version] = content
+  content
+}
+
+// Passes the file to `use` in chunks, and returns what it held.
+pub fn read_through(file: io.File, use: fn([u8]) fails io.Error) -> Content {
+  var hash = Sha256.new(), size: Size = 0
+  file.fail_if_changed(() => file.read_with(chunk => {
+    if not tasks.yield_now() { fail file.error(:canceled) }
+    hash.add(chunk)
+    size += chunk.size
+    use(chunk)
+  }))
+
+  Content { size, checksum: hash.digest() }
+}

@@ -1,0 +1,34 @@
+// Plays a caller in a scene. It spells the protocol out, and shares no code with the server.
+import codec
+import sha256
+import server/scenarios { write_bytes }
+
+pub const token = "0123456789abcdef"
+
+// Sends text on the named connection, which stays open, and returns the reply.
+pub fn send(connection: Str, text: Str) -> Text {
+  write_bytes(connection, text, 10s).bytes().utf8_lossy()
+}
+
+// The paths and bytes of the files in a tree such as "a=1 b/c=2 empty/".
+pub fn files_of(tree: Str) -> List<(Text, Text)> {
+  tree.words().filter_map(word => {
+    (path, bytes) = word.cut('=')
+    (Text(path), Text(try bytes))
+  })
+}
+
+pub fn checksum_of(bytes: Str) -> Text { codec.hex(sha256.sha256(bytes)) }
+
+pub fn listing_of(tree: Str) -> Text {
+  var lines = ""
+  for (path, bytes) in files_of(tree) {
+    lines.add("FILE {path} {bytes.size} {checksum_of(bytes)}\n")
+  }
+
+  for word in tree.words() {
+    if word.strip_suffix("/") is some(path) { lines.add("FOLDER {path}\n") }
+  }
+
+  lines + "END\n"
+}
