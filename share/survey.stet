@@ -58,6 +58,11 @@ pub fn Checksums.measure(edit self, file: io.File) -> Content {
   content
 }
 
+// Notes what has just been written to a file.
+pub fn Checksums.remember(edit self, file: io.File, content: Content) {
+  @known[version_of(file.stat())] = content
+}
+
 // Passes the file to `use` in chunks, and returns what it held.
 pub fn read_through(file: io.File, use: fn([u8]) fails io.Error) -> Content {
   var hash = Sha256.new(), size: Size = 0

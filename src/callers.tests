@@ -1,7 +1,8 @@
 // Plays a caller in a scene. It spells the protocol out, and shares no code with the server.
 import codec
+import io
 import sha256
-import server/scenarios { write_bytes }
+import server/scenarios { main_host, write_bytes }
 
 pub const token = "0123456789abcdef"
 
@@ -31,4 +32,27 @@ pub fn listing_of(tree: Str) -> Text {
   }
 
   lines + "END\n"
+}
+
+// The server's folder, written as in "a=1 b/ b/c=2".
+pub fn folder_now() -> Text {
+  entries_below("copy").filter(entry => not entry.starts_with(".mirror/")).join(" ")
+}
+
+pub fn work_files() -> List<Text> {
+  entries_below("copy/.mirror/held") + entries_below("copy/.mirror/incoming")
+}
+
+fn entries_below(top: Path) -> List<Text> {
+  main_host().run_function(() => {
+    io.walk(top, enter: path => path != ".mirror").map(entry => {
+      if entry.stat.kind is :folder {
+        "{entry.name}/"
+      } else {
+        "{entry.name}={io.read(entry.path).utf8_lossy()}"
+      }
+    }) catch e {
+      panic("can't read the server's folder: {e}")
+    }
+  })
 }

@@ -38,6 +38,9 @@ fn main() {
     protection: Protection { tops: options.protect.map(path => Text(path.trim_suffix("/"))) },
   }
 
+  mirror.root.make_folders(layout.own, mode: 0o700)
+  for path in [layout.held, layout.incoming] { mirror.root.make_folders(path) }
+
   // A listing is saved in one change, and its own quota bounds that.
   store_options = saved_state.Options { max_change_bytes: system.no_limit }
   with saved_state.Store = database.open_in("{folder}/.mirror/journal", store_options) {

@@ -1,6 +1,6 @@
 // These tests run the real main on a simulated network, disk and clock.
 import server/scenarios { run_command, stored_rows, write_bytes }
-import ./callers { listing_of, send, token }
+import ./callers { folder_now, listing_of, send, token, work_files }
 
 with scenarios
 
@@ -26,11 +26,24 @@ fn with_server(tree: Str, scene: fn()) {
   )
 }
 
-test "a listing is compared with the folder" {
-  with_server("a=1 b=2 c=3 keep/k=4 docs/private=5", () => {
+test "files are moved, swapped, copied and removed, and protected ones are left alone" {
+  with_server("a=1 b=2 c=3 old/d=4 keep/k=5 docs/private=6 docs/e=7", () => {
     expect send("ann", "MIRROR {token}\n") == "OK\n"
-    expect send("ann", listing_of("a=2 b=1 keep/new=6"))
-      == "DONE 3\nremoved c\nmoved b a\nmoved a b\n"
+    expect send("ann", listing_of("a=2 b=1 new/d=4 old=4 empty/ keep/k=8 keep/new=9")) == """
+      DONE 9
+      removed c
+      removed docs/e
+      removed old/
+      added empty/
+      added new/
+      moved b a
+      moved a b
+      moved old/d new/d
+      copied old/d old
+
+      """
+    expect folder_now() == "a=2 b=1 docs/ docs/private=6 empty/ keep/ keep/k=5 new/ new/d=4 old=4"
+    expect work_files().is_empty()
   })
 }
 

@@ -7,6 +7,8 @@ pub type Reason =
   | protected  // The listing has a file where a protected path needs a folder.
   | conflict   // The listing says two things about one path.
   | large      // The listing is over the server's limits.
+  | missing    // The listing has content that the server lacks.
+  | unstable   // Someone else is changing the folder.
   | disk       // The server couldn't read or write its disk.
 
 pub data Refusal { reason: Reason, detail: Text }

@@ -1,4 +1,4 @@
-// One conversation with a caller, who signs in, lists a tree and is told what differs.
+// One conversation with a caller, who signs in, lists a tree and is told what was changed.
 import error
 import io
 import net
@@ -44,7 +44,7 @@ fn converse(edit connection: Connection, tokens: config.Tokens, mirror: Mirror) 
   sign_in(edit connection, tokens)
   connection.send("OK\n")
   listing = read_listing(edit connection)
-  changes = runs.compare(mirror, listing)
+  changes = runs.carry_out(mirror, listing)
   connection.send("DONE {changes.size}\n{changes.map(change => change.line()).join("")}")
 }
 
