@@ -24,3 +24,16 @@ pub fn differing_paths(tree: Tree, other: Tree) -> List<Text> {
   found.sort()
   found
 }
+
+pub fn contents(tree: Tree) -> Set<Content> {
+  claim every _, node in tree {
+    if node is :file(content) { result.has(content) }
+  }
+
+  var found = Set<Content>()
+  for _, node in tree {
+    if node is :file(content) { found.add(content) }
+  }
+
+  found
+}

@@ -12,6 +12,7 @@ pub type Request =
   | file(path: Text, content: Content)
   | folder(path: Text)
   | end
+  | piece(checksum: Checksum)  // Its bytes follow the line.
 
 pub fn parse_request(line: [u8]) -> Request? {
   match (try line.utf8()).split(' ').list() {
@@ -22,6 +23,7 @@ pub fn parse_request(line: [u8]) -> Request? {
     })
     ["FOLDER", path] => :folder(try paths.from_wire(path))
     ["END"] => :end
+    ["PIECE", checksum] => :piece(try parse_checksum(checksum))
     else => none
   }
 }
@@ -33,8 +35,16 @@ pub fn Request.line(self) -> Text {
       "FILE {paths.to_wire(path)} {content.size} {codec.hex(content.checksum)}\n"
     :folder(path) => "FOLDER {paths.to_wire(path)}\n"
     :end => "END\n"
+    :piece(checksum) => "PIECE {codec.hex(checksum)}\n"
   }
 }
+
+pub type PieceSize = Int where 1 <= it <= 16 << 20
+
+// A part of a listed file that the server asks for.
+pub data Piece { path: Text, offset: Size, size: PieceSize }
+
+pub fn Piece.line(self) -> Text { "{paths.to_wire(@path)} {@offset} {@size}\n" }
 
 fn parse_size(word: Str) -> Size? { Size.of(try word.parse_digits(10)) }
 

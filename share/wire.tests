@@ -1,5 +1,11 @@
 test "a request reads back as it was written" (content: Content) {
-  requests: List<Request> = [:hello("token"), :file("a b/é", content), :folder("a\n"), :end]
+  requests: List<Request> = [
+    :hello("token"),
+    :file("a b/é", content),
+    :folder("a\n"),
+    :end,
+    :piece(content.checksum),
+  ]
   for request in requests { expect parse_request(request.line().trim_end()) == request }
 }
 

@@ -34,6 +34,42 @@ pub fn listing_of(tree: Str) -> Text {
   lines + "END\n"
 }
 
+pub fn piece(bytes: Str) -> Text { "PIECE {checksum_of(bytes)}\n{bytes}" }
+
+pub data Caller {
+  name: Text = "ann",  // of its connection
+  tree: Text,
+  asked: List<Text> = [],  // each piece that it has been asked for
+}
+
+// Signs in and sends the listing.
+pub fn Caller.begin(self) -> Text {
+  reply = send(@name, "MIRROR {token}\n")
+  if reply == "OK\n" { send(@name, listing_of(@tree)) } else { reply }
+}
+
+// Sends the pieces that a NEED asks for.
+pub fn Caller.answer(edit self, need: Str) -> Text {
+  files = Map.of_pairs(files_of(@tree))
+  var pieces = ""
+  for line in need.lines()[1..] {
+    [path, offset, size] = line.words().list() else panic("a malformed NEED")
+    start = offset.to_int() else panic("a malformed offset")
+    end = start + (size.to_int() else panic("a malformed size"))
+    pieces.add(piece(files[path][start..end]))
+    @asked.push(line)
+  }
+
+  send(@name, pieces)
+}
+
+// Takes a run as far as it goes, and returns the last reply.
+pub fn Caller.push(edit self) -> Text {
+  var reply = @begin()
+  while reply.starts_with("NEED ") { reply = @answer(reply) }
+  reply
+}
+
 // The server's folder, written as in "a=1 b/ b/c=2".
 pub fn folder_now() -> Text {
   entries_below("copy").filter(entry => not entry.starts_with(".mirror/")).join(" ")

@@ -10,6 +10,7 @@ import server/saved_state
 import /share/layout
 import /share/paths
 import /share/protection { Protection }
+import /share/wire { PieceSize }
 import ./journal { database }
 import ./runs { Mirror }
 import ./talk
@@ -20,6 +21,7 @@ data Options is cli.Cli {
   folder: cli.File,     // the folder to change
   // a path inside that folder to leave alone, with all that's below it
   protect: List<ProtectedPath>,
+  piece_size: PieceSize = 1_048_576,  // the most bytes to ask for in one piece
 }
 
 type ProtectedPath = Text
@@ -36,6 +38,7 @@ fn main() {
   mirror = Mirror {
     root: io.Folder.open_or_create(folder),
     protection: Protection { tops: options.protect.map(path => Text(path.trim_suffix("/"))) },
+    piece_size: options.piece_size,
   }
 
   mirror.root.make_folders(layout.own, mode: 0o700)

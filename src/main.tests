@@ -1,6 +1,6 @@
 // These tests run the real main on a simulated network, disk and clock.
 import server/scenarios { run_command, stored_rows, write_bytes }
-import ./callers { folder_now, listing_of, send, token, work_files }
+import ./callers { Caller, folder_now, piece, listing_of, send, token, work_files }
 
 with scenarios
 
@@ -16,6 +16,8 @@ fn with_server(tree: Str, scene: fn()) {
     "keep",
     "--protect",
     "docs/private/",
+    "--piece-size",
+    "2",
   ]
   files = callers.files_of(tree).map(((path, bytes)) => ("copy/{path}", bytes))
   scenarios.run(
@@ -30,7 +32,7 @@ test "files are moved, swapped, copied and removed, and protected ones are left 
   with_server("a=1 b=2 c=3 old/d=4 keep/k=5 docs/private=6 docs/e=7", () => {
     expect send("ann", "MIRROR {token}\n") == "OK\n"
     expect send("ann", listing_of("a=2 b=1 new/d=4 old=4 empty/ keep/k=8 keep/new=9")) == """
-      DONE 9
+      DONE 9 0
       removed c
       removed docs/e
       removed old/
@@ -44,6 +46,59 @@ test "files are moved, swapped, copied and removed, and protected ones are left 
       """
     expect folder_now() == "a=2 b=1 docs/ docs/private=6 empty/ keep/ keep/k=5 new/ new/d=4 old=4"
     expect work_files().is_empty()
+  })
+}
+
+test "new content is asked for once, in pieces, and an empty file isn't asked for" {
+  with_server("a=old", () => {
+    expect send("ann", "MIRROR {token}\n") == "OK\n"
+    expect send("ann", listing_of("a=hello b=hello c=old empty="))
+      == "NEED 3\na 0 2\na 2 2\na 4 1\n"
+    expect send("ann", piece("he") + piece("ll") + piece("o"))
+      == "DONE 4 5\nmoved a c\nadded a\nadded b\nadded empty\n"
+    expect folder_now() == "a=hello b=hello c=old empty="
+    expect work_files().is_empty()
+  })
+}
+
+test "a file may take several batches" {
+  with_server("", () => {
+    var ann = Caller { tree: "a={"0123456789".repeat(5)} b=end" }
+    expect ann.push() == "DONE 2 53\nadded a\nadded b\n"
+    expect folder_now() == ann.tree
+  })
+}
+
+test "a damaged piece is asked for again, but not forever" {
+  with_server("", () => {
+    damaged = piece("cd").replace("\ncd", "\nxx")
+    expect Caller { tree: "a=abcd" }.begin() == "NEED 2\na 0 2\na 2 2\n"
+    expect send("ann", piece("ab") + damaged) == "NEED 1\na 2 2\n"
+    for _ in 0..2 { expect send("ann", damaged) == "NEED 1\na 2 2\n" }
+    if each(true, false) {
+      expect send("ann", piece("cd")) == "DONE 1 10\nadded a\n"
+      expect folder_now() == "a=abcd"
+    } else {
+      expect send("ann", damaged) == "ERR damaged pieces keep failing their checksums\n"
+      expect folder_now() == ""
+    }
+  })
+}
+
+test "a file that isn't what was listed never reaches the folder" {
+  with_server("a=old", () => {
+    expect Caller { tree: "a=ab b=cd" }.begin() == "NEED 2\na 0 2\nb 0 2\n"
+    expect send("ann", piece("xx") + piece("cd")) == "ERR mismatch a isn't what was listed\n"
+    expect folder_now() == "a=old"
+
+    var again = Caller { name: "again", tree: "a=ab b=cd" }
+    expect again.push() == "DONE 2 2\nchanged a\nadded b\n"
+  })
+}
+
+test "a protected file's content can't be had by listing its checksum" {
+  with_server("keep/secret=pw", () => {
+    expect Caller { tree: "stolen=pw" }.begin() == "NEED 1\nstolen 0 2\n"
   })
 }
 

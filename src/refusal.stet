@@ -7,10 +7,13 @@ pub type Reason =
   | protected  // The listing has a file where a protected path needs a folder.
   | conflict   // The listing says two things about one path.
   | large      // The listing is over the server's limits.
-  | missing    // The listing has content that the server lacks.
+  | damaged    // Pieces keep failing their checksums.
+  | mismatch   // The pieces of a file don't add up to what was listed.
   | unstable   // Someone else is changing the folder.
   | disk       // The server couldn't read or write its disk.
 
 pub data Refusal { reason: Reason, detail: Text }
 
 pub fn Refusal.line(self) -> Text { "ERR {@reason.name} {@detail}\n" }
+
+pub fn expected(what: Str) -> Refusal { Refusal { reason: :bad, detail: "expected {what}" } }

@@ -1,36 +1,59 @@
-// A run makes the folder match a listing.
+// A run makes the folder match a listing. Each round starts from a scan of what's really on disk.
 import io
 import /share/protection { Protection }
 import /share/survey { Checksums }
 import /share/trees { Tree }
+import /share/wire { PieceSize }
 import ./changes { Change }
+import ./downloads { Download }
 import ./executor
+import ./inbox
 import ./journal
-import ./matching
 import ./plans
 import ./refusal { Refusal }
 import ./targets
 
-// One plan is enough, unless another program changes the folder meanwhile.
-const max_plans = 3
+// A run takes a round to fetch, one to apply and one to confirm. It takes more only if another
+// program changes the folder meanwhile.
+const max_rounds = 7
 
-pub data Mirror { root: io.Folder, protection: Protection }
+pub data Mirror { root: io.Folder, protection: Protection, piece_size: PieceSize }
 
-// Only a scan that finds the wanted tree on the disk ends a run.
-pub fn carry_out(mirror: Mirror, listing: Tree) -> List<Change> {
-  var checksums = Checksums(), list = List<Change>()
-  journal.record(listing)
-  for _ in 0..=max_plans {
-    found = survey.scan(mirror.root, mirror.protection, edit checksums)
-    wanted = targets.wanted_tree(listing, mirror.protection, found.protected)
-    if found.tree == wanted { return list }
-    if not matching.match_files(found.tree, wanted).new.is_empty() {
-      fail Refusal { reason: :missing, detail: "new content can't be fetched yet" }
-    }
+pub type Run {
+  mirror: read Mirror,
+  listing: Tree,
+  pub checksums: Checksums = Checksums(),
+  changes: List<Change> = [],
+  rounds: Int = 0,
+}
 
-    list.append(changes.between(found.tree, wanted))
-    executor.apply(mirror.root, plans.make(found.tree, wanted, mirror.protection), edit checksums)
+pub type Outcome = needs(List<Download>) | done(List<Change>)
+
+pub fn Run.new(mirror: Mirror, take listing: Tree) -> Run { Run { mirror, listing } }
+
+// Goes on until the run needs content from the caller, or a scan finds the wanted tree.
+pub fn Run.advance(edit self) -> Outcome {
+  while @rounds < max_rounds {
+    @rounds += 1
+    if @play_round() is some(outcome) { return outcome }
   }
 
   fail Refusal { reason: :unstable, detail: "the folder keeps changing" }
+}
+
+fn Run.play_round(edit self) -> Outcome? {
+  Mirror { root, protection, .. } = @mirror
+  found = survey.scan(root, protection, edit @checksums)
+  wanted = targets.wanted_tree(@listing, protection, found.protected)
+  var stock = inbox.keep_held(root, wanted, edit @checksums)
+  for path, node in found.tree { stock[path] = node }
+
+  needed = inbox.start_downloads(root, downloads.missing_files(stock, wanted))
+  if not needed.is_empty() { return :needs(needed) }
+  if stock == wanted { return :done(@changes) }
+
+  @changes.append(changes.between(found.tree, wanted))
+  journal.record(@listing)
+  executor.apply(root, plans.make(stock, wanted, protection), edit @checksums)
+  none
 }

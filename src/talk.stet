@@ -1,4 +1,5 @@
-// One conversation with a caller, who signs in, lists a tree and is told what was changed.
+// One conversation with a caller, who signs in, lists a tree, sends new content and is told what
+// was changed.
 import error
 import io
 import net
@@ -9,9 +10,11 @@ import server/listener { Connection }
 import /share/paths
 import /share/trees { Tree }
 import /share/wire { Request }
+import ./changes { Change }
 import ./listing { Listing }
-import ./refusal { Refusal }
-import ./runs { Mirror }
+import ./refusal { Refusal, expected }
+import ./runs { Mirror, Run }
+import ./transfer
 
 const max_hello_size = 1024
 const hello_timeout = 10s
@@ -43,9 +46,20 @@ pub fn handle_connection(edit connection: Connection, tokens: config.Tokens, mir
 fn converse(edit connection: Connection, tokens: config.Tokens, mirror: Mirror) {
   sign_in(edit connection, tokens)
   connection.send("OK\n")
-  listing = read_listing(edit connection)
-  changes = runs.carry_out(mirror, listing)
-  connection.send("DONE {changes.size}\n{changes.map(change => change.line()).join("")}")
+  var run = Run(mirror, read_listing(edit connection)), bytes_received = 0
+  loop {
+    match take run.advance() {
+      :needs(downloads) =>
+        bytes_received += transfer.fetch(edit connection, mirror, downloads, edit run.checksums)
+      :done(changes) => return report(edit connection, changes, bytes_received)
+    }
+  }
+}
+
+fn report(edit connection: Connection, changes: [Change], bytes_received: Int) {
+  var text = "DONE {changes.size} {bytes_received}\n"
+  for change in changes { text.add(change.line()) }
+  connection.send(text)
 }
 
 fn sign_in(edit connection: Connection, tokens: config.Tokens) {
@@ -75,8 +89,6 @@ fn read_listing(edit connection: Connection) -> Tree {
 fn read_request(edit connection: Connection) -> Request? {
   wire.parse_request(connection.read_line(wire.max_line_size))
 }
-
-fn expected(what: Str) -> Refusal { Refusal { reason: :bad, detail: "expected {what}" } }
 
 pub fn send_goodbye(socket: net.Conn, reason: listener.EndReason) {
   refusal: Refusal = match reason {

@@ -1,0 +1,59 @@
+// Decides which content to ask the caller for, and in what pieces.
+import /share/trees { Content, File, Tree }
+import /share/wire { Piece, PieceSize }
+
+// A batch costs a round trip and a sync, and is the most that an interruption can lose.
+const pieces_per_batch = 8  // counted by their bytes, so small files share one
+const max_files_per_batch = 1000
+
+spec fn holds(tree: Tree, content: Content) -> Bool {
+  any _, node in tree { node == :file(content) }
+}
+
+// One wanted file for each content that the server lacks.
+pub fn missing_files(found: Tree, wanted: Tree) -> List<File> {
+  // **Renames are free.** Content that the server has, under any name, isn't asked for.
+  claim every file in result { not holds(found, file.content) }
+
+  // Only what's wanted is asked for, and no content twice.
+  claim every file in result { wanted.get(file.path) == :file(file.content) }
+  claim every i in 0..result.size {
+    every j in 0..i { result[j].content != result[i].content }
+  }
+
+  present = trees.contents(found)
+  var missing = List<File>(), asked = Set<Content>()
+  for path in trees.differing_paths(wanted, found) {
+    some(:file(content)) = wanted.get(path) else continue
+    if not present.has(content) and asked.add(content) { missing.push(File { path, content }) }
+  }
+
+  missing
+}
+
+// A file whose first `received` bytes have been written.
+pub data Download { file: File, received: Size = 0 } where received <= file.content.size
+
+pub fn Download.is_complete(self) -> Bool { @received == @file.content.size }
+
+// A download's share of a batch. An empty file has no pieces.
+pub data Turn { download: Download, pieces: List<Piece> }
+
+// Takes downloads from the front of the queue until a batch is full.
+pub fn next_batch(edit queue: Deque<Download>, piece_size: PieceSize) -> List<Turn> {
+  var batch = List<Turn>(), room = pieces_per_batch * piece_size
+  while room > 0 and batch.size < max_files_per_batch {
+    download = queue.pop_front() else break
+    var pieces = List<Piece>(), offset = download.received
+    while room > 0 and offset < download.file.content.size {
+      size = min(piece_size, download.file.content.size - offset)
+      pieces.push(Piece { path: download.file.path, offset, size })
+      offset += size
+      room -= size
+    }
+
+    batch.push(Turn { download, pieces })
+  }
+
+  batch
+}

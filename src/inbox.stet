@@ -1,0 +1,76 @@
+// Keeps new content among the server's own files until a plan moves it into the tree.
+import codec
+import io
+import /share/layout
+import /share/paths
+import /share/survey { Checksums }
+import /share/trees { Content, File, Tree }
+import ./downloads { Download }
+import ./refusal { Refusal }
+
+fn name_of(content: Content) -> Text { "{codec.hex(content.checksum)}-{content.size}" }
+
+// Returns the held files that are wanted. It removes the others, which an abandoned run left, so
+// that they can't fill the disk.
+pub fn keep_held(root: io.Folder, wanted: Tree, edit checksums: Checksums) -> Tree {
+  useful = trees.contents(wanted)
+  var held = Tree()
+  for entry in root.list(layout.held) {
+    path = "{layout.held}/{entry.name}"
+    content = checksums.content_of(root, path, entry.stat)
+    if useful.has(content) {
+      held[path] = :file(content)
+    } else {
+      root.remove(path, durable: false)
+    }
+  }
+
+  held
+}
+
+// Returns a download for each missing file, and removes what earlier runs were writing.
+pub fn start_downloads(root: io.Folder, missing: [File]) -> List<Download> {
+  for name in root.list_names(layout.incoming) {
+    root.remove("{layout.incoming}/{name}", durable: false)
+  }
+
+  missing.map(file => Download { file })
+}
+
+pub fn append(root: io.Folder, edit download: Download, bytes: [u8]) {
+  file = root.open_to_write("{layout.incoming}/{name_of(download.file.content)}", durable: false)
+  file.write_at(download.received, bytes)
+  file.close()
+  download.received += bytes.size
+}
+
+// Makes a batch safe from a power failure. Each complete file is checked against the listing, and
+// then held. If one fails that check, the others are still kept.
+pub fn confirm(root: io.Folder, batch: [Download], edit checksums: Checksums) {
+  var verified = List<Text>(), mismatch: Text? = none
+  for download in batch.filter(download => download.is_complete()) {
+    name = name_of(download.file.content)
+
+    // This also creates an empty file, which has had no piece.
+    file = root.open_to_write("{layout.incoming}/{name}", durable: false)
+    if checksums.measure(file) == download.file.content {
+      verified.push(name)
+    } else {
+      root.remove("{layout.incoming}/{name}", durable: false)
+      mismatch = download.file.path
+    }
+  }
+
+  root.sync_all(
+    batch.map(download => "{layout.incoming}/{name_of(download.file.content)}") + [layout.incoming]
+  )
+  for name in verified {
+    root.rename("{layout.incoming}/{name}", "{layout.held}/{name}", durable: false)
+  }
+
+  if not verified.is_empty() { root.sync_all([layout.held, layout.incoming]) }
+
+  if mismatch is some(path) {
+    fail Refusal { reason: :mismatch, detail: "{paths.to_wire(path)} isn't what was listed" }
+  }
+}
