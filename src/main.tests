@@ -1,5 +1,6 @@
 // These tests run the real main on a simulated network, disk and clock.
-import server/scenarios { run_command, stored_rows, write_bytes }
+import tasks
+import server/scenarios { close, wait, run_command, stored_rows, write_bytes }
 import ./callers { Caller, folder_now, piece, listing_of, send, token, work_files }
 
 with scenarios
@@ -134,5 +135,37 @@ test "a path that leads out of the folder is refused" {
     expect reply.bytes()
       == "ERR bad expected FILE path size checksum, FOLDER path or END, at line 2\n"
     expect reply.is_closed()
+  })
+}
+
+test "a second caller is turned away until the first has gone, or fallen silent" {
+  with_server("", () => {
+    expect Caller { tree: "a=1" }.begin() == "NEED 1\na 0 1\n"
+    expect Caller { name: "bo", tree: "b=2" }.begin() == "ERR busy another run is going on\n"
+    if each(true, false) { close("ann") } else { wait(1m) }
+
+    var cy = Caller { name: "cy", tree: "c=3" }
+    expect cy.push() == "DONE 1 1\nadded c\n"
+  })
+}
+
+test "callers who come at once take turns" {
+  with_server("a=1 b=2", () => {
+    trees: List<Text> = ["a=2 b=1 c=3", "d=1 e=4"]
+    replies = simulate(only: [], () => tasks.map_index(2, i => {
+      var caller = Caller { name: "caller-{i}", tree: trees[i] }
+      caller.push()
+    }))
+
+    first_then_second: List<Text> = [
+      "DONE 3 1\nmoved b a\nmoved a b\nadded c\n",
+      "DONE 4 1\nremoved a\nremoved c\nmoved b d\nadded e\n",
+    ]
+    second_then_first: List<Text> = [
+      "DONE 4 2\nremoved e\nmoved d b\nadded a\nadded c\n",
+      "DONE 3 1\nremoved b\nmoved a d\nadded e\n",
+    ]
+    expect replies == if folder_now() == trees[0] { second_then_first } else { first_then_second }
+    expect trees.has(folder_now())
   })
 }

@@ -1,5 +1,7 @@
 // A run makes the folder match a listing. Each round starts from a scan of what's really on disk.
 import io
+import server/listener
+import server/slots
 import /share/protection { Protection }
 import /share/survey { Checksums }
 import /share/trees { Tree }
@@ -18,6 +20,12 @@ import ./targets
 const max_rounds = 7
 
 pub data Mirror { root: io.Folder, protection: Protection, piece_size: PieceSize }
+
+// Calls `work` once no other run is going on.
+pub fn take_turn<E>(timeout: Duration, work: fn() fails E) {
+  slots.run_when_free("run", () => if listener.is_draining() { none } else { 1 }, timeout, work)
+    else fail Refusal { reason: :busy, detail: "another run is going on" }
+}
 
 pub type Run {
   mirror: read Mirror,

@@ -18,6 +18,7 @@ import ./transfer
 
 const max_hello_size = 1024
 const hello_timeout = 10s
+const turn_timeout = 5s
 
 pub const options: listener.Options = listener.Options {
   request_read_timeout: 30m,
@@ -45,6 +46,11 @@ pub fn handle_connection(edit connection: Connection, tokens: config.Tokens, mir
 
 fn converse(edit connection: Connection, tokens: config.Tokens, mirror: Mirror) {
   sign_in(edit connection, tokens)
+  runs.take_turn(turn_timeout, () => serve_run(edit connection, mirror))
+}
+
+// The listing is read during the caller's turn, so only one is ever in memory.
+fn serve_run(edit connection: Connection, mirror: Mirror) {
   connection.send("OK\n")
   var run = Run(mirror, read_listing(edit connection)), bytes_received = 0
   loop {
