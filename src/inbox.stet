@@ -6,6 +6,7 @@ import /share/paths
 import /share/survey { Checksums }
 import /share/trees { Content, File, Tree }
 import ./downloads { Download }
+import ./journal
 import ./refusal { Refusal }
 
 fn name_of(content: Content) -> Text { "{codec.hex(content.checksum)}-{content.size}" }
@@ -28,13 +29,33 @@ pub fn keep_held(root: io.Folder, wanted: Tree, edit checksums: Checksums) -> Tr
   held
 }
 
-// Returns a download for each missing file, and removes what earlier runs were writing.
+// Returns a download for each missing file, which starts where the journal says that it left off.
+// Whatever else earlier runs were writing is removed.
 pub fn start_downloads(root: io.Folder, missing: [File]) -> List<Download> {
-  for name in root.list_names(layout.incoming) {
-    root.remove("{layout.incoming}/{name}", durable: false)
+  recorded = journal.progress()
+  sizes = Map.of(root.list(layout.incoming), entry => (entry.name, entry.stat.size))
+  var started = List<Download>(), resumed = Map<Text, Size>()
+  for file in missing {
+    name = name_of(file.content)
+    if recorded.get(name) is some(received) and sizes.get(name) is some(size) and received <= size {
+      resumed[name] = received
+    }
+
+    started.push(Download { file, received: resumed.get(name) else 0 })
   }
 
-  missing.map(file => Download { file })
+  // This comes first, or the journal could vouch for a new file with an old one's name.
+  journal.set_progress(resumed)
+  for name, _ in sizes {
+    path = "{layout.incoming}/{name}"
+    if resumed.get(name) is some(received) {
+      root.open_to_write(path, create: false).resize(received)
+    } else {
+      root.remove(path, durable: false)
+    }
+  }
+
+  started
 }
 
 pub fn append(root: io.Folder, edit download: Download, bytes: [u8]) {
@@ -70,7 +91,22 @@ pub fn confirm(root: io.Folder, batch: [Download], edit checksums: Checksums) {
 
   if not verified.is_empty() { root.sync_all([layout.held, layout.incoming]) }
 
+  record_progress(batch)
   if mismatch is some(path) {
     fail Refusal { reason: :mismatch, detail: "{paths.to_wire(path)} isn't what was listed" }
   }
+}
+
+fn record_progress(batch: [Download]) {
+  var progress = journal.progress()
+  for download in batch {
+    name = name_of(download.file.content)
+    if download.is_complete() {
+      progress.swap_remove(name)
+    } else if download.received > 0 {
+      progress[name] = download.received
+    }
+  }
+
+  journal.set_progress(progress)
 }

@@ -1,7 +1,10 @@
 // These tests run the real main on a simulated network, disk and clock.
 import tasks
-import server/scenarios { close, wait, run_command, stored_rows, write_bytes }
-import ./callers { Caller, folder_now, piece, listing_of, send, token, work_files }
+import server/scenarios {
+  close, kill, power_loss, remove_file, send_sigterm, start, write_file, wait, run_command,
+  stored_rows, write_bytes,
+}
+import ./callers { Caller, checksum_of, folder_now, piece, listing_of, send, token, work_files }
 
 with scenarios
 
@@ -167,5 +170,69 @@ test "callers who come at once take turns" {
     ]
     expect replies == if folder_now() == trees[0] { second_then_first } else { first_then_second }
     expect trees.has(folder_now())
+  })
+}
+
+// With pieces of 2 bytes, its first batch is 16 bytes.
+const long_text = "0123456789abcdefXYZ"
+
+// Sends the first batch of a long file, and part of the second.
+fn send_part_of_long_file() {
+  var ann = Caller { tree: "a={long_text}" }
+  expect ann.answer(ann.begin()) == "NEED 2\na 16 2\na 18 1\n"
+  expect send("ann", piece("XY")) == ""
+}
+
+type Interruption = hang_up | shutdown | kill | power_loss
+
+test "an interrupted file goes on from its last confirmed piece, even under a new name" {
+  with_server("", () => {
+    send_part_of_long_file()
+    interruption = each(Interruption.all)
+    match interruption {
+      :hang_up => close("ann")
+      :shutdown => send_sigterm()
+      :kill => kill()
+      :power_loss => power_loss()
+    }
+
+    if interruption is not :hang_up { start([]) }
+    expect folder_now() == ""
+
+    var again = Caller { name: "again", tree: "b={long_text}" }
+    expect again.push() == "DONE 1 3\nadded b\n"
+    expect folder_now() == again.tree
+    expect stored_rows("progress").is_empty()
+  })
+}
+
+test "a partial file that's lost or spoiled on the server is fetched afresh" {
+  with_server("", () => {
+    send_part_of_long_file()
+    close("ann")
+    partial = "copy/.mirror/incoming/{checksum_of(long_text)}-19"
+    if each(true, false) {
+      remove_file(partial)
+    } else {
+      write_file(partial, "?".repeat(18))
+      var spoiled = Caller { name: "spoiled", tree: "a={long_text}" }
+      expect spoiled.push() == "ERR mismatch a isn't what was listed\n"
+    }
+
+    var again = Caller { name: "again", tree: "a={long_text}" }
+    expect again.push() == "DONE 1 19\nadded a\n"
+    expect folder_now() == again.tree
+  })
+}
+
+test "a different listing clears away what an abandoned run had fetched" {
+  with_server("", () => {
+    var ann = Caller { tree: "a=1 b={long_text}" }
+    expect ann.answer(ann.begin()).starts_with("NEED ")
+    close("ann")
+    expect work_files().size == 2
+
+    expect Caller { name: "bo", tree: "c=2" }.begin() == "NEED 1\nc 0 1\n"
+    expect work_files().is_empty() and stored_rows("progress").is_empty()
   })
 }
