@@ -13,6 +13,7 @@ pub type Request =
   | folder(path: Text)
   | end
   | piece(checksum: Checksum)  // Its bytes follow the line.
+  | thanks
 
 pub fn parse_request(line: [u8]) -> Request? {
   match (try line.utf8()).split(' ').list() {
@@ -24,6 +25,7 @@ pub fn parse_request(line: [u8]) -> Request? {
     ["FOLDER", path] => :folder(try paths.from_wire(path))
     ["END"] => :end
     ["PIECE", checksum] => :piece(try parse_checksum(checksum))
+    ["THANKS"] => :thanks
     else => none
   }
 }
@@ -36,6 +38,7 @@ pub fn Request.line(self) -> Text {
     :folder(path) => "FOLDER {paths.to_wire(path)}\n"
     :end => "END\n"
     :piece(checksum) => "PIECE {codec.hex(checksum)}\n"
+    :thanks => "THANKS\n"
   }
 }
 

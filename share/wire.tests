@@ -4,6 +4,7 @@ test "a request reads back as it was written" (content: Content) {
     :file("a b/é", content),
     :folder("a\n"),
     :end,
+    :thanks,
     :piece(content.checksum),
   ]
   for request in requests { expect parse_request(request.line().trim_end()) == request }

@@ -63,8 +63,15 @@ pub fn Caller.answer(edit self, need: Str) -> Text {
   send(@name, pieces)
 }
 
-// Takes a run as far as it goes, and returns the last reply.
+// Takes a run as far as it goes, thanks the server for its list, and returns that or the last
+// reply.
 pub fn Caller.push(edit self) -> Text {
+  reply = @push_without_thanks()
+  if reply.starts_with("DONE ") { expect send(@name, "THANKS\n") == "BYE\n" }
+  reply
+}
+
+pub fn Caller.push_without_thanks(edit self) -> Text {
   var reply = @begin()
   while reply.starts_with("NEED ") { reply = @answer(reply) }
   reply

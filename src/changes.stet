@@ -45,6 +45,29 @@ pub fn between(found: Tree, wanted: Tree) -> List<Change> {
   list
 }
 
+// Brings a run's list up to date. The paths that it already names may be partly done, and stay as
+// they're listed. A difference anywhere else is someone else's edit, which the run has to undo too.
+pub fn updated(earlier: [Change], take found: Tree, take wanted: Tree) -> List<Change> {
+  for path in earlier.flat_map(change => change.altered_paths()) {
+    found.swap_remove(path)
+    wanted.swap_remove(path)
+  }
+
+  earlier + between(found, wanted)
+}
+
+fn Change.altered_paths(self) -> List<Text> {
+  match self {
+    :moved(from, to) => [from, to]
+    :removed(path)
+      | :removed_folder(path)
+      | :added_folder(path)
+      | :copied(_, path)
+      | :changed(path)
+      | :added(path) => [path]
+  }
+}
+
 pub fn Change.line(self) -> Text {
   match self {
     :removed(path) => "removed {to_wire(path)}\n"

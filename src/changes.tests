@@ -45,3 +45,11 @@ test "the list says how to turn the old tree into the new" (before: [Sketch], af
 
   expect tree == wanted
 }
+
+test "a resumed run keeps its list, and adds what others have changed since" {
+  wanted = tree_of("a=2 b=1 c=3")
+  earlier = between(tree_of("a=1 b=2 c=3"), wanted)
+  expect updated(earlier, tree_of("b=1 c=3"), wanted) == earlier
+  expect updated(earlier, tree_of("b=1 c=4 d=5"), wanted)
+    == earlier + [:removed("d"), :changed("c")]
+}

@@ -59,6 +59,9 @@ fn serve(address: net.Address, tokens: config.Tokens, mirror: Mirror) {
     port => Console.line("listening on {address.line_with_port(port)}"),
     connection => talk.handle_connection(edit connection, tokens, mirror),
     talk.send_goodbye,
+    background: () => tasks.isolated(() => runs.finish_interrupted(mirror)) catch e {
+      Log.line("can't finish an interrupted run: {e}")
+    },
   )
   if not has_listened { tasks.quit(1) }
 }

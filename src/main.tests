@@ -1,4 +1,5 @@
 // These tests run the real main on a simulated network, disk and clock.
+import sim
 import tasks
 import server/scenarios {
   close, kill, power_loss, remove_file, send_sigterm, start, write_file, wait, run_command,
@@ -234,5 +235,101 @@ test "a different listing clears away what an abandoned run had fetched" {
 
     expect Caller { name: "bo", tree: "c=2" }.begin() == "NEED 1\nc 0 1\n"
     expect work_files().is_empty() and stored_rows("progress").is_empty()
+  })
+}
+
+test "the list of changes is kept until the caller has thanked the server for it" {
+  with_server("a=1", () => {
+    var ann = Caller { tree: "b=1" }
+    expect ann.push_without_thanks() == "DONE 1 0\nmoved a b\n"
+    power_loss()
+    start([])
+
+    ann.name = "second"
+    expect ann.push() == "DONE 1 0\nmoved a b\n"
+    ann.name = "third"
+    expect ann.push() == "DONE 0 0\n"
+  })
+}
+
+test "a run that's reported done outlasts a power failure" {
+  with_server("a=1 b=2 old/c=3", () => {
+    var ann = Caller { tree: "a=2 b=1 d=1 new/ new/c=3 new/e=4" }
+    expect ann.push().starts_with("DONE ")
+    power_loss()
+    start([])
+    expect folder_now() == ann.tree
+  })
+}
+
+test "a run that has finished isn't carried out again at a restart" {
+  with_server("a=1", () => {
+    var ann = Caller { tree: "b=1" }
+    expect ann.push_without_thanks().starts_with("DONE ")
+    write_file("copy/later", "2")
+    kill()
+    start([])
+    wait(1s)
+    expect folder_now() == "b=1 later=2"
+  })
+}
+
+test "what someone else edits during a run is put right, and is listed" {
+  with_server("a=1 b=2", () => {
+    var ann = Caller { tree: "b=2 c=1 d=3" }
+    need = ann.begin()
+    write_file("copy/a", "edited")
+    write_file("copy/stray", "4")
+    expect ann.answer(need) == "NEED 1\nc 0 1\n"
+    expect send("ann", piece("1")) == "DONE 4 2\nremoved a\nremoved stray\nadded c\nadded d\n"
+    expect folder_now() == ann.tree
+  })
+}
+
+// `simulate` runs these many times, with a crash, a power loss, a full disk or a failed sync at
+// each write in turn.
+test "whatever fails, a reorganization ends with the right tree and list, and costs no bytes" {
+  (before, after, list) = each(
+    ("a=1 b=2 keep/k=0", "a=2 b=1 keep/ keep/k=0", "DONE 2 0\nmoved b a\nmoved a b\n"),
+    ("a=1 b=2 c=3", "b=1 c=2 d=2", "DONE 4 0\nremoved c\nmoved a b\nmoved b c\ncopied b d\n"),
+    ("a=1 d/e=2", "a/ a/a=1 d=2", "DONE 4 0\nremoved d/\nadded a/\nmoved a a/a\nmoved d/e d\n"),
+  )
+  with_server(before, () => {
+    var ann = Caller { tree: after }
+    reply = simulate(() => ann.push_without_thanks())
+    if reply.starts_with("DONE ") { expect reply == list and folder_now() == after }
+    close("ann")
+
+    ann.name = "again"
+    expect ann.push() == list
+    power_loss()
+    start([])
+    expect folder_now() == after and ann.asked.is_empty()
+  })
+}
+
+test "whatever fails, new content arrives whole, and a confirmed piece isn't asked for again" {
+  with_server("a=old", () => {
+    var ann = Caller { tree: "a={long_text} b=old" }
+    _ = simulate(() => ann.push_without_thanks())
+    first_batch_was_confirmed = ann.asked.has("a 16 2")
+    close("ann")
+
+    var again = Caller { name: "again", tree: ann.tree }
+    expect again.push().ends_with("\nmoved a b\nadded a\n")
+    if first_batch_was_confirmed { expect again.asked.all(line => line is "a 16 2" | "a 18 1") }
+    power_loss()
+    start([])
+    expect folder_now() == ann.tree
+  })
+}
+
+test "after a crash, the server finishes the steps without its caller" {
+  with_server("a=1 b=2 c=3", () => {
+    var ann = Caller { tree: "a=2 b=3 c=1" }
+    _ = simulate(only: [:crash, :power_loss], () => ann.push_without_thanks())
+    wait(1s)
+    expect folder_now() is "a=1 b=2 c=3" | "a=2 b=3 c=1"
+    expect work_files().is_empty()
   })
 }

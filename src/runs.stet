@@ -2,6 +2,7 @@
 import io
 import server/listener
 import server/slots
+import /share/layout
 import /share/protection { Protection }
 import /share/survey { Checksums }
 import /share/trees { Tree }
@@ -31,13 +32,16 @@ pub type Run {
   mirror: read Mirror,
   listing: Tree,
   pub checksums: Checksums = Checksums(),
-  changes: List<Change> = [],
+  changes: List<Change>,
   rounds: Int = 0,
 }
 
 pub type Outcome = needs(List<Download>) | done(List<Change>)
 
-pub fn Run.new(mirror: Mirror, take listing: Tree) -> Run { Run { mirror, listing } }
+// Starts a run, or continues the journal's if that has the same listing.
+pub fn Run.new(mirror: Mirror, take listing: Tree) -> Run {
+  Run { mirror, changes: journal.resume(listing), listing }
+}
 
 // Goes on until the run needs content from the caller, or a scan finds the wanted tree.
 pub fn Run.advance(edit self) -> Outcome {
@@ -56,12 +60,35 @@ fn Run.play_round(edit self) -> Outcome? {
   var stock = inbox.keep_held(root, wanted, edit @checksums)
   for path, node in found.tree { stock[path] = node }
 
+  if @rounds == 1 { sync_folders(root, found.tree) }
+
   needed = inbox.start_downloads(root, downloads.missing_files(stock, wanted))
   if not needed.is_empty() { return :needs(needed) }
-  if stock == wanted { return :done(@changes) }
+  if stock == wanted {
+    journal.mark_finished()
+    return :done(@changes)
+  }
 
-  @changes.append(changes.between(found.tree, wanted))
-  journal.record(@listing)
+  @changes = changes.updated(@changes, found.tree, copy wanted)
+  journal.record(@listing, @changes)
   executor.apply(root, plans.make(stock, wanted, protection), edit @checksums)
   none
+}
+
+// The last steps of a run that was killed can be visible without being on the disk yet.
+fn sync_folders(root: io.Folder, tree: Tree) {
+  folders = tree.keys().filter(path => tree[path] is :folder)
+  root.sync_all(folders + ["", layout.held])
+}
+
+// Finishes the steps that a crash or a shutdown cut off, so that the folder isn't left half
+// reorganized until the caller comes back.
+pub fn finish_interrupted(mirror: Mirror) {
+  take_turn(forever, () => {
+    var run = Run(mirror, journal.unfinished_listing() else return)
+    match run.advance() {
+      :done(_) => Log.line("finished an interrupted run")
+      :needs(_) => Log.line("an interrupted run is waiting for its caller's content")
+    }
+  })
 }

@@ -11,6 +11,7 @@ import /share/paths
 import /share/trees { Tree }
 import /share/wire { Request }
 import ./changes { Change }
+import ./journal
 import ./listing { Listing }
 import ./refusal { Refusal, expected }
 import ./runs { Mirror, Run }
@@ -66,6 +67,12 @@ fn report(edit connection: Connection, changes: [Change], bytes_received: Int) {
   var text = "DONE {changes.size} {bytes_received}\n"
   for change in changes { text.add(change.line()) }
   connection.send(text)
+
+  // A caller who misses the list gets it again by sending the same listing.
+  connection.mark_idle()
+  some(:thanks) = read_request(edit connection) else fail expected("THANKS")
+  journal.forget()
+  connection.send("BYE\n")
 }
 
 fn sign_in(edit connection: Connection, tokens: config.Tokens) {
