@@ -5,3 +5,7 @@ limits src/main.stet
   may listen on $--listen
   may read $BACKUP_SENT
   may edit $--folder
+
+limits src/push/main.stet
+  may connect to $--server
+  may read $--folder

@@ -49,6 +49,15 @@ pub data Piece { path: Text, offset: Size, size: PieceSize }
 
 pub fn Piece.line(self) -> Text { "{paths.to_wire(@path)} {@offset} {@size}\n" }
 
+pub fn parse_piece(line: Str) -> Piece? {
+  [path, offset, size] = line.split(' ').list() else return none
+  Piece {
+    path: try paths.from_wire(path),
+    offset: try parse_size(offset),
+    size: try PieceSize.of(try parse_size(size)),
+  }
+}
+
 fn parse_size(word: Str) -> Size? { Size.of(try word.parse_digits(10)) }
 
 fn parse_checksum(word: Str) -> Checksum? {

@@ -26,3 +26,8 @@ test "a malformed line isn't a request" {
     expect parse_request(line) is none
   }
 }
+
+test "a piece reads back as it was written" (offset: Size, size: PieceSize) {
+  piece = Piece { path: "a b/c", offset, size }
+  expect parse_piece(piece.line().trim_end()) == piece
+}

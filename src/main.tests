@@ -2,9 +2,10 @@
 import sim
 import tasks
 import server/scenarios {
-  close, kill, power_loss, remove_file, send_sigterm, start, write_file, wait, run_command,
-  stored_rows, write_bytes,
+  CommandResult, host, close, kill, power_loss, remove_file, send_sigterm, start, write_file, wait,
+  run_command, stored_rows, write_bytes,
 }
+import ./push/main as push
 import ./callers { Caller, checksum_of, folder_now, piece, listing_of, send, token, work_files }
 
 with scenarios
@@ -14,7 +15,7 @@ fn with_server(tree: Str, scene: fn()) {
   settings: [Str] = [
     "TOKENS=ann:{token}",
     "--listen",
-    "127.0.0.1:8090",
+    "0.0.0.0:8090",
     "--folder",
     "copy",
     "--protect",
@@ -28,6 +29,7 @@ fn with_server(tree: Str, scene: fn()) {
   scenarios.run(
     main,
     settings: settings,
+    other_programs: _ => push.main(),
     files: files.map(file => (file.0[..], file.1.bytes)),
     scene,
   )
@@ -331,5 +333,30 @@ test "after a crash, the server finishes the steps without its caller" {
     wait(1s)
     expect folder_now() is "a=1 b=2 c=3" | "a=2 b=3 c=1"
     expect work_files().is_empty()
+  })
+}
+
+// Runs the real caller, on a machine of its own whose folder holds `tree`.
+fn run_push(tree: Str, given_token: Str) -> CommandResult {
+  for (path, bytes) in callers.files_of(tree) { host("desk").write_file("work/{path}", bytes) }
+  host("desk")
+    .run_command("TOKEN={given_token} --server server:8090 --folder work", program: "push")
+}
+
+test "push mirrors a folder and prints the changes" {
+  with_server("old=1", () => {
+    expect run_push("100%/é={long_text} new=1", token) == CommandResult {
+      stdout: "added 100%25/\nmoved old new\nadded 100%25/%C3%A9\n3 changes, 19 bytes of content sent\n",
+    }
+
+    expect folder_now() == "100%/ 100%/é={long_text} new=1"
+    expect run_push("", token).stdout == "0 changes, 0 bytes of content sent\n"
+  })
+}
+
+test "push says why it was refused" {
+  with_server("old=1", () => {
+    result = run_push("new=1", "guess")
+    expect result.exit_code == 1 and result.stderr.contains("ERR denied wrong token")
   })
 }

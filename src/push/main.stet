@@ -1,0 +1,101 @@
+// A caller for the server. It lists a folder, sends what's asked for, and prints the changes.
+import cli
+import io
+import net
+import settings
+import sha256
+import server/listener { Connection }
+import /share/protection { Protection }
+import /share/survey { Checksums }
+import /share/trees { Tree }
+import /share/wire { Piece, Request }
+
+// Makes a server's folder match this one. TOKEN holds the token to sign in with.
+data Options is cli.Cli {
+  server: settings.Peer,  // the server's HOST:PORT
+  folder: cli.File,       // the folder to list
+}
+
+// A line that the conversation can't go on from, which is usually an ERR.
+data Unexpected { line: Text }
+
+Unexpected is Shown {
+  fn text(self) -> LogLine { "the server said {@line}" }
+}
+
+pub fn main() {
+  options = cli.read<Options>("push")
+  token = settings.secret("TOKEN") else fail cli.invalid("push", "TOKEN isn't set")
+  root = io.Folder.open_to_read(options.folder.path())
+  var checksums = Checksums()
+  tree = survey.scan(root, Protection {}, edit checksums).tree
+
+  // The server is silent while it reads its own folder, however long that takes.
+  socket = net.connect(options.server.host, options.server.port)
+  var connection = listener.wrap_outgoing(socket.id(), forever)
+  connection.send(Request.hello(copy Str(token.expose())).line())
+  read_exactly(edit connection, "OK")
+  send_listing(edit connection, tree)
+  loop {
+    line = read_line(edit connection)
+    match line.words().list() {
+      ["NEED", count] => send_pieces(edit connection, root, tree, parse_count(count, line))
+      ["DONE", count, bytes] =>
+        return print_changes(edit connection, parse_count(count, line), parse_count(bytes, line))
+      else => fail Unexpected { line }
+    }
+  }
+}
+
+fn send_listing(edit connection: Connection, tree: Tree) {
+  var lines = ""
+  for path, node in tree {
+    match node {
+      :file(content) => lines.add(Request.file(path, content).line())
+      :folder => lines.add(Request.folder(path).line())
+      :special => Log.line("skipped {path}, which isn't a file or a folder")
+    }
+  }
+
+  connection.send(lines + Request.end.line())
+}
+
+fn send_pieces(edit connection: Connection, root: io.Folder, tree: Tree, count: Int) {
+  var pieces = List<Piece>()
+  for _ in 0..count {
+    line = read_line(edit connection)
+    piece = wire.parse_piece(line) else fail Unexpected { line }
+    if tree.get(piece.path) is not some(:file(_)) { fail Unexpected { line } }
+    pieces.push(piece)
+  }
+
+  for piece in pieces {
+    file = root.open(piece.path)
+    bytes = file.read_exact(piece.offset, piece.size) else fail file.error(:changed)
+    connection.send(concat([Request.piece(sha256.sha256(bytes)).line(), bytes]))
+  }
+}
+
+fn print_changes(edit connection: Connection, count: Int, bytes: Int) {
+  var report = ""
+  for _ in 0..count { report.add("{read_line(edit connection)}\n") }
+  report.add(
+    "{count.with_noun("change", "changes")}, {bytes.with_noun("byte", "bytes")} of content sent\n"
+  )
+
+  // The server forgets the list once it's thanked, so the list has to be out first.
+  io.write_stdout(report)
+  connection.send(Request.thanks.line())
+  read_exactly(edit connection, "BYE")
+}
+
+fn read_line(edit connection: Connection) -> Text {
+  connection.read_line(wire.max_line_size).utf8_lossy()
+}
+
+fn read_exactly(edit connection: Connection, expected: Str) {
+  line = read_line(edit connection)
+  if line != expected { fail Unexpected { line } }
+}
+
+fn parse_count(word: Str, line: Str) -> Int { word.parse_digits(10) else fail Unexpected { line } }
