@@ -1,0 +1,72 @@
+#!/usr/bin/env python3
+"""What a simulated disk can't show: real links, odd names, large files and real kills."""
+import os
+import shutil
+import sys
+
+sys.dont_write_bytecode = True
+from harness import Server, push, start_push, tree, wait_until, write
+
+
+def odd_names_and_links():
+    write("outside/precious", b"precious")
+    write("copy/keep/secret", b"secret")
+    os.symlink("../outside", "copy/door")
+    os.symlink("../outside/precious", "copy/window")
+    os.mkfifo("copy/pipe")
+    write("work/door/precious", b"new")
+    write("work/window", b"new")
+    write("work/keep/secret", b"overwritten")
+    for name in [b"a b\n%41", b"\xff\xfe", "é".encode(), b"n" * 255, b"deep/" * 200 + b"end"]:
+        write(b"work/" + name, name)
+    os.mkdir("work/empty")
+
+    before = tree("outside"), tree("copy/keep"), os.stat("copy/keep/secret").st_ctime_ns
+    with Server("--protect", "keep") as server:
+        push("odd names and links")
+        server.process.terminate()
+        assert server.process.wait(20) == 0
+    assert tree("copy", (".mirror", "keep")) == tree("work", ("keep",))
+    assert before == (tree("outside"), tree("copy/keep"), os.stat("copy/keep/secret").st_ctime_ns)
+
+
+def killed_in_a_large_file():
+    size = 200 << 20
+    write("work/large", os.urandom(1 << 20) * 200)
+    incoming = "copy/.mirror/incoming"
+    with Server():
+        caller = start_push()
+        wait_until(lambda: any(entry.stat().st_size > 16 << 20 for entry in os.scandir(incoming)))
+    assert caller.wait() == 1
+
+    with Server() as server:
+        sent = int(push("the rest of a large file")[-1].split()[2].replace(",", ""))
+        assert sent <= size - (16 << 20)
+        os.rename("work/large", "work/renamed")
+        assert push("its rename") == ["moved large renamed", "1 change, 0 bytes of content sent"]
+        assert server.peak_megabytes() < 100
+    assert tree("copy") == tree("work")
+
+
+def killed_in_a_long_ring():
+    count = 2000
+    for i in range(count):
+        write(f"copy/{i}", b"%d" % i)
+        write(f"work/{(i + 1) % count}", b"%d" % i)
+    with Server():
+        caller = start_push()
+        wait_until(lambda: os.listdir("copy/.mirror/held"))
+    assert caller.wait() == 1
+
+    with Server():
+        wait_until(lambda: not os.listdir("copy/.mirror/held"))
+        assert tree("copy") == tree("work")
+        lines = push("a ring that the server finished alone")
+    assert lines.pop() == f"{count:,} changes, 0 bytes of content sent"
+    assert sorted(lines) == sorted(f"moved {i} {(i + 1) % count}" for i in range(count))
+
+
+for case in [odd_names_and_links, killed_in_a_large_file, killed_in_a_long_ring]:
+    case()
+    shutil.rmtree("copy")
+    shutil.rmtree("work")
