@@ -11,10 +11,15 @@ import ./changes { Change }
 // How much of an incoming file is safely on disk. The file may be longer, and the rest is junk.
 data Progress { received: Size }
 
+// A run can have millions of paths, which the store saves far faster in pages than in a row each.
+const page_size = 1000
+data ListingPage { entries: List<(Text, Node)> }
+data ChangePage { changes: List<Change> }
+
 pub type Journal {
   // A run is recorded before its first step, and kept until its caller has the list of changes.
-  listing: store.Table<Text, Node> = store.Table(),
-  changes: store.Table<Int, Change> = store.Table(),  // by position in the list
+  listing: store.Table<Int, ListingPage> = store.Table(),
+  changes: store.Table<Int, ChangePage> = store.Table(),
   is_unfinished: Bool = false,
 
   progress: store.Table<Text, Progress> = store.Table(),  // by the incoming file's name
@@ -32,26 +37,33 @@ pub const database = saved_state.Database<Journal>.new()
 
 // Returns the changes of an earlier try at this listing. A run with any other listing is forgotten.
 pub fn resume(listing: Tree) -> List<Change> {
-  if not database.state().has_listing(listing) { forget() }
-  database.state().changes.all().values()
-}
-
-fn Journal.has_listing(self, listing: Tree) -> Bool {
-  @listing.size() == listing.size and listing.all((path, node) => @listing.get(path) == node)
+  if database.state().listed_tree() != listing { forget() }
+  database.state().changes.all().values().flat_map(page => page.changes)
 }
 
 // The listing of a run that stopped among its steps.
 pub fn unfinished_listing() -> Tree? {
   journal = database.state()
-  if journal.is_unfinished { journal.listing.all().to_map() } else { none }
+  if journal.is_unfinished { journal.listed_tree() } else { none }
+}
+
+fn Journal.listed_tree(self) -> Tree {
+  Map.of_pairs(@listing.all().values().flat_map(page => page.entries))
 }
 
 pub fn record(listing: Tree, changes: [Change]) {
+  entries = listing.map((path, node) => (Text(path), node))
   database.change(rules.no_caller(), (journal, _) => {
     journal.listing.clear()
-    for path, node in listing { journal.listing.insert(path, node) }
+    for page in entries.chunks(page_size) {
+      journal.listing.insert(journal.listing.size(), ListingPage { entries: page })
+    }
+
     journal.changes.clear()
-    for position, change in changes { journal.changes.insert(position, change) }
+    for page in changes.chunks(page_size) {
+      journal.changes.insert(journal.changes.size(), ChangePage { changes: page })
+    }
+
     journal.is_unfinished = true
   })
 }

@@ -17,3 +17,5 @@ pub data Refusal { reason: Reason, detail: Text }
 pub fn Refusal.line(self) -> Text { "ERR {@reason.name} {@detail}\n" }
 
 pub fn expected(what: Str) -> Refusal { Refusal { reason: :bad, detail: "expected {what}" } }
+
+pub fn stopping() -> Refusal { Refusal { reason: :busy, detail: "the server is stopping" } }

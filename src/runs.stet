@@ -1,4 +1,5 @@
 // A run makes the folder match a listing. Each round starts from a scan of what's really on disk.
+import cores
 import io
 import server/listener
 import server/slots
@@ -13,7 +14,7 @@ import ./executor
 import ./inbox
 import ./journal
 import ./plans
-import ./refusal { Refusal }
+import ./refusal { Refusal, stopping }
 import ./targets
 
 // A run takes a round to fetch, one to apply and one to confirm. It takes more only if another
@@ -62,16 +63,19 @@ fn Run.play_round(edit self) -> Outcome? {
 
   if @rounds == 1 { sync_folders(root, found.tree) }
 
-  needed = inbox.start_downloads(root, downloads.missing_files(stock, wanted))
+  missing = cores.compute(() => downloads.missing_files(stock, wanted)) else fail stopping()
+  needed = inbox.start_downloads(root, missing)
   if not needed.is_empty() { return :needs(needed) }
   if stock == wanted {
     journal.mark_finished()
     return :done(@changes)
   }
 
-  @changes = changes.updated(@changes, found.tree, copy wanted)
+  plan = cores.compute(() => plans.make(stock, wanted, protection)) else fail stopping()
+  @changes = cores.compute(() => changes.updated(@changes, copy found.tree, copy wanted))
+    else fail stopping()
   journal.record(@listing, @changes)
-  executor.apply(root, plans.make(stock, wanted, protection), edit @checksums)
+  executor.apply(root, plan, edit @checksums)
   none
 }
 

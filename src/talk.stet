@@ -13,7 +13,7 @@ import /share/wire { Request }
 import ./changes { Change }
 import ./journal
 import ./listing { Listing }
-import ./refusal { Refusal, expected }
+import ./refusal { Refusal, expected, stopping }
 import ./runs { Mirror, Run }
 import ./transfer
 
@@ -22,6 +22,7 @@ const hello_timeout = 10s
 const turn_timeout = 5s
 
 pub const options: listener.Options = listener.Options {
+  limits: tasks.Limits { cpu: :per_slice(10m) },  // A million moves take over 10 s to plan.
   request_read_timeout: 30m,
   shutdown_timeout: 10s,
 }
@@ -31,6 +32,7 @@ pub fn handle_connection(edit connection: Connection, tokens: config.Tokens, mir
     refusal = match e {
       listener.EndReason(reason) => fail reason
       Refusal(refusal) => refusal
+      io.Error(failure) if failure.reason is :canceled => stopping()
       io.Error(failure) => {
         Log.line("a run stopped: {failure}")
         Refusal { reason: :disk, detail: "{failure.reason.name} {paths.to_wire(failure.path)}" }
