@@ -5,6 +5,7 @@ limits src/main.stet
   may listen on $--listen
   may read $BACKUP_SENT
   may edit $--folder
+  only src/main, src/executor, src/inbox, src/runs may use files except files.read
 
 limits src/push/main.stet
   may connect to $--server

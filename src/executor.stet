@@ -2,7 +2,6 @@
 import io
 import tasks
 import /share/paths
-import /share/protection { Protection }
 import /share/survey { Checksums }
 import ./matching { Route }
 import ./plans { Plan }
@@ -10,10 +9,38 @@ import ./steps { Step }
 
 // A failure or a cancel leaves the folder between two steps, where a new plan can start.
 pub fn apply(root: io.Folder, plan: Plan, edit checksums: Checksums) {
+  // **Protected paths on disk.** No call that opens, creates, moves or removes names one.
+  claim before io.Folder.open(_, path) { not plan.protection.covers(path) }
+  claim before io.Folder.create_new(_, path, _, _, _) { not plan.protection.covers(path) }
+  claim before io.Folder.make_folders(_, path, _, _) { not plan.protection.covers(path) }
+  claim before io.Folder.remove(_, path, _) { not plan.protection.covers(path) }
+  claim before io.Folder.rename(_, from, to, _, _) {
+    not plan.protection.covers(from) and not plan.protection.covers(to)
+  }
+
+  claim before io.Folder.rename_new(_, from, to, _, _) {
+    not plan.protection.covers(from) and not plan.protection.covers(to)
+  }
+
+  // It has no other way to a file.
+  claim never uses files except [
+    io.Folder.open,
+    io.Folder.create_new,
+    io.Folder.make_folders,
+    io.Folder.remove,
+    io.Folder.rename,
+    io.Folder.rename_new,
+    io.Folder.sync_all,
+    io.File.add,
+    io.File.close,
+    io.File.stat,
+    survey.read_through,
+  ]
+
   var unsynced = Set<Text>()
   for step in plan.steps {
     if not tasks.yield_now() { fail root.error("", :canceled) }
-    perform(root, step, plan.protection, edit checksums)
+    perform(root, step, edit checksums)
     match step {
       :duplicate(route) => unsynced.extend([route.to, paths.parent(route.to)])
       :move(route) | :replace(route) =>
@@ -31,9 +58,7 @@ pub fn apply(root: io.Folder, plan: Plan, edit checksums: Checksums) {
   }
 }
 
-fn perform(root: io.Folder, step: Step, protection: Protection, edit checksums: Checksums) {
-  proved require step.avoids(protection)
-
+fn perform(root: io.Folder, step: Step, edit checksums: Checksums) {
   match step {
     :duplicate(route) => duplicate(root, route, edit checksums)
     :move(route) => root.rename_new(route.from, route.to, durable: false)

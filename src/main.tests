@@ -360,3 +360,51 @@ test "push says why it was refused" {
     expect result.exit_code == 1 and result.stderr.contains("ERR denied wrong token")
   })
 }
+
+// Generated trees have few names, two of which lead to protected paths, and few contents.
+type Name = docs | private | keep | a
+type Filling = one | two | three
+data Sketch { top: Name, below: Name?, filling: Filling }
+
+// Leaves out each file that's in the way of an earlier one.
+fn drawn_files(sketches: [Sketch]) -> List<(Text, Text)> {
+  var files = List<(Text, Text)>()
+  for sketch in sketches {
+    path: Text = if sketch.below is some(below) {
+      "{sketch.top.name}/{below.name}"
+    } else {
+      sketch.top.name
+    }
+
+    clashes = files.any(file => "{file.0}/".starts_with("{path}/") or path.starts_with("{file.0}/"))
+    if not clashes { files.push((path, sketch.filling.name)) }
+  }
+
+  files
+}
+
+fn is_protected(path: Str) -> Bool { path is "keep" | "docs/private" or path.starts_with("keep/") }
+
+fn spelled(files: [(Text, Text)]) -> Text { files.map(file => "{file.0}={file.1}").join(" ") }
+
+test "any run leaves the caller's files and the protected ones, and asks only for what's new" (
+  before: [Sketch],
+  after: [Sketch],
+) {
+  (old_files, listed) = (drawn_files(before), drawn_files(after))
+  wanted = listed.filter(file => not is_protected(file.0))
+  with_server(spelled(old_files), () => {
+    var ann = Caller { tree: spelled(listed) }
+    reply = ann.push()
+    files_now = callers.files_of(folder_now()).sorted()
+    if listed.any(file => file.0 == "docs") and old_files.any(file => file.0 == "docs/private") {
+      expect reply.starts_with("ERR protected ") and files_now == old_files.sorted()
+      return
+    }
+
+    expect files_now == (wanted + old_files.filter(file => is_protected(file.0))).sorted()
+    reusable = old_files.filter(file => not is_protected(file.0)).map(file => file.1)
+    new_contents = Set.of(wanted.map(file => file.1)).difference(Set.of(reusable))
+    expect reply.lines()[0].ends_with(" {new_contents.keys().sum(bytes => bytes.size)}")
+  })
+}

@@ -4,7 +4,7 @@ pub type Reason =
   | bad        // A line is malformed or out of turn.
   | denied     // The token is wrong.
   | busy       // The caller should try again later.
-  | protected  // The listing has a file where a protected path needs a folder.
+  | protected  // The run would have to remove what leads to a protected path.
   | conflict   // The listing says two things about one path.
   | large      // The listing is over the server's limits.
   | damaged    // Pieces keep failing their checksums.

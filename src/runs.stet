@@ -57,6 +57,7 @@ pub fn Run.advance(edit self) -> Outcome {
 fn Run.play_round(edit self) -> Outcome? {
   Mirror { root, protection, .. } = @mirror
   found = survey.scan(root, protection, edit @checksums)
+  targets.refuse_links_above(found.tree, protection)
   wanted = targets.wanted_tree(@listing, protection, found.protected)
   var stock = inbox.keep_held(root, wanted, edit @checksums)
   for path, node in found.tree { stock[path] = node }

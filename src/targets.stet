@@ -32,6 +32,18 @@ pub fn wanted_tree(listing: Tree, protection: Protection, present: [Text]) -> Tr
   wanted
 }
 
+// Links aren't followed, so a protected path that's reached through one would vanish with the link.
+pub fn refuse_links_above(found: Tree, protection: Protection) {
+  for above in protection.tops.flat_map(path => folders_above(path)) {
+    if found.get(above) == :special {
+      fail Refusal {
+        reason: :protected,
+        detail: "{paths.to_wire(above)} is a link above a protected path",
+      }
+    }
+  }
+}
+
 fn folders_above(path: Str) -> List<Text> {
   var folders = List<Text>(), above = paths.parent(path)
   while not above.is_empty() {
