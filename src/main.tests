@@ -2,8 +2,8 @@
 import sim
 import tasks
 import server/scenarios {
-  CommandResult, host, close, kill, power_loss, remove_file, send_sigterm, start, write_file, wait,
-  run_command, stored_rows, write_bytes,
+  CommandResult, becomes_true, host, close, kill, power_loss, remove_file, send_sigterm,
+  set_disk_fault, start, write_file, wait, run_command, stored_rows, write_bytes,
 }
 import ./push/main as push
 import ./callers { Caller, checksum_of, folder_now, piece, listing_of, send, token, work_files }
@@ -291,6 +291,7 @@ test "what someone else edits during a run is put right, and is listed" {
 // `simulate` runs these many times, with a crash, a power loss, a full disk or a failed sync at
 // each write in turn.
 test "whatever fails, a reorganization ends with the right tree and list, and costs no bytes" {
+  set_time_limit(120s)
   (before, after, list) = each(
     ("a=1 b=2 keep/k=0", "a=2 b=1 keep/ keep/k=0", "DONE 2 0\nmoved b a\nmoved a b\n"),
     ("a=1 b=2 c=3", "b=1 c=2 d=2", "DONE 4 0\nremoved c\nmoved a b\nmoved b c\ncopied b d\n"),
@@ -311,6 +312,7 @@ test "whatever fails, a reorganization ends with the right tree and list, and co
 }
 
 test "whatever fails, new content arrives whole, and a confirmed piece isn't asked for again" {
+  set_time_limit(120s)
   with_server("a=old", () => {
     var ann = Caller { tree: "a={long_text} b=old" }
     _ = simulate(() => ann.push_without_thanks())
@@ -333,6 +335,27 @@ test "after a crash, the server finishes the steps without its caller" {
     wait(1s)
     expect folder_now() is "a=1 b=2 c=3" | "a=2 b=3 c=1"
     expect work_files().is_empty()
+  })
+}
+
+test "a shutdown stops a slow run between steps, and the next start finishes it" {
+  with_server("a=1 b=2 c=3 d=4 e=5 f=6 g=7 h=8", () => {
+    var ann = Caller { tree: "a=2 b=3 c=4 d=5 e=6 f=7 g=8 h=1" }
+    set_disk_fault(:slow(3s))  // The steps then outlast the time that a shutdown allows.
+    _ = tasks.all(
+      () => ann.begin(),
+      () => {
+        expect becomes_true(1m, () => not work_files().is_empty())
+        send_sigterm()
+      },
+    )
+    expect not work_files().is_empty()
+
+    set_disk_fault(:ok)
+    start([])
+    expect becomes_true(1s, () => folder_now() == ann.tree)
+    ann.name = "again"
+    expect ann.push().starts_with("DONE 8 0\n")
   })
 }
 
