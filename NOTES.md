@@ -13,3 +13,17 @@
 5. Content that was damaged on the way never gets into the folder.
 6. An interrupted run carries on. I don't send confirmed pieces again, and the list at the end has all of the run's changes.
 7. Nobody without a token changes the folder, and two callers' runs never mix.
+
+## Other rules that a user would notice
+- An empty listing is valid, and empties the folder.
+- A listed path that's protected, or in `.mirror`, is ignored without a word. Protected content is never the source of a copy, so the same content has to be sent if it's wanted elsewhere.
+- The folders above a protected path stay while that path exists. A listing that has a file in place of one is refused, and so is any run while a link is in place of one.
+- Links, pipes and devices aren't mirrored. `push` skips them with a warning, and the server removes its own without following them.
+- A moved file keeps its mode and times. A new, changed or copied file gets the server's defaults.
+- The tree doesn't change until all new content has arrived and all copies are made, so the disk needs room for those beside the old files. While the steps run, a reader can see a mix of the two trees, but never part of a file.
+- A file that a move or a copy overwrites is also listed as removed. Among files with the same content, a move keeps its name if it can.
+- One run goes on at a time. Another caller waits 5 s, and then gets `ERR busy`. A caller who is silent for a minute, or takes half an hour over a listing or a batch, loses their turn.
+- The server remembers one run. A different listing replaces it, along with its list of changes and any fetched or set-aside content that the new listing doesn't want.
+- An interruption loses at most one batch, which is about eight pieces' worth of bytes. Three batches in a row that bring nothing intact end the run.
+- If a crash or a shutdown cuts the steps off, the server finishes them at its next start, without the caller. After `ERR disk`, they wait for that start or for the next run.
+- Each run reads every unprotected file once, and fails if it can't. What others edit during a run is put right too, unless the edit keeps the file's size and time. The next run catches that.
