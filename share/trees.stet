@@ -16,6 +16,8 @@ pub data File { path: Text, content: Content }
 // The paths of `tree` at which `other` has something else, or nothing. They're sorted, so a folder
 // comes before what's in it.
 pub fn differing_paths(tree: Tree, other: Tree) -> List<Text> {
+  claim every path, node in tree { other.get(path) == node or result.has(path) }
+
   var found = List<Text>()
   for path, node in tree {
     if other.get(path) != node { found.push(path) }
@@ -28,6 +30,10 @@ pub fn differing_paths(tree: Tree, other: Tree) -> List<Text> {
 pub fn contents(tree: Tree) -> Set<Content> {
   claim every _, node in tree {
     if node is :file(content) { result.has(content) }
+  }
+
+  claim every content in result {
+    any _, node in tree { node == :file(content) }
   }
 
   var found = Set<Content>()

@@ -15,6 +15,13 @@ pub fn missing_files(found: Tree, wanted: Tree) -> List<File> {
   // **Renames are free.** Content that the server has, under any name, isn't asked for.
   claim every file in result { not holds(found, file.content) }
 
+  // Everything else that's wanted is.
+  claim every _, node in wanted {
+    if node is :file(content) {
+      holds(found, content) or result.any(file => file.content == content)
+    }
+  }
+
   // Only what's wanted is asked for, and no content twice.
   claim every file in result { wanted.get(file.path) == :file(file.content) }
   claim every i in 0..result.size {
@@ -23,7 +30,19 @@ pub fn missing_files(found: Tree, wanted: Tree) -> List<File> {
 
   present = trees.contents(found)
   var missing = List<File>(), asked = Set<Content>()
-  for path in trees.differing_paths(wanted, found) {
+  paths = trees.differing_paths(wanted, found)
+  for at, path in paths {
+    invariant every file in missing { asked.has(file.content) and not present.has(file.content) }
+    invariant every file in missing { wanted.get(file.path) == :file(file.content) }
+    invariant every i in 0..missing.size {
+      every j in 0..i { missing[j].content != missing[i].content }
+    }
+
+    invariant every content in asked { missing.any(file => file.content == content) }
+    invariant every done in paths[..at] {
+      if wanted.get(done) is some(:file(content)) { present.has(content) or asked.has(content) }
+    }
+
     some(:file(content)) = wanted.get(path) else continue
     if not present.has(content) and asked.add(content) { missing.push(File { path, content }) }
   }
