@@ -11,4 +11,8 @@ pub const held = ".mirror/held"
 // Files that are being written. After an interruption, only what the journal vouches for is used.
 pub const incoming = ".mirror/incoming"
 
-pub fn is_own(path: Str) -> Bool { paths.is_within(path, own) }
+pub fn is_own(path: Str) -> Bool {
+  claim result == (path == ".mirror" or path.starts_with(".mirror/"))
+
+  paths.is_within(path, own)
+}

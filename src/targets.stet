@@ -5,23 +5,64 @@ import /share/protection { Protection }
 import /share/trees { Tree }
 import ./refusal { Refusal }
 
-// `present` has the protected paths that exist. The folders above them stay, listed or not.
-pub fn wanted_tree(listing: Tree, protection: Protection, present: [Text]) -> Tree {
-  // All that's listed is wanted, unless it's protected or the server's own.
-  claim if succeeds {
-    every path, node in listing {
-      protection.covers(path) or layout.is_own(path) or result.get(path) == node
+// Whether `tree` has what a mirror of `listing` should, and nothing else. `present` has the
+// protected paths that exist.
+pub spec fn is_mirror(tree: Tree, listing: Tree, protection: Protection, present: [Text]) -> Bool {
+  every path: Text {
+    if listing.has(path) and is_mirrored(path, protection) {
+      tree.get(path) == listing.get(path)
+    } else if leads_to_any(path, present) {
+      tree.get(path) == some(:folder)
+    } else {
+      not tree.has(path)
     }
   }
+}
 
-  // Nothing else is wanted, except for folders.
+spec fn is_mirrored(path: Text, protection: Protection) -> Bool {
+  not protection.covers(path) and not layout.is_own(path)
+}
+
+pub spec fn leads_to_any(folder: Text, others: [Text]) -> Bool {
+  any other in others { leads_to(folder, other) }
+}
+
+// Whether `folder` is one of the folders above `path`.
+spec fn leads_to(folder: [u8], path: [u8]) -> Bool {
+  0 < folder.size < path.size and path[..folder.size] == folder and path[folder.size] == '/'
+}
+
+// `present` has the protected paths that exist. The folders above them stay, listed or not.
+pub fn wanted_tree(listing: Tree, protection: Protection, present: [Text]) -> Tree {
+  // **The tree that a run aims for.**
+  claim if succeeds { is_mirror(result, listing, protection, present) }
+
+  // No listing gets a file into a protected path, or in among the server's own.
   claim if succeeds {
-    every path, node in result { node is :folder or listing.get(path) == node }
+    every path, node in result { node is :folder or is_mirrored(path, protection) }
+  }
+
+  // A listing is refused just when it has something else in place of a folder that has to stay.
+  claim fails == any path, node in listing {
+    node is not :folder and is_mirrored(path, protection) and leads_to_any(path, present)
   }
 
   var wanted = copy listing
   wanted.retain((path, _) => not protection.covers(path) and not layout.is_own(path))
-  for folder in present.flat_map(path => folders_above(path)) {
+  kept = present.flat_map(path => folders_above(path))
+  prove every path: Text { kept.has(path) == leads_to_any(path, present) }
+  for at, folder in kept {
+    invariant every path: Text {
+      if listing.has(path) and is_mirrored(path, protection) {
+        wanted.get(path) == listing.get(path)
+          and (not kept[..at].has(path) or listing.get(path) == some(:folder))
+      } else if kept[..at].has(path) {
+        wanted.get(path) == some(:folder)
+      } else {
+        not wanted.has(path)
+      }
+    }
+
     if wanted.get(folder) is some(node) and node is not :folder {
       fail Refusal { reason: :protected, detail: "{paths.to_wire(folder)} holds a protected path" }
     }
@@ -32,8 +73,14 @@ pub fn wanted_tree(listing: Tree, protection: Protection, present: [Text]) -> Tr
   wanted
 }
 
+pub spec fn has_link_above(found: Tree, protection: Protection) -> Bool {
+  any path, node in found { node is :special and leads_to_any(path, protection.tops) }
+}
+
 // Links aren't followed, so a protected path that's reached through one would vanish with the link.
 pub fn refuse_links_above(found: Tree, protection: Protection) {
+  claim fails == has_link_above(found, protection)
+
   for above in protection.tops.flat_map(path => folders_above(path)) {
     if found.get(above) == :special {
       fail Refusal {
@@ -45,8 +92,15 @@ pub fn refuse_links_above(found: Tree, protection: Protection) {
 }
 
 fn folders_above(path: Str) -> List<Text> {
+  claim every folder: Text { result.has(folder) == leads_to(folder, path) }
+
   var folders = List<Text>(), above = paths.parent(path)
   while not above.is_empty() {
+    invariant above.is_empty() or leads_to(above, path)
+    invariant every folder: Text {
+      folders.has(folder) == (leads_to(folder, path) and folder.size > above.size)
+    }
+
     folders.push(above)
     above = paths.parent(above)
   }
