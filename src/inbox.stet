@@ -14,6 +14,10 @@ fn name_of(content: Content) -> Text { "{codec.hex(content.checksum)}-{content.s
 // Returns the held files that are wanted. It removes the others, which an abandoned run left, so
 // that they can't fill the disk.
 pub fn keep_held(root: io.Folder, wanted: Tree, edit checksums: Checksums) -> Tree {
+  claim if succeeds {
+    every path, node in result { layout.is_own(path) and node is :file(_) }
+  }
+
   useful = trees.contents(wanted)
   var held = Tree()
   for entry in root.list(layout.held) {

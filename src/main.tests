@@ -288,6 +288,29 @@ test "what someone else edits during a run is put right, and is listed" {
   })
 }
 
+test "a run that someone keeps undoing is never reported as done" {
+  with_server("a=1 b=2 c=3 d=4 e=5 f=6", () => {
+    var ann = Caller { tree: "a=1 b=2 c=3 d=4 e=5 f=6 new=7" }
+    var reply = ann.begin()
+
+    // Each edit costs the run a round, and it has four to spare.
+    edited = each("a b c d", "a b c d e", "a b c d e f")
+    for path in edited.words() {
+      write_file("copy/{path}", "edited")
+      reply = ann.answer(reply)
+      expect reply == "NEED 1\n{path} 0 1\n"
+    }
+
+    reply = ann.answer(reply)
+    if edited == "a b c d" {
+      expect reply == "DONE 5 5\nchanged a\nchanged b\nchanged c\nchanged d\nadded new\n"
+      expect folder_now() == ann.tree
+    } else {
+      expect reply == "ERR unstable the folder keeps changing\n"
+    }
+  })
+}
+
 // `simulate` runs these many times, with a crash, a power loss, a full disk or a failed sync at
 // each write in turn.
 test "whatever fails, a reorganization ends with the right tree and list, and costs no bytes" {

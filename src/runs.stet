@@ -29,6 +29,14 @@ pub fn take_turn<E>(timeout: Duration, work: fn() fails E) {
     else fail Refusal { reason: :busy, detail: "another run is going on" }
 }
 
+// Whether the latest scan found a mirror of `listing`, and no plan has been carried out since.
+pub spec fn is_confirmed(listing: Tree, protection: Protection) -> Bool {
+  last survey.scan(_, skipped, _) returned found
+    and skipped == protection
+    and targets.is_mirror(found.tree, listing, protection, found.protected)
+    and after executor.apply returned _ { survey.scan called }
+}
+
 pub type Run {
   mirror: read Mirror,
   listing: Tree,
@@ -55,12 +63,18 @@ pub fn Run.advance(edit self) -> Outcome {
 }
 
 fn Run.play_round(edit self) -> Outcome? {
+  claim if succeeds and result is some(:done(_)) { is_confirmed(@listing, @mirror.protection) }
+
   Mirror { root, protection, .. } = @mirror
   found = survey.scan(root, protection, edit @checksums)
   targets.refuse_links_above(found.tree, protection)
   wanted = targets.wanted_tree(@listing, protection, found.protected)
   var stock = inbox.keep_held(root, wanted, edit @checksums)
+  spec held = stock
   for path, node in found.tree { stock[path] = node }
+  prove every path: Text {
+    stock.get(path) == (found.tree.get(path) else held.get(path))
+  }
 
   if @rounds == 1 { sync_folders(root, found.tree) }
 
@@ -68,6 +82,8 @@ fn Run.play_round(edit self) -> Outcome? {
   needed = inbox.start_downloads(root, missing)
   if not needed.is_empty() { return :needs(needed) }
   if stock == wanted {
+    prove every path: Text { not held.has(path) or found.tree.has(path) }
+    prove every path: Text { found.tree.get(path) == wanted.get(path) }
     journal.mark_finished()
     return :done(@changes)
   }

@@ -28,6 +28,13 @@ pub const options: listener.Options = listener.Options {
 }
 
 pub fn handle_connection(edit connection: Connection, tokens: config.Tokens, mirror: Mirror) {
+  // **Exact match.** The caller is only told DONE once a scan has found the tree that they listed.
+  claim before Connection.send(_, reply) {
+    if reply.starts_with("DONE") {
+      last read_listing returned listing and runs.is_confirmed(listing, mirror.protection)
+    }
+  }
+
   converse(edit connection, tokens, mirror) catch e {
     refusal = match e {
       listener.EndReason(reason) => fail reason
