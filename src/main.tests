@@ -1,9 +1,11 @@
 // These tests run the real main on a simulated network, disk and clock.
+import file_details
+import io
 import sim
 import tasks
 import server/scenarios {
-  CommandResult, becomes_true, host, close, kill, power_loss, remove_file, send_sigterm,
-  set_disk_fault, start, write_file, wait, run_command, stored_rows, write_bytes,
+  CommandResult, becomes_true, host, close, kill, main_host, power_loss, read_file, remove_file,
+  send_sigterm, set_disk_fault, start, write_file, wait, run_command, stored_rows, write_bytes,
 }
 import ./push/main as push
 import ./callers { Caller, checksum_of, folder_now, piece, listing_of, send, token, work_files }
@@ -33,6 +35,14 @@ fn with_server(tree: Str, scene: fn()) {
     files: files.map(file => (file.0[..], file.1.bytes)),
     scene,
   )
+}
+
+fn make_link(path: Path, target: Path) {
+  main_host().run_function(() => file_details.make_symlink(target, path) catch e { panic("{e}") })
+}
+
+fn read_through_links(path: Path) -> Text {
+  main_host().run_function(() => io.read_text(path) catch e { panic("{e}") })
 }
 
 test "files are moved, swapped, copied and removed, and protected ones are left alone" {
@@ -113,6 +123,24 @@ test "a file can't take the place of a folder that holds a protected path" {
   with_server("docs/private=1", () => {
     expect send("ann", "MIRROR {token}\n") == "OK\n"
     expect send("ann", listing_of("docs=2")) == "ERR protected docs holds a protected path\n"
+  })
+}
+
+test "a link above a protected path stops a run, even if it appears halfway" {
+  with_server("a=1", () => {
+    write_file("elsewhere/private", "secret")
+    var ann = Caller { tree: "b=2" }
+    reply = if each(true, false) {
+      make_link("copy/docs", "../elsewhere")
+      ann.begin()
+    } else {
+      need = ann.begin()
+      make_link("copy/docs", "../elsewhere")
+      ann.answer(need)
+    }
+
+    expect reply == "ERR protected docs is a link above a protected path\n"
+    expect read_through_links("copy/docs/private") == "secret" and read_file("copy/a") == "1"
   })
 }
 

@@ -65,6 +65,12 @@ pub fn Run.advance(edit self) -> Outcome {
 fn Run.play_round(edit self) -> Outcome? {
   claim if succeeds and result is some(:done(_)) { is_confirmed(@listing, @mirror.protection) }
 
+  // **Links above protected paths.** No plan is carried out on a tree that has one.
+  claim before executor.apply(_, _, _) {
+    last survey.scan returned found
+      and not targets.has_link_above(found.tree, (old self).mirror.protection)
+  }
+
   Mirror { root, protection, .. } = @mirror
   found = survey.scan(root, protection, edit @checksums)
   targets.refuse_links_above(found.tree, protection)
