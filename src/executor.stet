@@ -1,6 +1,7 @@
 // Carries out a plan. Nothing else changes the mirrored folder outside the server's own files.
 import io
 import tasks
+import /share/layout
 import /share/paths
 import /share/survey { Checksums }
 import ./matching { Route }
@@ -20,6 +21,18 @@ pub fn apply(root: io.Folder, plan: Plan, edit checksums: Checksums) {
 
   claim before io.Folder.rename_new(_, from, to, _, _) {
     not plan.protection.covers(from) and not plan.protection.covers(to)
+  }
+
+  // **No half-made file in the tree.** A copy is written among the server's own files.
+  claim before io.Folder.create_new(_, path, _, _, _) { layout.is_own(path) }
+
+  // **The plan is what runs.** Its steps are performed in order, and none after one has failed.
+  claim before perform(_, step, _) {
+    plan.steps.get(perform.calls.size) == step and perform never failed
+  }
+
+  claim if succeeds {
+    perform.calls.size == plan.steps.size and perform never failed
   }
 
   // It has no other way to a file.
@@ -59,6 +72,18 @@ pub fn apply(root: io.Folder, plan: Plan, edit checksums: Checksums) {
 }
 
 fn perform(root: io.Folder, step: Step, edit checksums: Checksums) {
+  // Only a step that says so overwrites or removes anything.
+  claim before io.Folder.rename(_, from, to, _, _) {
+    step is :replace(route) and from == route.from and to == route.to
+  }
+
+  claim before io.Folder.remove(_, path, _) { step == :remove(path) }
+
+  // **Copies are checked.** A copy fails unless the bytes that it read are the planned content.
+  claim if succeeds and step is :duplicate(route) {
+    last survey.read_through returned content and content == route.content
+  }
+
   match step {
     :duplicate(route) => duplicate(root, route, edit checksums)
     :move(route) => root.rename_new(route.from, route.to, durable: false)

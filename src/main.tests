@@ -316,6 +316,52 @@ test "what someone else edits during a run is put right, and is listed" {
   })
 }
 
+// Begins a run, and calls `meddle` between its first scan and its first step.
+fn begin_with_meddling(caller: Caller, meddle: fn()) -> Text {
+  set_disk_fault(:stalled("copy/.mirror/held"))  // A run looks there just after its scan.
+  (reply, _) = tasks.all(
+    () => caller.begin(),
+    () => {
+      wait(2s)
+      meddle()
+      set_disk_fault(:ok)
+    },
+  )
+  reply
+}
+
+test "a copy whose source is edited after the scan never reaches the folder" {
+  with_server("a=1", () => {
+    var ann = Caller { tree: "a=1 b=1" }
+    edited = each("2", "12", "")
+    expect begin_with_meddling(ann, () => write_file("copy/a", edited))
+      == "ERR disk changed copy/a\n"
+    expect folder_now() == "a={edited}"
+
+    ann.name = "again"
+    expect ann.push().starts_with("DONE 2 1\n")
+    expect folder_now() == ann.tree and work_files().is_empty()
+  })
+}
+
+test "a moved file that's edited after the scan is fetched before the run is done" {
+  with_server("a=1", () => {
+    var ann = Caller { tree: "b=1" }
+    need = begin_with_meddling(ann, () => write_file("copy/a", "2"))
+    expect need == "NEED 1\nb 0 1\n"
+    expect ann.answer(need) == "DONE 1 1\nmoved a b\n"
+    expect folder_now() == ann.tree
+  })
+}
+
+test "a move doesn't overwrite a file that has appeared since the scan" {
+  with_server("a=1", () => {
+    reply = begin_with_meddling(Caller { tree: "b=1" }, () => write_file("copy/b", "2"))
+    expect reply == "ERR disk exists copy/b\n"
+    expect folder_now() == "a=1 b=2"
+  })
+}
+
 test "a run that someone keeps undoing is never reported as done" {
   with_server("a=1 b=2 c=3 d=4 e=5 f=6", () => {
     var ann = Caller { tree: "a=1 b=2 c=3 d=4 e=5 f=6 new=7" }

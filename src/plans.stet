@@ -8,6 +8,7 @@ import ./steps { Step, node_after, survives }
 pub type Plan { pub readonly steps: List<Step>, pub readonly protection: Protection }
   // **Protected paths.** No step of a plan names a protected path.
   claim every step in @steps { step.avoids(@protection) }
+  claim every step in @steps { not step.writes_in_tree() }
 
 // `found` has to hold every content that's wanted, and neither tree may have a protected path.
 pub fn make(found: Tree, wanted: Tree, protection: Protection) -> Plan {
@@ -31,6 +32,7 @@ pub fn make(found: Tree, wanted: Tree, protection: Protection) -> Plan {
 
   proposal = planner.propose(found, wanted)
   if not proposal.all(step => step.avoids(protection)) { panic("a step names a protected path") }
+  if proposal.any(step => step.writes_in_tree()) { panic("a copy is made in the tree") }
   if not rehearse(found, proposal, wanted) { panic("the steps don't lead to the wanted tree") }
 
   prove every count in 0..=proposal.size {

@@ -1,4 +1,5 @@
 // The steps that a plan is made of, and what each one means.
+import /share/layout
 import /share/protection { Protection }
 import /share/trees { Content, Node, Tree }
 import ./matching { Route }
@@ -19,6 +20,11 @@ pub fn Step.avoids(self, protection: Protection) -> Bool {
     :remove(path) | :make_folder(path) => not protection.covers(path)
     :sync => true
   }
+}
+
+// Whether the step would show a file in the tree before it's whole and checked.
+pub fn Step.writes_in_tree(self) -> Bool {
+  self is :duplicate(route) and not layout.is_own(route.to)
 }
 
 // What a disk has at `path` after the first `count` steps, if it starts with `found`.
