@@ -1,12 +1,16 @@
 // The paths that the operator has put out of every caller's reach.
+import ./layout
 import ./paths
 
-pub data Protection { tops: List<Text> = [] }
+pub data Protection { tops: List<Text> = [] } where not tops.any(top => layout.is_own(top))
 
 pub fn Protection.covers(self, path: Str) -> Bool {
   claim result == any top in @tops {
     path.bytes == top.bytes or path.bytes.starts_with(top.bytes + ['/'])
   }
+
+  // So the server is free to use its own files.
+  claim if layout.is_own(path) { not result }
 
   @tops.any(top => paths.is_within(path, top))
 }

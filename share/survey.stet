@@ -65,6 +65,8 @@ pub fn Checksums.remember(edit self, file: io.File, content: Content) {
 
 // Passes the file to `use` in chunks, and returns what it held.
 pub fn read_through(file: io.File, use: fn([u8]) fails io.Error) -> Content {
+  claim never uses files except [io.File.read_with, io.File.fail_if_changed, use]
+
   var hash = Sha256.new(), size: Size = 0
   file.fail_if_changed(() => file.read_with(chunk => {
     if not tasks.yield_now() { fail file.error(:canceled) }

@@ -10,6 +10,7 @@ import server/saved_state
 import /share/layout
 import /share/paths
 import /share/protection { Protection }
+import /share/survey
 import /share/wire { PieceSize }
 import ./journal { database }
 import ./runs { Mirror }
@@ -32,6 +33,25 @@ fn can_protect(path: Str) -> Bool {
 }
 
 fn main() {
+  // The server is given every path that the operator protects.
+  claim before serve(_, _, mirror) {
+    any cli.read<Options>(_, _, _, _, _) returned options {
+      every path in options.protect { mirror.protection.covers(path.trim_suffix("/")) }
+    }
+  }
+
+  // **One folder.** Apart from the journal, files are only reached through the folder that's opened
+  // here, and an io.Folder refuses a path or a link that leads out of it.
+  claim io.Folder.open_or_create.calls.size <= 1
+  claim never uses files except [
+    io.Folder.open_or_create,
+    make_own_folders,
+    saved_state.Database.open_in,
+    saved_state.Database.attend,
+    saved_state.Store,
+    serve,
+  ]
+
   options = cli.read<Options>("mirror")
   tokens = config.tokens_from_env("TOKENS")
   folder = options.folder.path()
@@ -41,8 +61,7 @@ fn main() {
     piece_size: options.piece_size,
   }
 
-  mirror.root.make_folders(layout.own, mode: 0o700)
-  for path in [layout.held, layout.incoming] { mirror.root.make_folders(path) }
+  make_own_folders(mirror.root)
 
   // A listing is saved in one change, and its own quota bounds that.
   store_options = saved_state.Options { max_change_bytes: system.no_limit }
@@ -51,7 +70,50 @@ fn main() {
   }
 }
 
+fn make_own_folders(root: io.Folder) {
+  claim before io.Folder.make_folders(_, path, _, _) { layout.is_own(path) }
+  claim never uses files except [io.Folder.make_folders]
+
+  root.make_folders(layout.own, mode: 0o700)
+  for path in [layout.held, layout.incoming] { root.make_folders(path) }
+}
+
 fn serve(address: net.Address, tokens: config.Tokens, mirror: Mirror) {
+  // **Protected paths.** No call that opens, creates, moves or removes names one.
+  claim before io.Folder.open(_, path) { not mirror.protection.covers(path) }
+  claim before io.Folder.open_to_write(_, path, _, _, _) { layout.is_own(path) }
+  claim before io.Folder.create_new(_, path, _, _, _) { layout.is_own(path) }
+  claim before io.Folder.make_folders(_, path, _, _) { not mirror.protection.covers(path) }
+  claim before io.Folder.remove(_, path, _) { not mirror.protection.covers(path) }
+  claim before io.Folder.rename(_, from, to, _, _) {
+    not mirror.protection.covers(from) and not mirror.protection.covers(to)
+  }
+
+  claim before io.Folder.rename_new(_, from, to, _, _) {
+    not mirror.protection.covers(from) and not mirror.protection.covers(to)
+  }
+
+  // It has no other way to a file. Walking and listing only read names.
+  claim never uses files except [
+    io.Folder.open,
+    io.Folder.open_to_write,
+    io.Folder.create_new,
+    io.Folder.make_folders,
+    io.Folder.remove,
+    io.Folder.rename,
+    io.Folder.rename_new,
+    io.Folder.walk,
+    io.Folder.list,
+    io.Folder.sync_all,
+    io.File.add,
+    io.File.write_at,
+    io.File.resize,
+    io.File.close,
+    io.File.stat,
+    survey.read_through,
+    saved_state.Store,
+  ]
+
   has_listened = listener.serve(
     address.host,
     address.port,

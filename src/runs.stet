@@ -13,7 +13,7 @@ import ./downloads { Download }
 import ./executor
 import ./inbox
 import ./journal
-import ./plans
+import ./plans { Plan }
 import ./refusal { Refusal, stopping }
 import ./targets
 
@@ -54,6 +54,11 @@ pub fn Run.new(mirror: Mirror, take listing: Tree) -> Run {
 
 // Goes on until the run needs content from the caller, or a scan finds the wanted tree.
 pub fn Run.advance(edit self) -> Outcome {
+  // The proof of the same rule for the whole server, in main.stet, needs it repeated here.
+  claim before io.Folder.make_folders(_, path, _, _) {
+    not (old self).mirror.protection.covers(path)
+  }
+
   while @rounds < max_rounds {
     @rounds += 1
     if @play_round() is some(outcome) { return outcome }
@@ -94,12 +99,19 @@ fn Run.play_round(edit self) -> Outcome? {
     return :done(@changes)
   }
 
-  plan = cores.compute(() => plans.make(stock, wanted, protection)) else fail stopping()
+  plan = make_plan(stock, wanted, protection)
   @changes = cores.compute(() => changes.updated(@changes, copy found.tree, copy wanted))
     else fail stopping()
   journal.record(@listing, @changes)
   executor.apply(root, plan, edit @checksums)
   none
+}
+
+// This is a function of its own to keep a plan's other claims out of a round's proofs.
+fn make_plan(stock: Tree, wanted: Tree, protection: Protection) -> Plan {
+  claim if succeeds { identical(result.protection, protection) }
+
+  cores.compute(() => plans.make(stock, wanted, protection)) else fail stopping()
 }
 
 // The last steps of a run that was killed can be visible without being on the disk yet.

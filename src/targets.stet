@@ -8,6 +8,7 @@ import ./refusal { Refusal }
 // Whether `tree` has what a mirror of `listing` should, and nothing else. `present` has the
 // protected paths that exist.
 pub spec fn is_mirror(tree: Tree, listing: Tree, protection: Protection, present: [Text]) -> Bool {
+  opaque
   every path: Text {
     if listing.has(path) and is_mirrored(path, protection) {
       tree.get(path) == listing.get(path)
