@@ -15,6 +15,7 @@ import /share/wire { PieceSize }
 import ./journal { database }
 import ./runs { Mirror }
 import ./talk
+import ./transfer
 
 // Makes a folder match the one that a caller lists. TOKENS holds the callers' name:token pairs.
 data Options is cli.Cli {
@@ -31,6 +32,11 @@ type ProtectedPath = Text
 fn can_protect(path: Str) -> Bool {
   paths.is_valid(system.raw_name_bytes(path)) and not layout.is_own(path)
 }
+
+// **Taking turns.** A run only goes on during a turn.
+claim before runs.Run.advance(_) inside runs.take_turn { true }
+claim before transfer.fetch(_, _, _, _) inside runs.take_turn { true }
+claim before saved_state.Database.change inside runs.take_turn { true }
 
 fn main() {
   // The server is given every path that the operator protects.
@@ -113,6 +119,9 @@ fn serve(address: net.Address, tokens: config.Tokens, mirror: Mirror) {
     survey.read_through,
     saved_state.Store,
   ]
+
+  // Only a caller's conversation, or the end of a run that the journal has, gets that far.
+  claim never uses files except [talk.handle_connection, runs.finish_interrupted]
 
   has_listened = listener.serve(
     address.host,

@@ -4,8 +4,9 @@ import io
 import sim
 import tasks
 import server/scenarios {
-  CommandResult, becomes_true, host, close, kill, main_host, power_loss, read_file, remove_file,
-  send_sigterm, set_disk_fault, start, write_file, wait, run_command, stored_rows, write_bytes,
+  CommandResult, becomes_true, checkpoint, count_writes_containing, host, close, kill, main_host,
+  power_loss, read_file, remove_file, send_sigterm, set_disk_fault, start, write_file, wait,
+  run_command, stored_rows, write_bytes,
 }
 import ./push/main as push
 import ./callers { Caller, checksum_of, folder_now, piece, listing_of, send, token, work_files }
@@ -119,6 +120,15 @@ test "a protected file's content can't be had by listing its checksum" {
   })
 }
 
+test "no reply depends on what's in a protected folder" {
+  hidden = each("keep/secret=pw", "keep/secret=no", "keep/secret=longer", "keep/a=pw keep/b/c=1")
+  with_server("a=1 {hidden}", () => {
+    var ann = Caller { tree: "b=1 guess=pw keep/secret=pw" }
+    expect ann.push() == "DONE 2 2\nmoved a b\nadded guess\n"
+    expect ann.asked == ["guess 0 2"]
+  })
+}
+
 test "a file can't take the place of a folder that holds a protected path" {
   with_server("docs/private=1", () => {
     expect send("ann", "MIRROR {token}\n") == "OK\n"
@@ -162,6 +172,31 @@ test "a caller without the token gets no further" {
   })
 }
 
+test "a near miss at the token changes nothing, and learns nothing about the folder or its run" {
+  tree = each("", "a=1")
+  with_server(tree, () => {
+    if each(true, false) { expect Caller { tree: "b=2" }.begin() == "NEED 1\nb 0 1\n" }
+    for guess in ["", "ann", "ann:{token}", token[..15], "{token}0", token.upper_ascii()] {
+      expect send("guesser", "MIRROR {guess}\nEND\n") == "ERR denied wrong token\n"
+      close("guesser")
+    }
+
+    expect folder_now() == tree
+  })
+}
+
+test "a token is never logged or saved" {
+  with_server("", () => {
+    since = checkpoint()
+    expect send("typo", "MIRROR {token} \n") == "ERR bad expected MIRROR token\n"
+    expect send("guesser", "MIRROR {token}0\n") == "ERR denied wrong token\n"
+    var ann = Caller { tree: "landmark=1" }
+    expect ann.push() == "DONE 1 1\nadded landmark\n"
+    expect count_writes_containing("landmark") > 0
+    expect count_writes_containing(token) == 0 and since.places_reached(token).is_empty()
+  })
+}
+
 test "a path that leads out of the folder is refused" {
   with_server("", () => {
     expect send("ann", "MIRROR {token}\n") == "OK\n"
@@ -201,6 +236,17 @@ test "callers who come at once take turns" {
     ]
     expect replies == if folder_now() == trees[0] { second_then_first } else { first_then_second }
     expect trees.has(folder_now())
+  })
+}
+
+test "a caller isn't given the changes of someone else's unthanked run" {
+  with_server("a=1", () => {
+    var ann = Caller { tree: "b=1" }
+    expect ann.push_without_thanks() == "DONE 1 0\nmoved a b\n"
+    close("ann")
+
+    var bo = Caller { name: "bo", tree: "c=1" }
+    expect bo.push() == "DONE 1 0\nmoved b c\n"
   })
 }
 

@@ -2,6 +2,7 @@
 import cores
 import io
 import server/listener
+import server/saved_state
 import server/slots
 import /share/layout
 import /share/protection { Protection }
@@ -123,6 +124,12 @@ fn sync_folders(root: io.Folder, tree: Tree) {
 // Finishes the steps that a crash or a shutdown cut off, so that the folder isn't left half
 // reorganized until the caller comes back.
 pub fn finish_interrupted(mirror: Mirror) {
+  // There's no caller here, so the only listing that it may act on is the journal's.
+  claim never uses files except [Run.advance, saved_state.Store]
+  claim before Run.advance(run) {
+    last journal.unfinished_listing returned some(listing) and identical(run.listing, listing)
+  }
+
   take_turn(forever, () => {
     var run = Run(mirror, journal.unfinished_listing() else return)
     match run.advance() {

@@ -7,6 +7,7 @@ import tasks
 import server/auth_throttle
 import server/config
 import server/listener { Connection }
+import server/saved_state
 import /share/paths
 import /share/trees { Tree }
 import /share/wire { Request }
@@ -33,6 +34,14 @@ pub fn handle_connection(edit connection: Connection, tokens: config.Tokens, mir
     if reply.starts_with("DONE") {
       last read_listing returned listing and runs.is_confirmed(listing, mirror.protection)
     }
+  }
+
+  // **Tokens.** No file is touched, and nor is the journal, until this caller's token has passed.
+  claim never uses files except [serve_run]
+  claim never uses saved_state.Store except [serve_run]
+  claim before serve_run(_, _) {
+    last auth_throttle.verify_token_text(_, _, known) returned :valid(_)
+      and identical(known, tokens)
   }
 
   converse(edit connection, tokens, mirror) catch e {
