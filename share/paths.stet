@@ -5,9 +5,19 @@ import system
 const max_name_size = 255  // The most that the usual file systems allow.
 pub const max_path_size = 4096
 
+// Whether each name in the path, as the disk is given it, leads one level down. A zero byte would
+// cut a name short.
+pub spec fn stays_inside(path: Str) -> Bool {
+  every name in system.raw_name_bytes(path).parts('/') {
+    name != "" and name != "." and name != ".." and not name.has(0)
+  }
+}
+
 // Reads a path from a line of the protocol. Returns none for one that could lead out of the folder,
 // or that a disk couldn't hold.
 pub fn from_wire(word: [u8]) -> Text? {
+  claim if result is some(path) { stays_inside(path) }
+
   bytes = try word.percent_decode()
   if is_valid(bytes) { system.decode_file_name(bytes) } else { none }
 }

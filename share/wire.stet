@@ -16,6 +16,8 @@ pub type Request =
   | thanks
 
 pub fn parse_request(line: [u8]) -> Request? {
+  claim if result is some(:file(path, _) | :folder(path)) { paths.stays_inside(path) }
+
   match (try line.utf8()).split(' ').list() {
     ["MIRROR", token] => :hello(token)
     ["FILE", path, size, checksum] => :file(try paths.from_wire(path), Content {

@@ -12,8 +12,21 @@ pub fn Listing.new(quota: Quota = Quota {}) -> Listing { Listing { quota } }
 
 // Adds a path and the folders above it. A repeat is harmless, unless it says something else.
 pub fn Listing.add(edit self, path: Str, node: Node) {
+  claim if succeeds { @tree.get(path) == node }
+
+  // What was listed earlier stays as it is, and only the folders above the path are added with it.
+  claim every other: Text {
+    if (old @tree).has(other) { @tree.get(other) == (old @tree).get(other) }
+  }
+
+  claim every other, added in @tree {
+    (old @tree).has(other) or other == path or (added is :folder and paths.is_within(path, other))
+  }
+
   var place = path, is_new = @add_one(path, node)
   while is_new and place.has('/') {
+    invariant paths.is_within(path, place)
+
     place = paths.parent(place)
     is_new = @add_one(place, :folder)
   }

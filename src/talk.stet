@@ -105,6 +105,26 @@ fn sign_in(edit connection: Connection, tokens: config.Tokens) {
 }
 
 fn read_listing(edit connection: Connection) -> Tree {
+  // **Paths stay inside.** No path that could lead out of the folder is added to a listing.
+  claim before Listing.add(_, path, _) { paths.stays_inside(path) }
+
+  // Each file and folder that the caller named is in the listing, and no other file is.
+  claim if succeeds {
+    every read_request(_) returned request {
+      match request {
+        some(:file(path, content)) => result.get(path) == :file(content)
+        some(:folder(path)) => result.get(path) == :folder
+        else => true
+      }
+    }
+  }
+
+  claim if succeeds {
+    every path, node in result {
+      if node is :file(content) { read_request returned some(:file(path, content)) }
+    }
+  }
+
   var listing = Listing(), line_number = 0
   loop {
     line_number += 1
