@@ -6,7 +6,7 @@ import /share/wire { Piece, PieceSize }
 const pieces_per_batch = 8  // counted by their bytes, so small files share one
 const max_files_per_batch = 1000
 
-spec fn holds(tree: Tree, content: Content) -> Bool {
+pub spec fn holds(tree: Tree, content: Content) -> Bool {
   any _, node in tree { node == :file(content) }
 }
 
@@ -58,8 +58,20 @@ pub fn Download.is_complete(self) -> Bool { @received == @file.content.size }
 // A download's share of a batch. An empty file has no pieces.
 pub data Turn { download: Download, pieces: List<Piece> }
 
+// Whether a turn only asks for bytes of its own file that haven't been received.
+pub spec fn asks_for_the_rest(turn: Turn) -> Bool {
+  every piece in turn.pieces {
+    piece.path == turn.download.file.path
+      and turn.download.received <= piece.offset
+      and piece.offset + piece.size <= turn.download.file.content.size
+  }
+}
+
 // Takes downloads from the front of the queue until a batch is full.
 pub fn next_batch(edit queue: Deque<Download>, piece_size: PieceSize) -> List<Turn> {
+  claim result.map(turn => turn.download) + queue.items() == (old queue).items()
+  claim every turn in result { asks_for_the_rest(turn) }
+
   var batch = List<Turn>(), room = pieces_per_batch * piece_size
   while room > 0 and batch.size < max_files_per_batch {
     download = queue.pop_front() else break

@@ -18,6 +18,13 @@ pub fn keep_held(root: io.Folder, wanted: Tree, edit checksums: Checksums) -> Tr
     every path, node in result { layout.is_own(path) and node is :file(_) }
   }
 
+  // **Held content is kept.** A file is only removed once it's known to have no wanted content.
+  claim before io.Folder.remove(_, path, _) {
+    last Checksums.content_of(_, _, examined, _) returned content
+      and examined == path
+      and not downloads.holds(wanted, content)
+  }
+
   useful = trees.contents(wanted)
   var held = Tree()
   for entry in root.list(layout.held) {
@@ -36,6 +43,8 @@ pub fn keep_held(root: io.Folder, wanted: Tree, edit checksums: Checksums) -> Tr
 // Returns a download for each missing file, which starts where the journal says that it left off.
 // Whatever else earlier runs were writing is removed.
 pub fn start_downloads(root: io.Folder, missing: [File]) -> List<Download> {
+  claim if succeeds { result.map(download => download.file) == missing }
+
   recorded = journal.progress()
   sizes = Map.of(root.list(layout.incoming), entry => (entry.name, entry.stat.size))
   var started = List<Download>(), resumed = Map<Text, Size>()

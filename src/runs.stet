@@ -71,6 +71,12 @@ pub fn Run.advance(edit self) -> Outcome {
 fn Run.play_round(edit self) -> Outcome? {
   claim if succeeds and result is some(:done(_)) { is_confirmed(@listing, @mirror.protection) }
 
+  // **Renames are free.** Content is only needed if the latest scan didn't find it under any name.
+  claim if succeeds and result is some(:needs(needed)) {
+    last survey.scan returned found
+      and every download in needed { not downloads.holds(found.tree, download.file.content) }
+  }
+
   // **Links above protected paths.** No plan is carried out on a tree that has one.
   claim before executor.apply(_, _, _) {
     last survey.scan returned found
@@ -90,8 +96,11 @@ fn Run.play_round(edit self) -> Outcome? {
 
   if @rounds == 1 { sync_folders(root, found.tree) }
 
-  missing = cores.compute(() => downloads.missing_files(stock, wanted)) else fail stopping()
-  needed = inbox.start_downloads(root, missing)
+  needed = start_missing(root, stock, wanted)
+  prove every download in needed { not downloads.holds(found.tree, download.file.content) } by {
+    prove every path, node in found.tree { stock.get(path) == node }
+  }
+
   if not needed.is_empty() { return :needs(needed) }
   if stock == wanted {
     prove every path: Text { not held.has(path) or found.tree.has(path) }
@@ -106,6 +115,15 @@ fn Run.play_round(edit self) -> Outcome? {
   journal.record(@listing, @changes)
   executor.apply(root, plan, edit @checksums)
   none
+}
+
+fn start_missing(root: io.Folder, stock: Tree, wanted: Tree) -> List<Download> {
+  claim if succeeds {
+    every download in result { not downloads.holds(stock, download.file.content) }
+  }
+
+  missing = cores.compute(() => downloads.missing_files(stock, wanted)) else fail stopping()
+  inbox.start_downloads(root, missing)
 }
 
 // This is a function of its own to keep a plan's other claims out of a round's proofs.
