@@ -37,3 +37,23 @@ test "a second scan reads only the files that have changed" {
   expect scan(root, Protection {}, edit checksums).tree
     == Map.of_pairs([("moved", file_of("1")), ("b", file_of("22"))])
 }
+
+test "a second scan sees an edit that keeps the size, however soon it comes" {
+  Fs.files["top/a"] = copy "1".bytes
+  root = io.Folder.open_to_edit("top")
+  var checksums = Checksums()
+  _ = scan(root, Protection {}, edit checksums)
+
+  Fs.time += 1
+  root.open_to_write("a").write_at(0, "2")
+  expect scan(root, Protection {}, edit checksums).tree == Map.of_pairs([("a", file_of("2"))])
+}
+
+test "a file that's edited while it's read has no checksum" {
+  Fs.files["top/a"] = copy "1".bytes
+  root = io.Folder.open_to_edit("top")
+  expect read_through(root.open("a"), _ => root.open_to_write("a").add("2")) fails io.Error {
+    reason: :changed,
+    ..,
+  }
+}

@@ -103,6 +103,21 @@ test "a damaged piece is asked for again, but not forever" {
   })
 }
 
+test "an intact piece doesn't take the place of a damaged one, and progress earns more tries" {
+  with_server("", () => {
+    damaged = piece("ok").replace("\nok", "\nxx")
+    expect Caller { tree: "a=abcd" }.begin() == "NEED 2\na 0 2\na 2 2\n"
+    for _ in 0..2 {
+      expect send("ann", damaged + piece("cd")) == "NEED 2\na 0 2\na 2 2\n"
+    }
+
+    expect send("ann", piece("ab") + damaged) == "NEED 1\na 2 2\n"
+    for _ in 0..2 { expect send("ann", damaged) == "NEED 1\na 2 2\n" }
+    expect send("ann", piece("cd")) == "DONE 1 18\nadded a\n"
+    expect folder_now() == "a=abcd"
+  })
+}
+
 test "a file that isn't what was listed never reaches the folder" {
   with_server("a=old", () => {
     expect Caller { tree: "a=ab b=cd" }.begin() == "NEED 2\na 0 2\nb 0 2\n"
@@ -239,6 +254,13 @@ test "callers who come at once take turns" {
   })
 }
 
+test "a second server can't share the folder" {
+  with_server("", () => {
+    second = run_command("TOKENS=bo:{token} --listen 127.0.0.1:8091 --folder copy")
+    expect second.exit_code == 3 and second.stderr.contains("another process is using the journal")
+  })
+}
+
 test "a caller isn't given the changes of someone else's unthanked run" {
   with_server("a=1", () => {
     var ann = Caller { tree: "b=1" }
@@ -302,6 +324,19 @@ test "a partial file that's lost or spoiled on the server is fetched afresh" {
   })
 }
 
+test "a partial file is cut back to what the journal confirms, or restarted if it's shorter" {
+  with_server("", () => {
+    send_part_of_long_file()
+    close("ann")
+    (left, bytes) = each(("0123456789abcdef and then junk", 3), ("0123456789abcde", 19))
+    write_file("copy/.mirror/incoming/{checksum_of(long_text)}-19", left)
+
+    var again = Caller { name: "again", tree: "a={long_text}" }
+    expect again.push() == "DONE 1 {bytes}\nadded a\n"
+    expect folder_now() == again.tree
+  })
+}
+
 test "a different listing clears away what an abandoned run had fetched" {
   with_server("", () => {
     var ann = Caller { tree: "a=1 b={long_text}" }
@@ -325,6 +360,28 @@ test "the list of changes is kept until the caller has thanked the server for it
     expect ann.push() == "DONE 1 0\nmoved a b\n"
     ann.name = "third"
     expect ann.push() == "DONE 0 0\n"
+  })
+}
+
+test "nothing but THANKS makes the server forget the list" {
+  with_server("a=1", () => {
+    var ann = Caller { tree: "b=1" }
+    expect ann.push_without_thanks() == "DONE 1 0\nmoved a b\n"
+    expect send("ann", each("END\n", "THANK\n")) == "ERR bad expected THANKS\n"
+
+    ann.name = "again"
+    expect ann.push() == "DONE 1 0\nmoved a b\n"
+  })
+}
+
+test "a run of just one kind of step outlasts a power failure" {
+  after = each("d/ d/a=1 d/empty/", "d/", "d/ d/b=1", "a=1 d/", "d/ d/a=2", "b=1 d/ d/a=1")
+  with_server("d/a=1", () => {
+    var ann = Caller { tree: after }
+    expect ann.push().starts_with("DONE 1 ")
+    power_loss()
+    start([])
+    expect folder_now() == after
   })
 }
 

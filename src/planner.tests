@@ -1,4 +1,5 @@
 import /share/trees { Node }
+import ./changes
 import ./samples { Sketch, drawn_listing, drawn_tree, tree_of, with_new_content_held }
 
 fn describe(step: Step) -> Text {
@@ -90,4 +91,53 @@ test "any tree can be reached, and no wanted content is lost on the way" (
   }
 
   expect disk.tree == wanted
+}
+
+// A restart clears out the incoming files, so a content that's only there is lost.
+fn keeps_wanted_content(tree: Tree, wanted: Tree) -> Bool {
+  wanted.values().all(node => {
+    node is :folder
+      or tree.any((path, kept) => kept == node and paths.parent(path) != layout.incoming)
+  })
+}
+
+// A power failure can keep a step without the one before it, so nothing is refused here.
+fn force(edit tree: Tree, step: Step) {
+  match step {
+    :duplicate(route) => tree[route.to] = :file(route.content)
+    :move(route) | :replace(route) => {
+      tree.swap_remove(route.from)
+      tree[route.to] = :file(route.content)
+    }
+    :remove(path) => tree.swap_remove(path)
+    :make_folder(path) => tree[path] = :folder
+    :sync => {}
+  }
+}
+
+test "whichever unsynced steps a power failure keeps, a new plan needs no content and no new list" (
+  before: [Sketch],
+  after: [Sketch],
+  is_kept: [Bool; 8],
+) {
+  (old_tree, wanted) = (drawn_tree(before), drawn_listing(after))
+  found = with_new_content_held(old_tree, wanted)
+  list = changes.between(old_tree, wanted)
+  var latest = copy found, surviving = copy found
+  for i, step in propose(found, wanted) {
+    force(edit latest, step)
+    if step is :sync {
+      surviving = copy latest
+    } else if is_kept[i % 8] {
+      force(edit surviving, step)
+    }
+
+    expect keeps_wanted_content(surviving, wanted)
+
+    var scanned = copy surviving
+    scanned.retain((path, _) => not layout.is_own(path))
+    expect changes.updated(list, scanned, wanted) == list
+  }
+
+  expect surviving == wanted
 }
