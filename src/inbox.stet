@@ -81,13 +81,24 @@ pub fn append(root: io.Folder, edit download: Download, bytes: [u8]) {
 // Makes a batch safe from a power failure. Each complete file is checked against the listing, and
 // then held. If one fails that check, the others are still kept.
 pub fn confirm(root: io.Folder, batch: [Download], edit checksums: Checksums) {
+  // **New files are checked.** A file is only held once it has been read back, and found to have
+  // the content that it's named for.
+  claim before io.Folder.rename(_, from, to, _, _) {
+    any read_back(_, path, _) returned content {
+      path == from and to == "{layout.held}/{name_of(content)}"
+    }
+  }
+
   var verified = List<Text>(), mismatch: Text? = none
   for download in batch.filter(download => download.is_complete()) {
-    name = name_of(download.file.content)
+    invariant every checked in verified {
+      any read_back(_, path, _) returned content {
+        path == "{layout.incoming}/{checked}" and checked == name_of(content)
+      }
+    }
 
-    // This also creates an empty file, which has had no piece.
-    file = root.open_to_write("{layout.incoming}/{name}", durable: false)
-    if checksums.measure(file) == download.file.content {
+    name = name_of(download.file.content)
+    if read_back(root, "{layout.incoming}/{name}", edit checksums) == download.file.content {
       verified.push(name)
     } else {
       root.remove("{layout.incoming}/{name}", durable: false)
@@ -108,6 +119,15 @@ pub fn confirm(root: io.Folder, batch: [Download], edit checksums: Checksums) {
   if mismatch is some(path) {
     fail Refusal { reason: :mismatch, detail: "{paths.to_wire(path)} isn't what was listed" }
   }
+}
+
+// This also creates an empty file, which has had no piece.
+fn read_back(root: io.Folder, path: Str, edit checksums: Checksums) -> Content {
+  claim if succeeds {
+    last survey.read_through returned content and content == result
+  }
+
+  checksums.measure(root.open_to_write(path, durable: false))
 }
 
 fn record_progress(batch: [Download]) {
