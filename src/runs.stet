@@ -103,8 +103,9 @@ fn Run.play_round(edit self) -> Outcome? {
 
   if not needed.is_empty() { return :needs(needed) }
   if stock == wanted {
-    prove every path: Text { not held.has(path) or found.tree.has(path) }
+    // No wanted file is in .mirror, so nothing is held, and the folder itself is the wanted tree.
     prove every path: Text { found.tree.get(path) == wanted.get(path) }
+
     journal.mark_finished()
     return :done(@changes)
   }

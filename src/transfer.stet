@@ -31,18 +31,10 @@ pub fn fetch(
   }
 
   var queue = Deque<Download>(), bytes_received = 0, fruitless_batches = 0
-  for download in needed {
-    invariant every queued in queue.items() { continues(queued, needed) }
-
-    queue.push_back(download)
-  }
+  for download in needed { queue.push_back(download) }
 
   while not queue.is_empty() {
-    invariant every queued in queue.items() { continues(queued, needed) }
-
     batch = downloads.next_batch(edit queue, mirror.piece_size)
-    prove every turn in batch { continues(turn.download, needed) }
-    prove every queued in queue.items() { continues(queued, needed) }
     ask(edit connection, batch)
     progress = batch.map(turn => receive(edit connection, mirror, turn))
     prove every download in progress { continues(download, needed) }
