@@ -14,6 +14,26 @@ pub data Survey {
 
 // Doesn't follow links, open anything that's protected, or look at the server's own files.
 pub fn scan(root: io.Folder, protection: Protection, edit checksums: Checksums) -> Survey {
+  // Nothing that the walk meets is left out, apart from the server's own files.
+  claim if succeeds {
+    last io.Folder.walk returned entries and every entry in entries {
+      if protection.covers(entry.name) {
+        result.protected.has(entry.name)
+      } else {
+        layout.is_own(entry.name) or result.tree.has(entry.name)
+      }
+    }
+  }
+
+  // Each path is on the right side of the protection.
+  claim if succeeds {
+    every path, _ in result.tree { not protection.covers(path) and not layout.is_own(path) }
+  }
+
+  claim if succeeds {
+    every path in result.protected { protection.covers(path) }
+  }
+
   var survey = Survey {}
   for entry in root.walk(enter: path => not layout.is_own(path) and not protection.covers(path)) {
     if layout.is_own(entry.name) { continue }

@@ -83,6 +83,11 @@ fn Run.play_round(edit self) -> Outcome? {
       and not targets.has_link_above(found.tree, (old self).mirror.protection)
   }
 
+  // **The journal comes first.** It has the listing before any step is taken.
+  claim before executor.apply(_, _, _) {
+    last journal.record(listing, _) returned _ and identical(listing, (old self).listing)
+  }
+
   Mirror { root, protection, .. } = @mirror
   found = survey.scan(root, protection, edit @checksums)
   targets.refuse_links_above(found.tree, protection)
