@@ -27,3 +27,5 @@
 - An interruption loses at most one batch, which is about eight pieces' worth of bytes. Three batches in a row that bring nothing intact end the run.
 - If a crash or a shutdown cuts the steps off, the server finishes them at its next start, without the caller. After `ERR disk`, they wait for that start or for the next run.
 - Each run reads every unprotected file once, and fails if it can't. What others edit during a run is put right too, unless the edit keeps the file's size and time. The next run catches that.
+- An edit that comes between a scan and a step can end the run with `ERR disk`, as when a copy's source has changed or a move's destination is taken. A run that's undone five times ends with `ERR unstable`. Either way, the caller can just try again.
+- A second server on the same folder refuses to start.
