@@ -12,6 +12,8 @@ import /share/paths
 import /share/protection { Protection }
 import /share/survey
 import /share/wire { PieceSize }
+import ./executor
+import ./inbox
 import ./journal { database }
 import ./runs { Mirror }
 import ./talk
@@ -37,6 +39,10 @@ fn can_protect(path: Str) -> Bool {
 claim before runs.Run.advance(_) inside runs.take_turn { true }
 claim before transfer.fetch(_, _, _, _) inside runs.take_turn { true }
 claim before saved_state.Database.change inside runs.take_turn { true }
+
+// Each of these has one caller, whose claims say what has to be checked first.
+claim never uses executor.apply except [runs.Run.play_round]
+claim never uses inbox.append except [transfer.receive]
 
 fn main() {
   // The server is given every path that the operator protects.

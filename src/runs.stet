@@ -83,6 +83,12 @@ fn Run.play_round(edit self) -> Outcome? {
       and not targets.has_link_above(found.tree, (old self).mirror.protection)
   }
 
+  // No steps are taken until a plan has been rehearsed, and that's for the wanted tree.
+  claim before executor.apply(_, _, _) { plans.make returned _ }
+  claim before plans.make(_, goal, _) {
+    any targets.wanted_tree returned tree { identical(goal, tree) }
+  }
+
   // **The journal comes first.** It has the listing before any step is taken.
   claim before executor.apply(_, _, _) {
     last journal.record(listing, _) returned _ and identical(listing, (old self).listing)
