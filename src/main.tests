@@ -465,6 +465,24 @@ test "a move doesn't overwrite a file that has appeared since the scan" {
   })
 }
 
+test "a protected file stays if its folder takes a moving file's place after the scan" {
+  with_server("docs=1", () => {
+    var ann = Caller { tree: "notes=1" }
+    var reply = begin_with_meddling(ann, () => {
+      remove_file("copy/docs")
+      write_file("copy/docs/private", "secret")
+    })
+
+    while reply.starts_with("NEED ") { reply = ann.answer(reply) }
+    expect folder_now() == "docs/ docs/private=secret"
+    expect reply == "ERR disk is_folder copy/docs\n"
+
+    ann.name = "again"
+    expect ann.push().starts_with("DONE ")
+    expect folder_now() == "docs/ docs/private=secret notes=1"
+  })
+}
+
 test "a run that someone keeps undoing is never reported as done" {
   with_server("a=1 b=2 c=3 d=4 e=5 f=6", () => {
     var ann = Caller { tree: "a=1 b=2 c=3 d=4 e=5 f=6 new=7" }
