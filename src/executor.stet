@@ -23,6 +23,10 @@ pub fn apply(root: io.Folder, plan: Plan, edit checksums: Checksums) {
     not plan.protection.covers(from) and not plan.protection.covers(to)
   }
 
+  // Nor is a path above one renamed.
+  claim before io.Folder.rename(_, from, _, _, _) { not plan.protection.has_any_below(from) }
+  claim before io.Folder.rename_new(_, from, _, _, _) { not plan.protection.has_any_below(from) }
+
   // **No half-made file in the tree.** A copy is written among the server's own files.
   claim before io.Folder.create_new(_, path, _, _, _) { layout.is_own(path) }
 

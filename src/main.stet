@@ -105,6 +105,10 @@ fn serve(address: net.Address, tokens: config.Tokens, mirror: Mirror) {
     not mirror.protection.covers(from) and not mirror.protection.covers(to)
   }
 
+  // Nor is a path above one renamed, whatever the scan found there. It may be a folder by now.
+  claim before io.Folder.rename(_, from, _, _, _) { not mirror.protection.has_any_below(from) }
+  claim before io.Folder.rename_new(_, from, _, _, _) { not mirror.protection.has_any_below(from) }
+
   // It has no other way to a file. Walking and listing only read names.
   claim never uses files except [
     io.Folder.open,
