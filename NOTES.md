@@ -19,7 +19,7 @@
 - A listed path that's protected, or in `.mirror`, is ignored without a word. Protected content is never the source of a copy, so the same content has to be sent if it's wanted elsewhere.
 - The folders above a protected path stay while that path exists. A listing that has a file in place of one is refused, and so is any run while a link is in place of one.
 - Links, pipes and devices aren't mirrored. `push` skips them with a warning, and the server removes its own without following them.
-- A moved file keeps its mode and times. A new, changed or copied file gets the server's defaults.
+- A moved file keeps its mode and times. A new, changed or copied file gets the server's defaults. So does one that moves away from a path above a protected one, since it's copied and not renamed.
 - The tree doesn't change until all new content has arrived and all copies are made, so the disk needs room for those beside the old files. While the steps run, a reader can see a mix of the two trees, but never part of a file.
 - A file that a move or a copy overwrites is also listed as removed. Among files with the same content, a move keeps its name if it can.
 - One run goes on at a time. Another caller waits 5 s, and then gets `ERR busy`. A caller who is silent for a minute, or takes half an hour over a listing or a batch, loses their turn.

@@ -514,6 +514,7 @@ test "whatever fails, a reorganization ends with the right tree and list, and co
     ("a=1 b=2 keep/k=0", "a=2 b=1 keep/ keep/k=0", "DONE 2 0\nmoved b a\nmoved a b\n"),
     ("a=1 b=2 c=3", "b=1 c=2 d=2", "DONE 4 0\nremoved c\nmoved a b\nmoved b c\ncopied b d\n"),
     ("a=1 d/e=2", "a/ a/a=1 d=2", "DONE 4 0\nremoved d/\nadded a/\nmoved a a/a\nmoved d/e d\n"),
+    ("docs=1", "docs/ docs/a=1", "DONE 2 0\nadded docs/\nmoved docs docs/a\n"),
   )
   with_server(before, () => {
     var ann = Caller { tree: after }

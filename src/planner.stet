@@ -1,22 +1,29 @@
 // Orders the steps that turn one tree into another.
 import /share/layout
 import /share/paths
+import /share/protection { Protection }
 import /share/trees { Tree }
 import ./matching { Route }
 import ./steps { Step }
 
 // `found` has to hold every content that's wanted, in the tree or among the held files.
-pub fn propose(found: Tree, wanted: Tree) -> List<Step> {
+pub fn propose(found: Tree, wanted: Tree, protection: Protection) -> List<Step> {
   files = matching.match_files(found, wanted)
   if not files.new.is_empty() {
     panic("new content has to be fetched before the steps are planned")
   }
 
-  var draft = Draft { found, wanted, moving: Set.of(files.moves.map(route => route.from)) }
+  // A file above a protected path moves by a copy and a removal. If someone has put a folder there
+  // meanwhile, those fail, where a rename would take the protected path along.
+  moves_by_copy = files.moves.filter(route => protection.has_any_below(route.from))
+  renames = files.moves.filter(route => not protection.has_any_below(route.from))
+  var draft = Draft { found, wanted, moving: Set.of(renames.map(route => route.from)) }
 
   // Copies come first, while each source is where it was found. A full disk then stops the run
   // before it has changed the tree.
-  routes = draft.make_copies(files.copies) + draft.move_aside(files.moves)
+  copies = draft.make_copies(files.copies)
+  stand_ins = draft.make_copies(moves_by_copy)
+  routes = copies + draft.move_aside(stand_ins + renames)
   leftovers = draft.leftovers()
   draft.remove(leftovers.filter(path => draft.is_in_the_way(path)))
   draft.make_folders()
@@ -28,7 +35,7 @@ pub fn propose(found: Tree, wanted: Tree) -> List<Step> {
 type Draft {
   found: read Tree,
   wanted: read Tree,
-  moving: Set<Text>,  // the found files that move
+  moving: Set<Text>,  // the found files that are renamed
   names_tried: Int = 0,
   steps: List<Step> = [],
 }
@@ -61,12 +68,13 @@ fn Draft.make_copies(edit self, copies: [Route]) -> List<Route> {
   moves
 }
 
-// Gives a temporary name to each moving file that's in the way, and returns the moves that are
-// left.
+// Holds each moving file that's in the way under a temporary name, and returns the moves that are
+// left. A copy that stands in for a moving file is held too, since a restart clears out the
+// incoming files.
 fn Draft.move_aside(edit self, take moves: List<Route>) -> List<Route> {
   var wave = List<Step>()
   for edit route in moves {
-    if not @is_in_the_way(route.from) { continue }
+    if paths.parent(route.from) != layout.incoming and not @is_in_the_way(route.from) { continue }
     name = @temporary_name(layout.held)
     wave.push(:move(Route { ..route, to: name }))
     route.from = name

@@ -1,6 +1,8 @@
 import /share/trees { Node }
 import ./changes
-import ./samples { Sketch, drawn_listing, drawn_tree, tree_of, with_new_content_held }
+import ./samples {
+  Sketch, each_protection, drawn_listing, drawn_tree, tree_of, with_new_content_held,
+}
 
 fn describe(step: Step) -> Text {
   match step {
@@ -14,8 +16,11 @@ fn describe(step: Step) -> Text {
 }
 
 // A bar stands for a sync.
-fn steps_between(found: Str, wanted: Str) -> Text {
-  propose(tree_of(found), tree_of(wanted)).map(describe).join(" ").replace(".mirror/", "")
+fn steps_between(found: Str, wanted: Str, protection: Protection = Protection {}) -> Text {
+  propose(tree_of(found), tree_of(wanted), protection)
+    .map(describe)
+    .join(" ")
+    .replace(".mirror/", "")
 }
 
 expect steps_between("a=1 d/", "a=1 d/") == ""
@@ -41,9 +46,14 @@ test "a file can move into a folder of its own name, and back" {
   expect steps_between("a/a=1", "a=1") == "move a/a held/1 | remove a | move held/1 a |"
 }
 
+test "a file above a protected path isn't renamed, and stays until its copy is held" {
+  expect steps_between("a=1", "b=1", Protection { tops: ["a/keep"] })
+    == "copy a incoming/1 | move incoming/1 held/2 | move held/2 b | remove a |"
+}
+
 test "a temporary name that an interrupted run left isn't used again" {
   found = tree_of("a=1 b=2 .mirror/held/1=3")
-  expect describe(propose(found, tree_of("a=2 b=1 c=3 .mirror/held/"))[1])
+  expect describe(propose(found, tree_of("a=2 b=1 c=3 .mirror/held/"), Protection {})[1])
     == "move b .mirror/held/2"
 }
 
@@ -85,7 +95,7 @@ test "any tree can be reached, and no wanted content is lost on the way" (
   wanted = drawn_listing(after)
   found = with_new_content_held(drawn_tree(before), wanted)
   var disk = ModelDisk { tree: found }
-  for step in propose(found, wanted) {
+  for step in propose(found, wanted, each_protection()) {
     disk.perform(step)
     expect wanted.values().all(node => node is :folder or disk.tree.values().has(node))
   }
@@ -124,7 +134,7 @@ test "whichever unsynced steps a power failure keeps, a new plan needs no conten
   found = with_new_content_held(old_tree, wanted)
   list = changes.between(old_tree, wanted)
   var latest = copy found, surviving = copy found
-  for i, step in propose(found, wanted) {
+  for i, step in propose(found, wanted, each_protection()) {
     force(edit latest, step)
     if step is :sync {
       surviving = copy latest

@@ -6,7 +6,7 @@ import ./planner
 import ./steps { Step, node_after, survives }
 
 pub type Plan { pub readonly steps: List<Step>, pub readonly protection: Protection }
-  // **Protected paths.** No step of a plan names a protected path.
+  // **Protected paths.** No step of a plan names a protected path, or renames a path above one.
   claim every step in @steps { step.avoids(@protection) }
   claim every step in @steps { not step.writes_in_tree() }
 
@@ -30,8 +30,11 @@ pub fn make(found: Tree, wanted: Tree, protection: Protection) -> Plan {
     }
   }
 
-  proposal = planner.propose(found, wanted)
-  if not proposal.all(step => step.avoids(protection)) { panic("a step names a protected path") }
+  proposal = planner.propose(found, wanted, protection)
+  if not proposal.all(step => step.avoids(protection)) {
+    panic("a step could reach a protected path")
+  }
+
   if proposal.any(step => step.writes_in_tree()) { panic("a copy is made in the tree") }
   if not rehearse(found, proposal, wanted) { panic("the steps don't lead to the wanted tree") }
 

@@ -1,5 +1,7 @@
 import ./matching { Route }
-import ./samples { Sketch, content_of, drawn_listing, drawn_tree, tree_of, with_new_content_held }
+import ./samples {
+  Sketch, content_of, drawn_listing, drawn_tree, each_protection, tree_of, with_new_content_held,
+}
 
 fn route(from: Str, to: Str, bytes: Str) -> Route { Route { from, to, content: content_of(bytes) } }
 
@@ -29,8 +31,16 @@ test "a step avoids protected paths at both ends" {
   expect Step.remove("keeper").avoids(protection)
 }
 
+test "a path above a protected one may be copied or removed, but not renamed" {
+  protection = Protection { tops: ["a/b/keep"] }
+  above = route(each("a", "a/b"), "c", "1")
+  expect not each(Step.move(above), Step.replace(above)).avoids(protection)
+  expect each(Step.duplicate(above), Step.remove(above.from)).avoids(protection)
+  expect Step.move(route(each("a/c", "a/b/k"), "c", "1")).avoids(protection)
+}
+
 test "the planner's steps pass their rehearsal" (before: [Sketch], after: [Sketch]) {
   wanted = drawn_listing(after)
   found = with_new_content_held(drawn_tree(before), wanted)
-  expect make(found, wanted, Protection {}).steps.is_empty() == (found == wanted)
+  expect make(found, wanted, each_protection()).steps.is_empty() == (found == wanted)
 }

@@ -1,6 +1,7 @@
 // Small trees for tests.
 import sha256
 import /share/layout
+import /share/protection { Protection }
 import /share/trees { Content, Node, Tree }
 import ./listing { Listing }
 
@@ -52,6 +53,11 @@ pub fn drawn_tree(sketches: [Sketch]) -> Tree {
 // The same, without what a caller can't list.
 pub fn drawn_listing(sketches: [Sketch]) -> Tree {
   drawn_tree(sketches.filter(sketch => sketch.kind is not :special))
+}
+
+// No drawn tree has these protected paths, but it may have a file above one.
+pub fn each_protection() -> Protection {
+  each(Protection {}, Protection { tops: ["a/keep", "b/c/keep"] })
 }
 
 // The tree as it is once the content that it lacks has been fetched.

@@ -12,11 +12,13 @@ pub type Step =
   | make_folder(path: Text)
   | sync  // The steps before it reach the disk before any later one begins.
 
-// Whether the step neither reads nor changes a protected path.
+// Whether the step neither reads nor changes a protected path, whatever is on the disk by then.
 pub fn Step.avoids(self, protection: Protection) -> Bool {
   match self {
-    :duplicate(route) | :move(route) | :replace(route) =>
-      not protection.covers(route.from) and not protection.covers(route.to)
+    :duplicate(route) => not protection.covers(route.from) and not protection.covers(route.to)
+    :move(route) | :replace(route) => not protection.covers(route.from)
+      and not protection.covers(route.to)
+      and not protection.has_any_below(route.from)
     :remove(path) | :make_folder(path) => not protection.covers(path)
     :sync => true
   }
