@@ -483,6 +483,23 @@ test "a protected file stays if its folder takes a moving file's place after the
   })
 }
 
+test "a folder that was set aside in place of a file doesn't stop later runs" {
+  with_server("a=1", () => {
+    var ann = Caller { tree: "a/ b=1" }
+    reply = begin_with_meddling(ann, () => {
+      remove_file("copy/a")
+      write_file("copy/a/inner", "2")
+      write_file("copy/b", "3")
+    })
+
+    expect reply == "ERR disk exists copy/b\n"
+
+    ann.name = "again"
+    expect ann.push().starts_with("DONE ")
+    expect folder_now() == ann.tree and work_files().is_empty()
+  })
+}
+
 test "a run that someone keeps undoing is never reported as done" {
   with_server("a=1 b=2 c=3 d=4 e=5 f=6", () => {
     var ann = Caller { tree: "a=1 b=2 c=3 d=4 e=5 f=6 new=7" }
