@@ -667,3 +667,43 @@ test "any run leaves the caller's files and the protected ones, and asks only fo
     expect reply.lines()[0].ends_with(" {new_contents.keys().sum(bytes => bytes.size)}")
   })
 }
+
+type Intruder = nothing | file | folder | link | pipe
+
+// Puts the intruder in place of whatever is at `path`.
+fn swap_in(intruder: Intruder, path: Path) {
+  io.remove(path)
+  match intruder {
+    :nothing => {}
+    :file => io.save(path, "intruder")
+    :folder => {
+      io.make_folders(path)
+      io.save("{path}/private", "intruder")
+    }
+    :link => file_details.make_symlink("../elsewhere", path)
+    :pipe => file_details.make_pipe(path, 0o600)
+  }
+}
+
+test "whatever is swapped in after a scan, nothing outside is harmed and the next run succeeds" (
+  intruders: [Intruder?; 3],
+) {
+  // Between them, these have a file that's set aside, a chain, a ring, a copy and a removal.
+  after = each("a/ b=1 c/ c/c=2", "a=2 b=1", "a=2 b/ c=1", "a=1 b=1")
+  with_server("a=1 c=2", () => {
+    write_file("elsewhere/private", "secret")
+    var ann = Caller { tree: after }
+    _ = begin_with_meddling(ann, () => main_host().run_function(() => {
+      for i, name in ["a", "b", "c"] {
+        swap_in(intruders[i] else continue, "copy/{name}") catch e { panic("{e}") }
+      }
+    }))
+
+    close("ann")
+
+    ann.name = "again"
+    expect ann.push().starts_with("DONE ")
+    expect folder_now() == after and work_files().is_empty()
+    expect read_file("elsewhere/private") == "secret"
+  })
+}
