@@ -25,10 +25,23 @@ pub fn keep_held(root: io.Folder, wanted: Tree, edit checksums: Checksums) -> Tr
       and not downloads.holds(wanted, content)
   }
 
+  claim before io.Folder.remove_tree(_, path, _) {
+    last io.Folder.list returned entries and any entry in entries {
+      path == "{layout.held}/{entry.name}" and entry.stat.kind is not :file
+    }
+  }
+
   useful = trees.contents(wanted)
   var held = Tree()
   for entry in root.list(layout.held) {
     path = "{layout.held}/{entry.name}"
+
+    // A step sets aside whatever has taken a file's place since the scan.
+    if entry.stat.kind is not :file {
+      root.remove_tree(path, durable: false)
+      continue
+    }
+
     content = checksums.content_of(root, path, entry.stat)
     if useful.has(content) {
       held[path] = :file(content)

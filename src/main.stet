@@ -97,6 +97,7 @@ fn serve(address: net.Address, tokens: config.Tokens, mirror: Mirror) {
   claim before io.Folder.create_new(_, path, _, _, _) { layout.is_own(path) }
   claim before io.Folder.make_folders(_, path, _, _) { not mirror.protection.covers(path) }
   claim before io.Folder.remove(_, path, _) { not mirror.protection.covers(path) }
+  claim before io.Folder.remove_tree(_, path, _) { layout.is_own(path) }
   claim before io.Folder.rename(_, from, to, _, _) {
     not mirror.protection.covers(from) and not mirror.protection.covers(to)
   }
@@ -116,6 +117,7 @@ fn serve(address: net.Address, tokens: config.Tokens, mirror: Mirror) {
     io.Folder.create_new,
     io.Folder.make_folders,
     io.Folder.remove,
+    io.Folder.remove_tree,
     io.Folder.rename,
     io.Folder.rename_new,
     io.Folder.walk,
