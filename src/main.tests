@@ -574,6 +574,14 @@ test "after a crash, the server finishes the steps without its caller" {
   })
 }
 
+test "renumbering many files takes seconds on an ordinary disk" {
+  with_server(List.filled_by(1500, i => "{i}={i}").join(" "), () => {
+    set_disk_fault(:slow(10ms))
+    ann = Caller { tree: List.filled_by(1500, i => "{i + 1}={i}").join(" ") }
+    expect ann.begin().starts_with("DONE 1500 0\n")  // A caller here waits 10 s for a reply.
+  })
+}
+
 test "a shutdown stops a slow run between steps, and the next start finishes it" {
   with_server("a=1 b=2 c=3 d=4 e=5 f=6 g=7 h=8", () => {
     var ann = Caller { tree: "a=2 b=3 c=4 d=5 e=6 f=7 g=8 h=1" }
