@@ -1,5 +1,6 @@
 import /share/trees { Node }
 import ./changes
+import ./plans
 import ./samples {
   Sketch, each_protection, drawn_listing, drawn_tree, tree_of, with_new_content_held,
 }
@@ -150,4 +151,32 @@ test "whichever unsynced steps a power failure keeps, a new plan needs no conten
   }
 
   expect surviving == wanted
+}
+
+type ChainSize = Int where 1 <= it <= 300
+data Chain { size: ChainSize, is_ring: Bool }
+
+test "however long its chains, a plan has few syncs, and a path has one step between them" (
+  chains: [Chain; 3],
+) {
+  var before = "", after = ""
+  for c, chain in chains {
+    for i in 0..chain.size {
+      next = if chain.is_ring { (i + 1) % chain.size } else { i + 1 }
+      before.add("{c}/{i}={c}-{i} ")
+      after.add("{c}/{next}={c}-{i} ")
+    }
+  }
+
+  steps = plans.make(tree_of(before), tree_of(after), Protection {}).steps
+  expect steps.count(step => step is :sync) <= 100
+
+  // So a power failure can keep any of the unsynced moves without the others.
+  var named = Set<Text>()
+  for step in steps {
+    if step is :sync { named.clear() }
+    if step is :move(route) | :replace(route) {
+      expect named.add(route.from) and named.add(route.to)
+    }
+  }
 }
