@@ -130,7 +130,7 @@ fn Draft.move_in_order(edit self, routes: [Route]) {
   }
 
   for route in routes {
-    if not sources.has(route.to) { queue.start_chain(route) }
+    if not sources.has(route.to) { @start_chain(edit queue, route) }
   }
 
   // Whatever still waits is in a ring, such as a swap. One temporary name makes that a chain.
@@ -138,7 +138,7 @@ fn Draft.move_in_order(edit self, routes: [Route]) {
     if not queue.waiting.has(route.to) { continue }
     name = @temporary_name(layout.held)
     queue.waiting[route.to] = Route { ..route, from: name }
-    queue.start_chain(Route { ..route, to: name })
+    @start_chain(edit queue, Route { ..route, to: name })
   }
 
   for wave in queue.waves {
@@ -152,17 +152,34 @@ fn Draft.move_in_order(edit self, routes: [Route]) {
 
 type MoveQueue {
   waiting: Map<Text, Route> = Map(),  // by destination
-  waves: List<List<Route>> = [],      // Wave n has the nth move of each chain.
+  waves: List<List<Route>> = [],  // A move comes in a later wave than the one that it waits for.
 }
 
+fn MoveQueue.add(edit self, wave: Int, take route: Route) {
+  if wave == @waves.size { @waves.push([]) }
+  @waves[wave].push(route)
+}
+
+// Each wave waits for the disk, so a longer chain is cut into parts that move side by side.
+const last_wave = 63
+
 // Schedules a move whose destination is free, then the one that waited for its source, and so on.
-fn MoveQueue.start_chain(edit self, take first: Route) {
+fn Draft.start_chain(edit self, edit queue: MoveQueue, take first: Route) {
   var route = first, wave = 0
-  loop {
-    next = @waiting.swap_remove(route.from)
-    if wave == @waves.size { @waves.push([]) }
-    @waves[wave].push(route)
-    route = next else return
-    wave += 1
+  while queue.waiting.swap_remove(route.from) is some(next) {
+    if wave < last_wave {
+      queue.add(wave, route)
+      wave += 1
+    } else {
+      // This file leaves in the first wave, so the rest of the chain needn't wait for it.
+      name = @temporary_name(layout.held)
+      queue.add(0, Route { ..route, to: name })
+      queue.add(wave, Route { ..route, from: name })
+      wave = 1
+    }
+
+    route = next
   }
+
+  queue.add(wave, route)
 }

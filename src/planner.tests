@@ -28,7 +28,7 @@ expect steps_between("a=1 d/", "a=1 d/") == ""
 expect steps_between("a=1 b=2", "b=1") == "replace a b |"
 expect steps_between("old/a=1", "new/a=1") == "make new | move old/a new/a | remove old |"
 
-test "a chain starts at its free end, and needs no temporary name" {
+test "a short chain starts at its free end, and needs no temporary name" {
   expect steps_between("a=1 b=2", "b=1 c=2") == "move b c | move a b |"
 }
 

@@ -49,7 +49,7 @@ def killed_in_a_large_file():
 
 
 def killed_in_a_long_ring():
-    count = 2000
+    count = 20_000  # enough that the kill comes before the last step
     for i in range(count):
         write(f"copy/{i}", b"%d" % i)
         write(f"work/{(i + 1) % count}", b"%d" % i)
