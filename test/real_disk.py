@@ -30,6 +30,21 @@ def odd_names_and_links():
     assert before == (tree("outside"), tree("copy/keep"), os.stat("copy/keep/secret").st_ctime_ns)
 
 
+def a_path_longer_than_a_caller_can_list():
+    os.mkdir("work")
+    write("copy/deep/end", b"")
+    for _ in range(100):
+        os.mkdir("copy/outer")
+        os.rename("copy/deep", "copy/outer/" + "n" * 255)
+        os.rename("copy/outer", "copy/deep")
+
+    with Server():
+        lines = push("a very long path on the server")
+    assert lines.pop() == "102 changes, 0 bytes of content sent"
+    assert lines.pop() == "removed deep/" + ("n" * 255 + "/") * 100 + "end"
+    assert tree("copy") == {}
+
+
 def killed_in_a_large_file():
     size = 200 << 20
     write("work/large", os.urandom(1 << 20) * 200)
@@ -66,7 +81,12 @@ def killed_in_a_long_ring():
     assert sorted(lines) == sorted(f"moved {i} {(i + 1) % count}" for i in range(count))
 
 
-for case in [odd_names_and_links, killed_in_a_large_file, killed_in_a_long_ring]:
+for case in [
+    odd_names_and_links,
+    a_path_longer_than_a_caller_can_list,
+    killed_in_a_large_file,
+    killed_in_a_long_ring,
+]:
     case()
     shutil.rmtree("copy")
     shutil.rmtree("work")
