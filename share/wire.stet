@@ -3,7 +3,7 @@ import codec
 import ./paths
 import ./trees { Checksum, Content }
 
-// Leaves room for two paths in which every byte is escaped.
+// Of a caller's line. It leaves ample room for a path in which every byte is escaped.
 pub const max_line_size = 6 * paths.max_path_size + 256
 
 // What a caller says.

@@ -4,6 +4,7 @@ import io
 import net
 import settings
 import sha256
+import system
 import server/listener { Connection }
 import /share/protection { Protection }
 import /share/survey { Checksums }
@@ -89,8 +90,9 @@ fn print_changes(edit connection: Connection, count: Int, bytes: Int) {
   read_exactly(edit connection, "BYE")
 }
 
+// A reply can name any path that the server had, and those have no limit.
 fn read_line(edit connection: Connection) -> Text {
-  connection.read_line(wire.max_line_size).utf8_lossy()
+  connection.read_line(system.no_limit).utf8_lossy()
 }
 
 fn read_exactly(edit connection: Connection, expected: Str) {
