@@ -2,10 +2,11 @@
 """What a simulated disk can't show: real links, odd names, large files and real kills."""
 import os
 import shutil
+import socket
 import sys
 
 sys.dont_write_bytecode = True
-from harness import Server, push, start_push, tree, wait_until, write
+from harness import PORT, Server, push, start_push, tree, wait_until, write
 
 
 def odd_names_and_links():
@@ -43,6 +44,30 @@ def a_path_longer_than_a_caller_can_list():
     assert lines.pop() == "102 changes, 0 bytes of content sent"
     assert lines.pop() == "removed deep/" + ("n" * 255 + "/") * 100 + "end"
     assert tree("copy") == {}
+
+
+def a_server_that_asks_for_too_much():
+    write("outside/secret", b"secret")
+    write("work/listed", b"listed")
+    write("work/.mirror/secret", b"secret")
+    os.symlink("../outside/secret", "work/link")
+    os.mkdir("copy")
+
+    with socket.create_server(("127.0.0.1", PORT)) as listener:
+        listener.settimeout(60)
+        for path in ["later", ".mirror/secret", "link", "../outside/secret"]:
+            caller = start_push()
+            with listener.accept()[0] as connection, connection.makefile("rb") as requests:
+                connection.settimeout(60)
+                requests.readline()
+                connection.sendall(b"OK\n")
+                assert requests.readline().startswith(b"FILE listed ")
+                assert requests.readline() == b"END\n"
+                write("work/later", b"secret")
+                connection.sendall(f"NEED 1\n{path} 0 6\n".encode())
+                assert requests.read(1) == b"", path
+            assert caller.wait() == 1
+            os.remove("work/later")
 
 
 def killed_in_a_large_file():
@@ -84,6 +109,7 @@ def killed_in_a_long_ring():
 for case in [
     odd_names_and_links,
     a_path_longer_than_a_caller_can_list,
+    a_server_that_asks_for_too_much,
     killed_in_a_large_file,
     killed_in_a_long_ring,
 ]:

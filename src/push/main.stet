@@ -62,6 +62,10 @@ fn send_listing(edit connection: Connection, tree: Tree) {
 }
 
 fn send_pieces(edit connection: Connection, root: io.Folder, tree: Tree, count: Int) {
+  // Whatever a server asks for, it only gets pieces of the files that were listed.
+  claim before io.Folder.open(_, path) { tree.get(path) is some(:file(_)) }
+  claim never uses files except [io.Folder.open, io.File.read_exact]
+
   var pieces = List<Piece>()
   for _ in 0..count {
     line = read_line(edit connection)
