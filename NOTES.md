@@ -3,7 +3,11 @@
 ## Open questions about the spec
 - **Who names the protected paths?** The spec doesn't say. Here the server's operator does, and a caller can't add to them or lift them.
 - **Who may call?** The spec has no sign-in, but a run deletes files. Here a caller needs a token.
-- **What does "match exactly" cover?** A listing has paths, sizes and checksums. So here it's names, contents and folders, and not modes, owners or times.
+- **What does "match exactly" cover?** A listing has paths, sizes and checksums. So here it's names, contents and folders, and not modes, owners or times. A caller's links, and its own top-level `.mirror`, are left out too.
+- **Does protecting a link protect what it points to?** Here it doesn't. If `keep` is a link to `data`, `--protect keep` keeps the link, and a run that doesn't list `data` removes it. The server could instead refuse to run while a protected path is a link.
+- **Should a repeated list show later edits to its own paths?** Here it doesn't. Say that `moved a b` wasn't thanked for, and someone then writes a new `a`. The same listing removes that file, and the list still only says `moved a b`. The server could add `removed a`, but the list would then be a sequence, and no longer a comparison of two trees.
+- **May a run trust a file's size and time?** Here it does, once it has read the file. So an edit during the run that keeps both can end in `DONE` with the trees unequal, until the next run. Reading every file again before `DONE` would catch most of those, and at least double the reading.
+- **Should a run work on a disk that others have filled?** Here it ends with `ERR disk`, even if it would only remove files, since the journal is written first. The operator has to free some room.
 
 ## Rules that must always hold
 1. Reorganizing never destroys my content: no step overwrites or removes content that a later step still needs.
@@ -20,12 +24,12 @@
 - The folders above a protected path stay while that path exists. A listing that has a file in place of one is refused, and so is any run while a link is in place of one.
 - Links, pipes and devices aren't mirrored. `push` skips them with a warning, and the server removes its own without following them.
 - A moved file keeps its mode and times. A new, changed or copied file gets the server's defaults. So does one that moves away from a path above a protected one, since it's copied and not renamed.
-- The tree doesn't change until all new content has arrived and all copies are made, so the disk needs room for those beside the old files. While the steps run, a reader can see a mix of the two trees, but never part of a file.
+- The tree doesn't change until all new content has arrived and all copies are made, so the disk needs room for those beside the old files. While the steps run, a reader can see a mix of the two trees, but never part of a file. A moving file can be at neither of its paths for a while.
 - A file that a move or a copy overwrites is also listed as removed. Among files with the same content, a move keeps its name if it can.
 - One run goes on at a time. Another caller waits 5 s, and then gets `ERR busy`. A caller who is silent for a minute, or takes half an hour over a listing or a batch, loses their turn.
 - The server remembers one run. A different listing replaces it, along with its list of changes and any fetched or set-aside content that the new listing doesn't want.
 - An interruption loses at most one batch, which is about eight pieces' worth of bytes. Three batches in a row that bring nothing intact end the run.
 - If a crash or a shutdown cuts the steps off, the server finishes them at its next start, without the caller. After `ERR disk`, they wait for that start or for the next run.
-- Each run reads every unprotected file once, and fails if it can't. What others edit during a run is put right too, unless the edit keeps the file's size and time. The next run catches that.
+- Each run reads every unprotected file once, and fails if it can't. What others edit during a run is put right too, unless the edit keeps the file's size and time.
 - An edit that comes between a scan and a step can end the run with `ERR disk`, as when a copy's source has changed or a move's destination is taken. A run that's undone five times ends with `ERR unstable`. Either way, the caller can just try again.
 - A second server on the same folder refuses to start.
