@@ -14,7 +14,8 @@ import ./callers { Caller, checksum_of, folder_now, piece, listing_of, send, tok
 with scenarios
 
 // Starts the server on a folder that holds `tree`, written as in "a=1 b/c=2".
-fn with_server(tree: Str, scene: fn()) {
+fn with_server(tree: Str, piece_size: Int = 2, scene: fn()) {
+  size = "{piece_size}"
   settings: [Str] = [
     "TOKENS=ann:{token}",
     "--listen",
@@ -26,7 +27,7 @@ fn with_server(tree: Str, scene: fn()) {
     "--protect",
     "docs/private/",
     "--piece-size",
-    "2",
+    size,
   ]
   files = callers.files_of(tree).map(((path, bytes)) => ("copy/{path}", bytes))
   scenarios.run(
@@ -374,6 +375,68 @@ test "nothing but THANKS makes the server forget the list" {
   })
 }
 
+// Moves the server's a=one to x, and hangs up without thanks.
+fn move_without_thanks() -> Caller {
+  var ann = Caller { tree: "x=one" }
+  expect ann.push_without_thanks() == "DONE 1 0\nmoved a x\n"
+  close("ann")
+  ann
+}
+
+test "a repeat lists an edit that it overwrites, at a path that it has already named" {
+  with_server("a=one", piece_size: 3, () => {
+    var ann = move_without_thanks()
+    write_file("copy/x", "edited")
+    expect ann.begin() == "NEED 1\nx 0 3\n"
+    expect send("ann", piece("one")) == "DONE 2 3\nmoved a x\nchanged x\n"
+    expect folder_now() == "x=one"
+  })
+}
+
+test "a repeat lists a new file that it removes from where a move began" {
+  with_server("a=one", () => {
+    ann = move_without_thanks()
+    write_file("copy/a", "other")
+    expect ann.begin() == "DONE 2 0\nmoved a x\nremoved a\n"
+  })
+}
+
+test "a repeat lists a file that it moves back as a move" {
+  with_server("a=one", () => {
+    ann = move_without_thanks()
+    remove_file("copy/x")
+    write_file("copy/c", "one")
+    expect ann.begin() == "DONE 2 0\nmoved a x\nmoved c x\n"
+  })
+}
+
+test "an edit after a restart is listed once, however often the list is repeated" {
+  with_server("a=one", () => {
+    var ann = move_without_thanks()
+    kill()
+    start([])
+    write_file("copy/a", "other")
+    expect ann.begin() == "DONE 2 0\nmoved a x\nremoved a\n"
+    close("ann")
+
+    expect ann.push() == "DONE 2 0\nmoved a x\nremoved a\n"
+    ann.name = "fourth"
+    expect ann.push() == "DONE 0 0\n"
+  })
+}
+
+test "a file that has to be added twice is listed twice" {
+  with_server("", piece_size: 3, () => {
+    var ann = Caller { tree: "b=one" }
+    expect ann.push_without_thanks() == "DONE 1 3\nadded b\n"
+    close("ann")
+
+    remove_file("copy/b")
+    expect ann.begin() == "NEED 1\nb 0 3\n"
+    expect send("ann", piece("one")) == "DONE 2 3\nadded b\nadded b\n"
+  })
+}
+
 test "a run of just one kind of step outlasts a power failure" {
   after = each("d/ d/a=1 d/empty/", "d/", "d/ d/b=1", "a=1 d/", "d/ d/a=2", "b=1 d/ d/a=1")
   with_server("d/a=1", () => {
@@ -447,12 +510,12 @@ test "a copy whose source is edited after the scan never reaches the folder" {
   })
 }
 
-test "a moved file that's edited after the scan is fetched before the run is done" {
+test "a moved file that's edited after the scan is fetched and listed before the run is done" {
   with_server("a=1", () => {
     var ann = Caller { tree: "b=1" }
     need = begin_with_meddling(ann, () => write_file("copy/a", "2"))
     expect need == "NEED 1\nb 0 1\n"
-    expect ann.answer(need) == "DONE 1 1\nmoved a b\n"
+    expect ann.answer(need) == "DONE 2 1\nmoved a b\nchanged b\n"
     expect folder_now() == ann.tree
   })
 }
