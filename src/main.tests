@@ -285,17 +285,20 @@ fn send_part_of_long_file() {
 
 type Interruption = hang_up | shutdown | kill | power_loss
 
+fn interrupt(interruption: Interruption) {
+  match interruption {
+    :hang_up => close("ann")
+    :shutdown => send_sigterm()
+    :kill => kill()
+    :power_loss => power_loss()
+  }
+}
+
 test "an interrupted file goes on from its last confirmed piece, even under a new name" {
   with_server("", () => {
     send_part_of_long_file()
     interruption = each(Interruption.all)
-    match interruption {
-      :hang_up => close("ann")
-      :shutdown => send_sigterm()
-      :kill => kill()
-      :power_loss => power_loss()
-    }
-
+    interrupt(interruption)
     if interruption is not :hang_up { start([]) }
     expect folder_now() == ""
 
@@ -627,6 +630,32 @@ test "whatever fails, new content arrives whole, and a confirmed piece isn't ask
   })
 }
 
+test "whatever fails while an edit is put right, no step is listed twice and no edit is missed" {
+  set_time_limit(120s)
+  with_server("a=1 b=2 c=3", () => {
+    var ann = Caller { tree: "b=2 c=3 x=1" }
+    expect ann.push_without_thanks() == "DONE 1 0\nmoved a x\n"
+    close("ann")
+
+    replace_folder(callers.files_of("b=3 c=2 x=1"))
+    _ = simulate(() => ann.push_without_thanks())
+    close("ann")
+    wait(1s)
+
+    // Only the first steps named x, so it can't be half done, even if the swap is.
+    list = "moved a x\nmoved c b\nmoved b c\n"
+    ann.name = "again"
+    if each(true, false) {
+      write_file("copy/x", "edited")
+      expect ann.push() == "DONE 4 1\n{list}changed x\n"
+    } else {
+      expect ann.push() == "DONE 3 0\n{list}"
+    }
+
+    expect folder_now() == ann.tree
+  })
+}
+
 test "after a crash, the server finishes the steps without its caller" {
   with_server("a=1 b=2 c=3", () => {
     var ann = Caller { tree: "a=2 b=3 c=1" }
@@ -736,6 +765,64 @@ test "any run leaves the caller's files and the protected ones, and asks only fo
     reusable = old_files.filter(file => not is_protected(file.0)).map(file => file.1)
     new_contents = Set.of(wanted.map(file => file.1)).difference(Set.of(reusable))
     expect reply.lines()[0].ends_with(" {new_contents.keys().sum(bytes => bytes.size)}")
+  })
+}
+
+// Puts these files in place of all that the server's folder holds, apart from its own.
+fn replace_folder(files: [(Text, Text)]) {
+  main_host().run_function(() => refill("copy", files) catch e { panic("{e}") })
+}
+
+fn refill(folder: Path, files: [(Text, Text)]) {
+  root = io.Folder.open_to_edit(folder)
+  for name in root.list_names() {
+    if name != ".mirror" { root.remove_tree(name) }
+  }
+
+  for (path, bytes) in files {
+    if path.cut('/') is (above, some(_)) { root.make_folders(above) }
+    root.save(path, bytes)
+  }
+}
+
+fn changes_in(reply: Str) -> List<Text> {
+  expect reply.starts_with("DONE ")
+  reply.lines()[1..].map(line => Text(line))
+}
+
+fn unprotected_files(sketches: [Sketch]) -> List<(Text, Text)> {
+  drawn_files(sketches).filter(file => not is_protected(file.0))
+}
+
+// What happens between two tries at a listing. If `edited` is none, the folder is left alone.
+data Gap { interruption: Interruption, edited: List<Sketch>? }
+
+test "each repeat keeps the earlier lines, and adds those that a fresh run would give" (
+  before: [Sketch],
+  after: [Sketch],
+  gaps: [Gap; 3],
+) {
+  set_time_limit(120s)
+  with_server(spelled(unprotected_files(before)), () => {
+    var ann = Caller { tree: spelled(unprotected_files(after)) }
+    var expected = changes_in(ann.push_without_thanks()), repeats = List<List<Text>>()
+    for gap in gaps {
+      interrupt(gap.interruption)
+      close("ann")
+      if gap.edited is some(edited) { replace_folder(unprotected_files(edited)) }
+      if gap.interruption is not :hang_up { start([]) }
+      repeats.push(changes_in(ann.push_without_thanks()))
+    }
+
+    expect send("ann", "THANKS\n") == "BYE\n"
+
+    // The same edits again, each now put right by a run of its own.
+    for i, gap in gaps {
+      close("ann")
+      if gap.edited is some(edited) { replace_folder(unprotected_files(edited)) }
+      expected += changes_in(ann.push())
+      expect repeats[i] == expected
+    }
   })
 }
 

@@ -94,6 +94,10 @@ fn Run.play_round(edit self) -> Outcome? {
     last journal.record(listing, _) returned _ and identical(listing, (old self).listing)
   }
 
+  // **Finished steps.** The journal is told as soon as they're all carried out, so that a later
+  // edit can't pass for a half-done step.
+  claim after executor.apply returned _ { journal.mark_finished called }
+
   Mirror { root, protection, .. } = @mirror
   found = survey.scan(root, protection, edit @checksums)
   targets.refuse_links_above(found.tree, protection)
