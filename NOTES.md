@@ -5,7 +5,6 @@
 - **Who may call?** The spec has no sign-in, but a run deletes files. Here a caller needs a token.
 - **What does "match exactly" cover?** A listing has paths, sizes and checksums. So here it's names, contents and folders, and not modes, owners or times. A caller's links, and its own top-level `.mirror`, are left out too.
 - **Does protecting a link protect what it points to?** Here it doesn't. If `keep` is a link to `data`, `--protect keep` keeps the link, and a run that doesn't list `data` removes it. The server could instead refuse to run while a protected path is a link.
-- **Should a repeated list show later edits to its own paths?** Here it doesn't. Say that `moved a b` wasn't thanked for, and someone then writes a new `a`. The same listing removes that file, and the list still only says `moved a b`. The server could add `removed a`, but the list would then be a sequence, and no longer a comparison of two trees.
 - **May a run trust a file's size and time?** Here it does, once it has read the file. So an edit during the run that keeps both can end in `DONE` with the trees unequal, until the next run. Reading every file again before `DONE` would catch most of those, and at least double the reading.
 - **Should a run work on a disk that others have filled?** Here it ends with `ERR disk`, even if it would only remove files, since the journal is written first. The operator has to free some room.
 
@@ -17,6 +16,8 @@
 5. Content that was damaged on the way never gets into the folder.
 6. An interrupted run carries on. I don't send confirmed pieces again, and the list at the end has all of the run's changes.
 7. Nobody without a token changes the folder, and two callers' runs never mix.
+8. Once a run's steps have all been carried out, it never overwrites or removes anything more without a line for that in its list.
+9. An interruption alone never changes the list that I get.
 
 ## Other rules that a user would notice
 - An empty listing is valid, and empties the folder.

@@ -1,10 +1,10 @@
-// The list of changes that a run ends with. It compares two trees, so it never shows the steps or
-// the temporary names between them.
+// The list of changes that a run ends with. Each part of it compares two trees, so it never shows
+// the steps or the temporary names between them.
 import /share/paths { to_wire }
 import /share/trees { Tree }
 import ./matching
 
-// `from` is always a path of the old tree, so the changes are simultaneous and not a sequence.
+// `from` is always a path of the tree that was found, so one part's changes are simultaneous.
 pub type Change =
   | removed(path: Text)
   | removed_folder(path: Text)
@@ -45,16 +45,22 @@ pub fn between(found: Tree, wanted: Tree) -> List<Change> {
   list
 }
 
-// Brings a run's list up to date. The paths that it already names may be partly done, and stay as
-// they're listed. A difference anywhere else is someone else's edit, which the run has to undo too.
-pub fn updated(earlier: [Change], take found: Tree, take wanted: Tree) -> List<Change> {
-  for path in earlier.flat_map(change => change.altered_paths()) {
+// A run's list so far. The steps for the first `settled` changes have all been carried out, and
+// those for the others may be partly done.
+pub data Report { changes: List<Change> = [], settled: Size = 0 } where settled <= changes.size
+
+// Adds what it takes to turn `found` into `wanted`. A path whose step may be half done stays as
+// it's listed. A difference anywhere else is someone else's edit, which the run has to undo too.
+pub fn Report.updated(self, take found: Tree, take wanted: Tree) -> Report {
+  for path in @changes[@settled..].flat_map(change => change.altered_paths()) {
     found.swap_remove(path)
     wanted.swap_remove(path)
   }
 
-  earlier + between(found, wanted)
+  Report { changes: @changes + between(found, wanted), settled: @settled }
 }
+
+pub fn Report.settle(edit self) { @settled = @changes.size }
 
 fn Change.altered_paths(self) -> List<Text> {
   match self {

@@ -49,7 +49,8 @@ test "the list says how to turn the old tree into the new" (before: [Sketch], af
 test "a resumed run keeps its list, and adds what others have changed since" {
   wanted = tree_of("a=2 b=1 c=3")
   earlier = between(tree_of("a=1 b=2 c=3"), wanted)
-  expect updated(earlier, tree_of("b=1 c=3"), wanted) == earlier
-  expect updated(earlier, tree_of("b=1 c=4 d=5"), wanted)
+  cut_off = Report { changes: earlier }
+  expect cut_off.updated(tree_of("b=1 c=3"), wanted).changes == earlier
+  expect cut_off.updated(tree_of("b=1 c=4 d=5"), wanted).changes
     == earlier + [:removed("d"), :changed("c")]
 }

@@ -2,11 +2,12 @@
 //
 // It has the goal, and not a position in the steps. A resumed run plans again from what's on disk,
 // so it doesn't matter which of the last steps a power failure undid, or what others did meanwhile.
+import tasks
 import server/rules
 import server/saved_state
 import server/store
 import /share/trees { Node, Tree }
-import ./changes { Change }
+import ./changes { Change, Report }
 
 // How much of an incoming file is safely on disk. The file may be longer, and the rest is junk.
 data Progress { received: Size }
@@ -21,6 +22,7 @@ pub type Journal {
   listing: store.Table<Int, ListingPage> = store.Table(),
   changes: store.Table<Int, ChangePage> = store.Table(),
   is_unfinished: Bool = false,
+  settled: Size = 0,  // how many of the changes had been carried out before the latest steps began
 
   progress: store.Table<Text, Progress> = store.Table(),  // by the incoming file's name
 }
@@ -36,9 +38,11 @@ pub const database = saved_state.Database<Journal>.new()
 // ## The run
 
 // Returns the changes of an earlier try at this listing. A run with any other listing is forgotten.
-pub fn resume(listing: Tree) -> List<Change> {
+pub fn resume(listing: Tree) -> Report {
   if database.state().listed_tree() != listing { forget() }
-  database.state().changes.all().values().flat_map(page => page.changes)
+  journal = database.state()
+  changes = journal.changes.all().values().flat_map(page => page.changes)
+  Report { settled: if journal.is_unfinished { journal.settled } else { changes.size }, changes }
 }
 
 // The listing of a run that stopped among its steps.
@@ -51,7 +55,7 @@ fn Journal.listed_tree(self) -> Tree {
   Map.of_pairs(@listing.all().values().flat_map(page => page.entries))
 }
 
-pub fn record(listing: Tree, changes: [Change]) {
+pub fn record(listing: Tree, report: Report) {
   entries = listing.map((path, node) => (Text(path), node))
   database.change(rules.no_caller(), (journal, _) => {
     journal.listing.clear()
@@ -60,22 +64,30 @@ pub fn record(listing: Tree, changes: [Change]) {
     }
 
     journal.changes.clear()
-    for page in changes.chunks(page_size) {
+    for page in report.changes.chunks(page_size) {
       journal.changes.insert(journal.changes.size(), ChangePage { changes: page })
     }
 
+    journal.settled = report.settled
     journal.is_unfinished = true
   })
 }
 
+// Notes that the steps for all of the recorded changes have been carried out, and are on the disk.
 pub fn mark_finished() {
-  database.change(rules.no_caller(), (journal, _) => { journal.is_unfinished = false })
+  if not database.state().is_unfinished { return }
+
+  // A shutdown can't stop the last sync of the steps, so it mustn't stop this either.
+  tasks.uncanceled(forever, () => {
+    database.change(rules.no_caller(), (journal, _) => { journal.is_unfinished = false })
+  })
 }
 
 pub fn forget() {
   database.change(rules.no_caller(), (journal, _) => {
     journal.listing.clear()
     journal.changes.clear()
+    journal.settled = 0
     journal.is_unfinished = false
   })
 }

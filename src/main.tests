@@ -695,6 +695,26 @@ test "a shutdown stops a slow run between steps, and the next start finishes it"
   })
 }
 
+test "steps that end during a shutdown count as carried out" {
+  with_server("a=1", () => {
+    var ann = Caller { tree: "x=1" }
+    set_disk_fault(:slow(each(3s, 12s)))  // A shutdown cancels the run after 10 s.
+    _ = tasks.all(
+      () => ann.begin(),
+      () => {
+        expect becomes_true(5m, () => folder_now() == "x=1")
+        send_sigterm()
+      },
+    )
+
+    set_disk_fault(:ok)
+    write_file("copy/a", "other")
+    start([])
+    ann.name = "again"
+    expect ann.push() == "DONE 2 0\nmoved a x\nremoved a\n"
+  })
+}
+
 // Runs the real caller, on a machine of its own whose folder holds `tree`.
 fn run_push(tree: Str, given_token: Str) -> CommandResult {
   for (path, bytes) in callers.files_of(tree) { host("desk").write_file("work/{path}", bytes) }
@@ -808,9 +828,12 @@ test "each repeat keeps the earlier lines, and adds those that a fresh run would
     var expected = changes_in(ann.push_without_thanks()), repeats = List<List<Text>>()
     for gap in gaps {
       interrupt(gap.interruption)
-      close("ann")
       if gap.edited is some(edited) { replace_folder(unprotected_files(edited)) }
-      if gap.interruption is not :hang_up { start([]) }
+      if gap.interruption is not :hang_up {
+        close("ann")
+        start([])
+      }
+
       repeats.push(changes_in(ann.push_without_thanks()))
     }
 

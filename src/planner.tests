@@ -147,7 +147,7 @@ test "whichever unsynced steps a power failure keeps, a new plan needs no conten
 
     var scanned = copy surviving
     scanned.retain((path, _) => not layout.is_own(path))
-    expect changes.updated(list, scanned, wanted) == list
+    expect changes.Report { changes: list }.updated(scanned, wanted).changes == list
   }
 
   expect surviving == wanted

@@ -9,7 +9,7 @@ import /share/protection { Protection }
 import /share/survey { Checksums }
 import /share/trees { Tree }
 import /share/wire { PieceSize }
-import ./changes { Change }
+import ./changes { Change, Report }
 import ./downloads { Download }
 import ./executor
 import ./inbox
@@ -42,7 +42,7 @@ pub type Run {
   mirror: read Mirror,
   listing: Tree,
   pub checksums: Checksums = Checksums(),
-  changes: List<Change>,
+  report: Report,
   rounds: Int = 0,
 }
 
@@ -50,7 +50,7 @@ pub type Outcome = needs(List<Download>) | done(List<Change>)
 
 // Starts a run, or continues the journal's if that has the same listing.
 pub fn Run.new(mirror: Mirror, take listing: Tree) -> Run {
-  Run { mirror, changes: journal.resume(listing), listing }
+  Run { mirror, report: journal.resume(listing), listing }
 }
 
 // Goes on until the run needs content from the caller, or a scan finds the wanted tree.
@@ -121,15 +121,16 @@ fn Run.play_round(edit self) -> Outcome? {
     // No wanted file is in .mirror, so nothing is held, and the folder itself is the wanted tree.
     prove every path: Text { found.tree.get(path) == wanted.get(path) }
 
-    journal.mark_finished()
-    return :done(@changes)
+    journal.mark_finished()  // An earlier try may have stopped just after its last step.
+    return :done(@report.changes)
   }
 
   plan = make_plan(stock, wanted, protection)
-  @changes = cores.compute(() => changes.updated(@changes, copy found.tree, copy wanted))
-    else fail stopping()
-  journal.record(@listing, @changes)
+  @report = cores.compute(() => @report.updated(copy found.tree, copy wanted)) else fail stopping()
+  journal.record(@listing, @report)
   executor.apply(root, plan, edit @checksums)
+  journal.mark_finished()
+  @report.settle()
   none
 }
 
