@@ -6,7 +6,7 @@ import tasks
 import server/scenarios {
   CommandResult, becomes_true, checkpoint, count_writes_containing, host, close, kill, main_host,
   power_loss, read_file, remove_file, send_sigterm, set_disk_fault, start, write_file, wait,
-  run_command, stored_rows, write_bytes,
+  run_command, start_command, stored_rows, write_bytes,
 }
 import ./push/main as push
 import ./callers { Caller, checksum_of, folder_now, piece, listing_of, send, token, work_files }
@@ -176,6 +176,29 @@ test "a protected path that could never match stops the server from starting" {
     expect run_command(
       "TOKENS=ann:{token} --listen 127.0.0.1:8090 --folder copy --protect {path}"
     ).exit_code == 2
+  })
+}
+
+test "a token that could never sign in stops the server before it creates anything" {
+  good = "a-long-random-token"
+  bad = each("correct horse battery staple", "x".repeat(1018))
+  scenarios.run(main, autostart: false, settings: ["TOKENS=ann:{good},bob:{bad}"], () => {
+    server = start_command("--listen 0.0.0.0:8090 --folder copy")
+    wait(1s)
+    expect server.exit_code() == 2
+    expect not main_host().run_function(() => io.exists("copy") catch e { panic("{e}") })
+
+    printed = server.stdout() + server.stderr()
+    expect printed.contains("at most 1,017 bytes") and printed.contains("no spaces")
+    expect not printed.contains(good) and not printed.contains(bad)
+  })
+}
+
+test "the longest token signs in" {
+  longest = "x".repeat(1017)
+  settings: [Str] = ["TOKENS=ann:{longest}", "--listen", "0.0.0.0:8090", "--folder", "copy"]
+  scenarios.run(main, settings: settings, () => {
+    expect send("ann", "MIRROR {longest}\n") == "OK\n"
   })
 }
 
