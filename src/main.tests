@@ -1,6 +1,7 @@
 // These tests run the real main on a simulated network, disk and clock.
 import file_details
 import io
+import json
 import sim
 import tasks
 import server/scenarios {
@@ -199,6 +200,41 @@ test "the longest token signs in" {
   settings: [Str] = ["TOKENS=ann:{longest}", "--listen", "0.0.0.0:8090", "--folder", "copy"]
   scenarios.run(main, settings: settings, () => {
     expect send("ann", "MIRROR {longest}\n") == "OK\n"
+  })
+}
+
+// A token is drawn around the largest size, with one awkward character, in either form of TOKENS.
+type TokenSize = Int where 1014 <= it <= 1020
+data TokenSketch { size: TokenSize?, awkward: u8 }
+
+fn drawn_token(owner: Str, sketch: TokenSketch) -> Text {
+  characters = " :\{}'\\%é\u{a0}-".char_list()
+  start = "{owner}{characters[Int(sketch.awkward) % characters.size]}"
+  start + "x".repeat((sketch.size else 20) - start.size)
+}
+
+test "the server starts just when each of its tokens can sign in" (
+  sketches: [TokenSketch; 2],
+  is_json: Bool,
+) {
+  (first, second) = (drawn_token("a", sketches[0]), drawn_token("b", sketches[1]))
+  given = if is_json {
+    json.encode(Map.of_pairs([(first, "ann lee"), (second, "bob")]))
+  } else {
+    "ann lee:{first},bob:{second}"
+  }
+
+  scenarios.run(main, autostart: false, settings: ["TOKENS={given}"], () => {
+    server = start_command("--listen 0.0.0.0:8090 --folder copy")
+    if server.wait_for_exit(1s) is some(code) {
+      expect code == 2 and [first, second].any(drawn => drawn.has(' ') or drawn.size > 1017)
+      return
+    }
+
+    for drawn in [first, second] {
+      expect send("caller", "MIRROR {drawn}\n") == "OK\n"
+      close("caller")
+    }
   })
 }
 
