@@ -6,6 +6,9 @@ import ./trees { Checksum, Content }
 // Of a caller's line. It leaves ample room for a path in which every byte is escaped.
 pub const max_line_size = 6 * paths.max_path_size + 256
 
+// Of the first line, which comes before the caller has signed in.
+pub const max_hello_size = 1024
+
 // What a caller says.
 pub type Request =
   | hello(token: Text)

@@ -17,6 +17,7 @@ import ./inbox
 import ./journal { database }
 import ./runs { Mirror }
 import ./talk
+import ./tokens as caller_tokens
 import ./transfer
 
 // Makes a folder match the one that a caller lists. TOKENS holds the callers' name:token pairs.
@@ -65,7 +66,7 @@ fn main() {
   ]
 
   options = cli.read<Options>("mirror")
-  tokens = config.tokens_from_env("TOKENS")
+  tokens = caller_tokens.from_env()
   folder = options.folder.path()
   mirror = Mirror {
     root: io.Folder.open_or_create(folder),

@@ -18,7 +18,6 @@ import ./refusal { Refusal, expected, stopping }
 import ./runs { Mirror, Run }
 import ./transfer
 
-const max_hello_size = 1024
 const hello_timeout = 10s
 const turn_timeout = 5s
 
@@ -95,7 +94,7 @@ fn report(edit connection: Connection, changes: [Change], bytes_received: Int) {
 
 fn sign_in(edit connection: Connection, tokens: config.Tokens) {
   connection.mark_idle()  // A shutdown doesn't wait for a caller who hasn't said anything.
-  line = tasks.limit_waits(hello_timeout, () => connection.read_line(max_hello_size))
+  line = tasks.limit_waits(hello_timeout, () => connection.read_line(wire.max_hello_size))
   some(:hello(token)) = wire.parse_request(line) else fail expected("MIRROR token")
   match auth_throttle.verify_token_text(connection.socket, token, tokens) {
     :valid(_) => {}
