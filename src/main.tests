@@ -314,6 +314,29 @@ test "callers who come at once take turns" {
   })
 }
 
+// Starts the server on `folder`, puts a file in place of one of its own folders, and begins a run.
+fn reply_when_spoiled(folder: Str, own: Str, check: fn(Str, scenarios.Checkpoint)) {
+  settings: [Str] = ["TOKENS=ann:{token}", "--listen", "0.0.0.0:8090", "--folder", folder]
+  scenarios.run(main, settings: settings, () => {
+    since = checkpoint()
+    main_host().run_function(() => spoil(folder, own) catch e { panic("{e}") })
+    check(Caller { tree: "new=1" }.begin(), since)
+  })
+}
+
+fn spoil(folder: Str, own: Str) {
+  root = io.Folder.open_to_edit(if folder == "." { "." } else { "srv/copy" })
+  root.remove_tree(own)
+  root.save(own, "")
+}
+
+test "ERR disk gives a path from the top of the folder, and the log has it in full" {
+  reply_when_spoiled("srv/copy", ".mirror/incoming", (reply, since) => {
+    expect reply == "ERR disk not_folder .mirror/incoming\n"
+    expect since.was_logged("srv/copy/.mirror/incoming")
+  })
+}
+
 test "a second server can't share the folder" {
   with_server("", () => {
     second = run_command("TOKENS=bo:{token} --listen 127.0.0.1:8091 --folder copy")
@@ -562,8 +585,7 @@ test "a copy whose source is edited after the scan never reaches the folder" {
   with_server("a=1", () => {
     var ann = Caller { tree: "a=1 b=1" }
     edited = each("2", "12", "")
-    expect begin_with_meddling(ann, () => write_file("copy/a", edited))
-      == "ERR disk changed copy/a\n"
+    expect begin_with_meddling(ann, () => write_file("copy/a", edited)) == "ERR disk changed a\n"
     expect folder_now() == "a={edited}"
 
     ann.name = "again"
@@ -585,7 +607,7 @@ test "a moved file that's edited after the scan is fetched and listed before the
 test "a move doesn't overwrite a file that has appeared since the scan" {
   with_server("a=1", () => {
     reply = begin_with_meddling(Caller { tree: "b=1" }, () => write_file("copy/b", "2"))
-    expect reply == "ERR disk exists copy/b\n"
+    expect reply == "ERR disk exists b\n"
     expect folder_now() == "a=1 b=2"
   })
 }
@@ -600,7 +622,7 @@ test "a protected file stays if its folder takes a moving file's place after the
 
     while reply.starts_with("NEED ") { reply = ann.answer(reply) }
     expect folder_now() == "docs/ docs/private=secret"
-    expect reply == "ERR disk is_folder copy/docs\n"
+    expect reply == "ERR disk is_folder docs\n"
 
     ann.name = "again"
     expect ann.push().starts_with("DONE ")
@@ -617,7 +639,7 @@ test "a folder that was set aside in place of a file doesn't stop later runs" {
       write_file("copy/b", "3")
     })
 
-    expect reply == "ERR disk exists copy/b\n"
+    expect reply == "ERR disk exists b\n"
 
     ann.name = "again"
     expect ann.push().starts_with("DONE ")
