@@ -337,6 +337,12 @@ test "ERR disk gives a path from the top of the folder, and the log has it in fu
   })
 }
 
+test "ERR disk is the same however the folder is spelled" {
+  folder = each("srv/copy", "srv/copy/", "./srv//copy", ".")
+  own = each(".mirror/held", ".mirror/incoming")
+  reply_when_spoiled(folder, own, (reply, _) => { expect reply == "ERR disk not_folder {own}\n" })
+}
+
 test "a second server can't share the folder" {
   with_server("", () => {
     second = run_command("TOKENS=bo:{token} --listen 127.0.0.1:8091 --folder copy")
