@@ -18,6 +18,7 @@
 7. Nobody without a token changes the folder, and two callers' runs never mix.
 8. Once a run's steps have all been carried out, it never overwrites or removes anything more without a line for that in its list.
 9. An interruption alone never changes the list that I get.
+10. No reply shows where the server keeps its folder.
 
 ## Other rules that a user would notice
 - An empty listing is valid, and empties the folder.

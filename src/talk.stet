@@ -50,7 +50,8 @@ pub fn handle_connection(edit connection: Connection, tokens: config.Tokens, mir
       io.Error(failure) if failure.reason is :canceled => stopping()
       io.Error(failure) => {
         Log.line("a run stopped: {failure}")
-        Refusal { reason: :disk, detail: "{failure.reason.name} {paths.to_wire(failure.path)}" }
+        path = path_from_top(mirror.root, failure.path)
+        Refusal { reason: :disk, detail: "{failure.reason.name} {paths.to_wire(path)}" }
       }
       error.Error(failure) => {
         Log.line("can't write the journal: {failure}")
@@ -60,6 +61,14 @@ pub fn handle_connection(edit connection: Connection, tokens: config.Tokens, mir
 
     connection.send(refusal.line())
   }
+}
+
+// A failure names its file with the folder's own name in front, which a caller mustn't see. What
+// isn't below the folder is given as the folder itself.
+fn path_from_top(root: io.Folder, named: Str) -> Text {
+  sample = root.name_of("x")  // Only the library knows how it joins the two.
+  path = named.strip_prefix(sample.trim_suffix("x")) else ""
+  if path.is_empty() { "." } else { path }
 }
 
 fn converse(edit connection: Connection, tokens: config.Tokens, mirror: Mirror) {
