@@ -1,13 +1,5 @@
 # Notes
 
-## Open questions about the spec
-- **Who names the protected paths?** The spec doesn't say. Here the server's operator does, and a caller can't add to them or lift them.
-- **Who may call?** The spec has no sign-in, but a run deletes files. Here a caller needs a token.
-- **What does "match exactly" cover?** A listing has paths, sizes and checksums. So here it's names, contents and folders, and not modes, owners or times. A caller's links, and its own top-level `.mirror`, are left out too.
-- **Does protecting a link protect what it points to?** Here it doesn't. If `keep` is a link to `data`, `--protect keep` keeps the link, and a run that doesn't list `data` removes it. The server could instead refuse to run while a protected path is a link.
-- **May a run trust a file's size and time?** Here it does, once it has read the file. So an edit during the run that keeps both can end in `DONE` with the trees unequal, until the next run. Reading every file again before `DONE` would catch most of those, and at least double the reading.
-- **Should a run work on a disk that others have filled?** Here it ends with `ERR disk`, even if it would only remove files, since the journal is written first. The operator has to free some room.
-
 ## Rules that must always hold
 1. Reorganizing never destroys my content: no step overwrites or removes content that a later step still needs.
 2. A file that I only renamed or copied costs no content bytes.
@@ -21,6 +13,11 @@
 10. No reply shows where the server keeps its folder.
 
 ## Other rules that a user would notice
+- The operator names the protected paths, and a caller can't add to them or lift them. A caller needs a token.
+- A match means names, contents and folders, and not modes, owners or times. A caller's links and top-level `.mirror` are left out.
+- Protecting a link keeps the link alone, since one such as `latest` often points at something that callers should update.
+- Within a run, a file whose size and time are unchanged needn't be read again.
+- A full disk may refuse any run, even one that only removes files, until the operator frees some room.
 - An empty listing is valid, and empties the folder.
 - A listed path that's protected, or in `.mirror`, is ignored without a word. Protected content is never the source of a copy, so the same content has to be sent if it's wanted elsewhere.
 - The folders above a protected path stay while that path exists. A listing that has a file in place of one is refused, and so is any run while a link is in place of one.
