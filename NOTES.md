@@ -1,5 +1,9 @@
 # Notes
 
+## Open questions
+- Should a file that cut-off steps have set aside count as lost? It's in `.mirror`, so by the ticket it doesn't. A different listing that doesn't want it then clears it away, though no preview shows that and no limit stops it.
+- Does "a listing that's refused at once doesn't replace the remembered run" cover `ERR protected`, and `ERR disk` from the first scan? It's taken to, since that loses less. Both used to replace it.
+
 ## Rules that must always hold
 1. Reorganizing never destroys my content: no step overwrites or removes content that a later step still needs.
 2. A file that I only renamed or copied costs no content bytes.
@@ -11,6 +15,9 @@
 8. Once a run's steps have all been carried out, it never overwrites or removes anything more without a line for that in its list.
 9. An interruption alone never changes the list that I get.
 10. No reply shows where the server keeps its folder.
+11. A preview changes nothing. If nothing else changes either, a fresh run then gives just the list and the bytes that it showed.
+12. An approved run loses no file, of those that it scanned, that its preview didn't show as lost. An unapproved run takes no step after a scan that finds more to lose than the limit.
+13. An interruption alone never makes me approve a run again.
 
 ## Other rules that a user would notice
 - The operator names the protected paths, and a caller can't add to them or lift them. A caller needs a token.
@@ -18,7 +25,7 @@
 - Protecting a link keeps the link alone, since one such as `latest` often points at something that callers should update.
 - Within a run, a file whose size and time are unchanged needn't be read again.
 - A full disk may refuse any run, even one that only removes files, until the operator frees some room.
-- An empty listing is valid, and empties the folder.
+- An empty listing is valid, and empties the folder if the limit or an approval allows that.
 - A listed path that's protected, or in `.mirror`, is ignored without a word. Protected content is never the source of a copy, so the same content has to be sent if it's wanted elsewhere.
 - The folders above a protected path stay while that path exists. A listing that has a file in place of one is refused, and so is any run while a link is in place of one.
 - Links, pipes and devices aren't mirrored. `push` skips them with a warning, and the server removes its own without following them.
@@ -26,9 +33,14 @@
 - The tree doesn't change until all new content has arrived and all copies are made, so the disk needs room for those beside the old files. While the steps run, a reader can see a mix of the two trees, but never part of a file. A moving file can be at neither of its paths for a while.
 - A file that a move or a copy overwrites is also listed as removed. Among files with the same content, a move keeps its name if it can.
 - One run goes on at a time. Another caller waits 5 s, and then gets `ERR busy`. A caller who is silent for a minute, or takes half an hour over a listing or a batch, loses their turn.
-- The server remembers one run. A different listing replaces it, along with its list of changes and any fetched or set-aside content that the new listing doesn't want.
+- The server remembers one run. A different listing replaces it, along with its list of changes and any fetched or set-aside content that the new listing doesn't want. One that's refused before or at its first scan, for any reason, replaces nothing.
 - An interruption loses at most one batch, which is about eight pieces' worth of bytes. Three batches in a row that bring nothing intact end the run.
-- If a crash or a shutdown cuts the steps off, the server finishes them at its next start, without the caller. After `ERR disk`, they wait for that start or for the next run.
+- If a crash or a shutdown cuts the steps off, the server finishes them at its next start, without the caller. If the limit or the approval refuses that, it logs why and the run waits. After `ERR disk`, they wait for that start or for the next run.
 - Each run reads every unprotected file once, and fails if it can't. What others edit during a run is put right too, unless the edit keeps the file's size and time.
 - An edit that comes between a scan and a step can end the run with `ERR disk`, as when a copy's source has changed or a move's destination is taken. A run that's undone five times ends with `ERR unstable`. Either way, the caller can just try again.
 - A second server on the same folder refuses to start.
+- `lost` lines are sorted as they're written, with their `%XX`.
+- A mark covers the unprotected paths of both trees. It doesn't cover whether a protected path exists, what a link points to, or anything in `.mirror`.
+- A word that isn't 1 to 64 letters and digits is no mark. After `END` it gets `ERR bad`, and after `--approve` it exits with 2.
+- An approval takes the limit's place. A wrong mark, or a loss that the preview didn't count, is stale even within the limit or without one.
+- Until its steps begin, an interrupted run needs its mark again. A fresh mark for a remembered run is remembered at once, and the old one is then stale.
