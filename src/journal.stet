@@ -37,10 +37,10 @@ pub const database = saved_state.Database<Journal>.new()
 
 // ## The run
 
-// Returns the changes of an earlier try at this listing. A run with any other listing is forgotten.
-pub fn resume(listing: Tree) -> Report {
-  if database.state().listed_tree() != listing { forget() }
+// Returns the changes of an earlier try at this listing, if that's the remembered run.
+pub fn recall(listing: Tree) -> Report? {
   journal = database.state()
+  if not journal.has_run() or journal.listed_tree() != listing { return none }
   changes = journal.changes.all().values().flat_map(page => page.changes)
   Report { settled: if journal.is_unfinished { journal.settled } else { changes.size }, changes }
 }
@@ -50,6 +50,9 @@ pub fn unfinished_listing() -> Tree? {
   journal = database.state()
   if journal.is_unfinished { journal.listed_tree() } else { none }
 }
+
+// A run with an empty listing is only recorded if it has something to remove.
+fn Journal.has_run(self) -> Bool { @listing.size() > 0 or @changes.size() > 0 }
 
 fn Journal.listed_tree(self) -> Tree {
   Map.of_pairs(@listing.all().values().flat_map(page => page.entries))

@@ -15,6 +15,7 @@ import /share/wire { PieceSize }
 import ./executor
 import ./inbox
 import ./journal { database }
+import ./losses
 import ./runs { Mirror }
 import ./talk
 import ./tokens as caller_tokens
@@ -27,6 +28,7 @@ data Options is cli.Cli {
   // a path inside that folder to leave alone, with all that's below it
   protect: List<ProtectedPath>,
   piece_size: PieceSize = 1_048_576,  // the most bytes to ask for in one piece
+  max_loss: losses.Limit?,            // the most files that a run may lose without approval
 }
 
 type ProtectedPath = Text
@@ -72,6 +74,7 @@ fn main() {
     root: io.Folder.open_or_create(folder),
     protection: Protection { tops: options.protect.map(path => Text(path.trim_suffix("/"))) },
     piece_size: options.piece_size,
+    max_loss: options.max_loss,
   }
 
   make_own_folders(mirror.root)

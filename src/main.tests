@@ -14,26 +14,18 @@ import ./callers { Caller, checksum_of, folder_now, piece, listing_of, send, tok
 
 with scenarios
 
+fn arguments(options: Str) -> List<Text> {
+  line = "--listen 0.0.0.0:8090 --folder copy --protect keep --protect docs/private/ {options}"
+  line.words().map(word => Text(word))
+}
+
 // Starts the server on a folder that holds `tree`, written as in "a=1 b/c=2".
-fn with_server(tree: Str, piece_size: Int = 2, scene: fn()) {
-  size = "{piece_size}"
-  settings: [Str] = [
-    "TOKENS=ann:{token}",
-    "--listen",
-    "0.0.0.0:8090",
-    "--folder",
-    "copy",
-    "--protect",
-    "keep",
-    "--protect",
-    "docs/private/",
-    "--piece-size",
-    size,
-  ]
+fn with_server(tree: Str, piece_size: Int = 2, options: Str = "", scene: fn()) {
+  settings = arguments("--piece-size {piece_size} {options} TOKENS=ann:{token}")
   files = callers.files_of(tree).map(((path, bytes)) => ("copy/{path}", bytes))
   scenarios.run(
     main,
-    settings: settings,
+    settings: settings.map(word => word[..]),
     other_programs: _ => push.main(),
     files: files.map(file => (file.0[..], file.1.bytes)),
     scene,
@@ -973,5 +965,109 @@ test "whatever is swapped in after a scan, nothing outside is harmed and the nex
     expect ann.push().starts_with("DONE ")
     expect folder_now() == after and work_files().is_empty()
     expect read_file("elsewhere/private") == "secret"
+  })
+}
+
+// ## The limit on losses
+
+const five_files = "a=one b=two c=three d=one e="
+const two_files = "b=four x=one"  // From five_files, this loses b and c.
+const five_changes = "removed c\nremoved d\nremoved e\nmoved a x\nchanged b\n"
+
+fn with_limit(limit: Int, tree: Str = five_files, scene: fn()) {
+  with_server(tree, piece_size: 4, options: "--max-loss {limit}", scene)
+}
+
+test "a run that would lose more files than the limit is refused before it's asked for anything" {
+  with_limit(1, () => {
+    expect Caller { tree: two_files }.begin() == "ERR loss 2 1\n"
+    expect Caller { name: "bo", tree: "" }.begin() == "ERR loss 4 1\n"
+    expect folder_now() == five_files
+  })
+}
+
+test "a run may lose as many files as the limit, or any number without one" {
+  with_server(five_files, piece_size: 4, options: each("--max-loss 2", ""), () => {
+    expect Caller { tree: two_files }.begin() == "NEED 1\nb 0 4\n"
+    expect send("ann", piece("four")) == "DONE 5 4\n{five_changes}"
+  })
+}
+
+test "a limit that isn't a whole number from 0 stops the server from starting" {
+  scenarios.run(main, autostart: false, () => {
+    limit = each("-1", "1.5", "many")
+    expect run_command(
+      "TOKENS=ann:{token} --listen 127.0.0.1:8090 --folder copy --max-loss {limit}"
+    ).exit_code == 2
+  })
+}
+
+test "losses are counted again once content has arrived, which then stays" {
+  with_limit(2, () => {
+    var ann = Caller { tree: two_files }
+    need = ann.begin()
+    write_file("copy/n", "mine")
+    expect ann.answer(need) == "ERR loss 3 2\n"
+    expect folder_now() == "{five_files} n=mine"
+    expect Caller { name: "bo", tree: "" }.begin() == "ERR loss 5 2\n"
+
+    remove_file("copy/n")
+    ann.name = "again"
+    expect ann.push() == "DONE 5 0\n{five_changes}"
+  })
+}
+
+test "edits are only put right within the limit, and each scan is counted afresh" {
+  with_limit(1, "a=1", () => {
+    var ann = Caller { tree: "" }
+    reply = begin_with_meddling(ann, () => {
+      for name in ["m", "n"] { write_file("copy/{name}", "mine") }
+    })
+
+    expect reply == "ERR loss 2 1\n" and folder_now() == "m=mine n=mine"
+
+    remove_file("copy/m")
+    ann.name = "again"
+    expect ann.push() == "DONE 2 0\nremoved a\nremoved n\n"
+  })
+}
+
+test "a listing that's refused at once doesn't replace the remembered run" {
+  with_limit(0, "a=one docs/private=1", () => {
+    ann = move_without_thanks()
+    (tree, reply) =
+      each(("", "ERR loss 1 0\n"), ("docs=one", "ERR protected docs holds a protected path\n"))
+    expect Caller { name: "bo", tree }.begin() == reply
+    expect ann.begin() == "DONE 1 0\nmoved a x\n"
+  })
+}
+
+// Kills the server once a swap has set a file aside.
+fn kill_among_steps(caller: Caller) {
+  set_disk_fault(:slow(1s))
+  _ = tasks.all(
+    () => caller.begin(),
+    () => {
+      expect becomes_true(1m, () => not work_files().is_empty())
+      kill()
+    },
+  )
+  set_disk_fault(:ok)
+  close(caller.name)
+}
+
+test "at its start, the server leaves a run waiting if it's over the limit, and goes on serving" {
+  with_limit(1, "a=1 b=2 c=3", () => {
+    var ann = Caller { tree: "a=2 b=1" }
+    kill_among_steps(ann)
+    (half_done, since) = (folder_now(), checkpoint())
+    start(arguments("--max-loss 0"))
+    expect becomes_true(1s, () => since.was_logged("ERR loss 1 0"))
+    expect ann.begin() == "ERR loss 1 0\n" and folder_now() == half_done
+
+    start(arguments("--max-loss 1"))
+    expect becomes_true(1s, () => folder_now() == ann.tree)
+    ann.name = "again"
+    expect ann.push() == "DONE 3 0\nremoved c\nmoved b a\nmoved a b\n"
   })
 }

@@ -7,6 +7,7 @@ pub type Reason =
   | protected  // The run would have to remove what leads to a protected path.
   | conflict   // The listing says two things about one path.
   | large      // The listing is over the server's limits.
+  | loss       // The run would lose more files than the operator allows.
   | damaged    // Pieces keep failing their checksums.
   | mismatch   // The pieces of a file don't add up to what was listed.
   | unstable   // Someone else is changing the folder.

@@ -14,6 +14,7 @@ import ./downloads { Download }
 import ./executor
 import ./inbox
 import ./journal
+import ./losses
 import ./plans { Plan }
 import ./refusal { Refusal, stopping }
 import ./targets
@@ -22,7 +23,12 @@ import ./targets
 // program changes the folder meanwhile.
 const max_rounds = 7
 
-pub data Mirror { root: io.Folder, protection: Protection, piece_size: PieceSize }
+pub data Mirror {
+  root: io.Folder,
+  protection: Protection,
+  piece_size: PieceSize,
+  max_loss: losses.Limit?,
+}
 
 // Calls `work` once no other run is going on.
 pub fn take_turn<E>(timeout: Duration, work: fn() fails E) {
@@ -43,6 +49,7 @@ pub type Run {
   listing: Tree,
   pub checksums: Checksums = Checksums(),
   report: Report,
+  is_resumed: Bool,  // whether the journal had this listing when the run was made
   rounds: Int = 0,
 }
 
@@ -50,7 +57,8 @@ pub type Outcome = needs(List<Download>) | done(List<Change>)
 
 // Starts a run, or continues the journal's if that has the same listing.
 pub fn Run.new(mirror: Mirror, take listing: Tree) -> Run {
-  Run { mirror, report: journal.resume(listing), listing }
+  earlier = journal.recall(listing)
+  Run { mirror, listing, is_resumed: earlier is not none, report: earlier else Report {} }
 }
 
 // Goes on until the run needs content from the caller, or a scan finds the wanted tree.
@@ -102,6 +110,10 @@ fn Run.play_round(edit self) -> Outcome? {
   found = survey.scan(root, protection, edit @checksums)
   targets.refuse_links_above(found.tree, protection)
   wanted = targets.wanted_tree(@listing, protection, found.protected)
+  losses.check(found.tree, wanted, @mirror.max_loss)
+
+  // Nothing has been changed so far, so a listing that's refused leaves the remembered run alone.
+  if @rounds == 1 and not @is_resumed { journal.forget() }
   var stock = inbox.keep_held(root, wanted, edit @checksums)
   spec held = stock
   for path, node in found.tree { stock[path] = node }
@@ -167,7 +179,12 @@ pub fn finish_interrupted(mirror: Mirror) {
 
   take_turn(forever, () => {
     var run = Run(mirror, journal.unfinished_listing() else return)
-    match run.advance() {
+    outcome = run.advance() catch Refusal(refusal) {
+      Log.line("an interrupted run is waiting, after {refusal.line().trim_end()}")
+      return
+    }
+
+    match outcome {
       :done(_) => Log.line("finished an interrupted run")
       :needs(_) => Log.line("an interrupted run is waiting for its caller's content")
     }
