@@ -9,6 +9,13 @@ pub const max_line_size = 6 * paths.max_path_size + 256
 // Of the first line, which comes before the caller has signed in.
 pub const max_hello_size = 1024
 
+// What a preview gives a caller, to approve that run with.
+pub type Mark = Text where is_mark(it), "has to be 1 to 64 letters and digits"
+
+fn is_mark(word: Str) -> Bool {
+  1 <= word.size <= 64 and word.bytes.all(byte => byte.is_letter() or byte.is_digit())
+}
+
 // What a caller says.
 pub type Request =
   | hello(token: Text)
