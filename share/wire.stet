@@ -16,12 +16,15 @@ fn is_mark(word: Str) -> Bool {
   1 <= word.size <= 64 and word.bytes.all(byte => byte.is_letter() or byte.is_digit())
 }
 
+// What a listing is for, which its last line says.
+pub type Ending = run | preview
+
 // What a caller says.
 pub type Request =
   | hello(token: Text)
   | file(path: Text, content: Content)
   | folder(path: Text)
-  | end
+  | end(Ending)
   | piece(checksum: Checksum)  // Its bytes follow the line.
   | thanks
 
@@ -35,7 +38,8 @@ pub fn parse_request(line: [u8]) -> Request? {
       checksum: try parse_checksum(checksum),
     })
     ["FOLDER", path] => :folder(try paths.from_wire(path))
-    ["END"] => :end
+    ["END"] => :end(:run)
+    ["PREVIEW"] => :end(:preview)
     ["PIECE", checksum] => :piece(try parse_checksum(checksum))
     ["THANKS"] => :thanks
     else => none
@@ -48,7 +52,8 @@ pub fn Request.line(self) -> Text {
     :file(path, content) =>
       "FILE {paths.to_wire(path)} {content.size} {codec.hex(content.checksum)}\n"
     :folder(path) => "FOLDER {paths.to_wire(path)}\n"
-    :end => "END\n"
+    :end(:run) => "END\n"
+    :end(:preview) => "PREVIEW\n"
     :piece(checksum) => "PIECE {codec.hex(checksum)}\n"
     :thanks => "THANKS\n"
   }

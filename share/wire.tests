@@ -3,7 +3,8 @@ test "a request reads back as it was written" (content: Content) {
     :hello("token"),
     :file("a b/é", content),
     :folder("a\n"),
-    :end,
+    :end(:run),
+    :end(:preview),
     :thanks,
     :piece(content.checksum),
   ]
@@ -16,6 +17,7 @@ test "a malformed line isn't a request" {
   for line in [
     "",
     "END now",
+    "PREVIEW now",
     "FOLDER a b",
     "FILE ../a 1 {checksum}",
     "FILE a -1 {checksum}",

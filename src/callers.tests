@@ -21,7 +21,7 @@ pub fn files_of(tree: Str) -> List<(Text, Text)> {
 
 pub fn checksum_of(bytes: Str) -> Text { codec.hex(sha256.sha256(bytes)) }
 
-pub fn listing_of(tree: Str) -> Text {
+pub fn listing_of(tree: Str, ending: Str = "END") -> Text {
   var lines = ""
   for (path, bytes) in files_of(tree) {
     lines.add("FILE {path} {bytes.size} {checksum_of(bytes)}\n")
@@ -31,7 +31,7 @@ pub fn listing_of(tree: Str) -> Text {
     if word.strip_suffix("/") is some(path) { lines.add("FOLDER {path}\n") }
   }
 
-  lines + "END\n"
+  "{lines}{ending}\n"
 }
 
 pub fn piece(bytes: Str) -> Text { "PIECE {checksum_of(bytes)}\n{bytes}" }
@@ -39,13 +39,14 @@ pub fn piece(bytes: Str) -> Text { "PIECE {checksum_of(bytes)}\n{bytes}" }
 pub data Caller {
   name: Text = "ann",  // of its connection
   tree: Text,
+  ending: Text = "END",    // of its listing
   asked: List<Text> = [],  // each piece that it has been asked for
 }
 
 // Signs in and sends the listing.
 pub fn Caller.begin(self) -> Text {
   reply = send(@name, "MIRROR {token}\n")
-  if reply == "OK\n" { send(@name, listing_of(@tree)) } else { reply }
+  if reply == "OK\n" { send(@name, listing_of(@tree, @ending)) } else { reply }
 }
 
 // Sends the pieces that a NEED asks for.
@@ -75,6 +76,18 @@ pub fn Caller.push_without_thanks(edit self) -> Text {
   var reply = @begin()
   while reply.starts_with("NEED ") { reply = @answer(reply) }
   reply
+}
+
+// `reply` has M in place of the mark.
+pub data Plan { reply: Text, mark: Text }
+
+pub fn preview(tree: Str) -> Plan {
+  expect send("viewer", "MIRROR {token}\n") == "OK\n"
+  answer = write_bytes("viewer", listing_of(tree, "PREVIEW"), 10s)
+  reply = answer.bytes().utf8_lossy()
+  ["PLAN", _, _, _, mark] = reply.lines()[0].split(' ').list() else panic("no plan in {reply}")
+  expect answer.is_closed()
+  Plan { reply: reply.replace(mark, "M"), mark }
 }
 
 // The server's folder, written as in "a=1 b/ b/c=2".

@@ -53,28 +53,48 @@ pub fn keep_held(root: io.Folder, wanted: Tree, edit checksums: Checksums) -> Tr
   held
 }
 
+// The contents that `keep_held` would choose from.
+pub fn held_contents(root: io.Folder, edit checksums: Checksums) -> Set<Content> {
+  var contents = Set<Content>()
+  for entry in root.list(layout.held) {
+    if entry.stat.kind is not :file { continue }
+    contents.add(checksums.content_of(root, "{layout.held}/{entry.name}", entry.stat))
+  }
+
+  contents
+}
+
 // Returns a download for each missing file, which starts where the journal says that it left off.
-// Whatever else earlier runs were writing is removed.
-pub fn start_downloads(root: io.Folder, missing: [File]) -> List<Download> {
+pub fn find_downloads(root: io.Folder, missing: [File]) -> List<Download> {
   claim if succeeds { result.map(download => download.file) == missing }
 
   recorded = journal.progress()
   sizes = Map.of(root.list(layout.incoming), entry => (entry.name, entry.stat.size))
-  var started = List<Download>(), resumed = Map<Text, Size>()
-  for file in missing {
+  missing.map(file => {
     name = name_of(file.content)
     if recorded.get(name) is some(received) and sizes.get(name) is some(size) and received <= size {
-      resumed[name] = received
+      Download { file, received }
+    } else {
+      Download { file }
     }
+  })
+}
 
-    started.push(Download { file, received: resumed.get(name) else 0 })
-  }
+// Finds the downloads, and removes whatever else earlier runs were writing.
+pub fn start_downloads(root: io.Folder, missing: [File]) -> List<Download> {
+  claim if succeeds { result.map(download => download.file) == missing }
+
+  started = find_downloads(root, missing)
+  resumed = Map.of(
+    started.filter(download => download.received > 0),
+    download => (name_of(download.file.content), download.received),
+  )
 
   // This comes first, or the journal could vouch for a new file with an old one's name.
   journal.set_progress(resumed)
-  for name, _ in sizes {
-    path = "{layout.incoming}/{name}"
-    if resumed.get(name) is some(received) {
+  for entry in root.list(layout.incoming) {
+    path = "{layout.incoming}/{entry.name}"
+    if resumed.get(entry.name) is some(received) {
       root.open_to_write(path, create: false).resize(received)
     } else {
       root.remove(path, durable: false)

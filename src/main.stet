@@ -16,6 +16,7 @@ import ./executor
 import ./inbox
 import ./journal { database }
 import ./losses
+import ./previews
 import ./runs { Mirror }
 import ./talk
 import ./tokens as caller_tokens
@@ -38,7 +39,8 @@ fn can_protect(path: Str) -> Bool {
   paths.is_valid(system.raw_name_bytes(path)) and not layout.is_own(path)
 }
 
-// **Taking turns.** A run only goes on during a turn.
+// **Taking turns.** A run or a preview only goes on during a turn.
+claim before previews.make(_, _) inside runs.take_turn { true }
 claim before runs.Run.advance(_) inside runs.take_turn { true }
 claim before transfer.fetch(_, _, _, _) inside runs.take_turn { true }
 claim before saved_state.Database.change inside runs.take_turn { true }

@@ -10,10 +10,11 @@ import server/listener { Connection }
 import server/saved_state
 import /share/paths
 import /share/trees { Tree }
-import /share/wire { Request }
+import /share/wire { Ending, Request }
 import ./changes { Change }
 import ./journal
 import ./listing { Listing }
+import ./previews
 import ./refusal { Refusal, expected, stopping }
 import ./runs { Mirror, Run }
 import ./transfer
@@ -31,14 +32,14 @@ pub fn handle_connection(edit connection: Connection, tokens: config.Tokens, mir
   // **Exact match.** The caller is only told DONE once a scan has found the tree that they listed.
   claim before Connection.send(_, reply) {
     if reply.starts_with("DONE") {
-      last read_listing returned listing and runs.is_confirmed(listing, mirror.protection)
+      last read_listing returned (listing, _) and runs.is_confirmed(listing, mirror.protection)
     }
   }
 
   // **Tokens.** No file is touched, and nor is the journal, until this caller's token has passed.
-  claim never uses files except [serve_run]
-  claim never uses saved_state.Store except [serve_run]
-  claim before serve_run(_, _) {
+  claim never uses files except [serve_turn]
+  claim never uses saved_state.Store except [serve_turn]
+  claim before serve_turn(_, _) {
     last auth_throttle.verify_token_text(_, _, known) returned :valid(_)
       and identical(known, tokens)
   }
@@ -73,13 +74,21 @@ fn path_from_top(root: io.Folder, named: Str) -> Text {
 
 fn converse(edit connection: Connection, tokens: config.Tokens, mirror: Mirror) {
   sign_in(edit connection, tokens)
-  runs.take_turn(turn_timeout, () => serve_run(edit connection, mirror))
+  runs.take_turn(turn_timeout, () => serve_turn(edit connection, mirror))
 }
 
 // The listing is read during the caller's turn, so only one is ever in memory.
-fn serve_run(edit connection: Connection, mirror: Mirror) {
+fn serve_turn(edit connection: Connection, mirror: Mirror) {
   connection.send("OK\n")
-  var run = Run(mirror, read_listing(edit connection)), bytes_received = 0
+  (listing, ending) = read_listing(edit connection)
+  match ending {
+    :preview => connection.send(previews.make(mirror, listing).lines())
+    :run => serve_run(edit connection, mirror, listing)
+  }
+}
+
+fn serve_run(edit connection: Connection, mirror: Mirror, take listing: Tree) {
+  var run = Run(mirror, listing), bytes_received = 0
   loop {
     match take run.advance() {
       :needs(downloads) =>
@@ -112,7 +121,7 @@ fn sign_in(edit connection: Connection, tokens: config.Tokens) {
   }
 }
 
-fn read_listing(edit connection: Connection) -> Tree {
+fn read_listing(edit connection: Connection) -> (Tree, Ending) {
   // **Paths stay inside.** No path that could lead out of the folder is added to a listing.
   claim before Listing.add(_, path, _) { paths.stays_inside(path) }
 
@@ -120,15 +129,15 @@ fn read_listing(edit connection: Connection) -> Tree {
   claim if succeeds {
     every read_request(_) returned request {
       match request {
-        some(:file(path, content)) => result.get(path) == :file(content)
-        some(:folder(path)) => result.get(path) == :folder
+        some(:file(path, content)) => result.0.get(path) == :file(content)
+        some(:folder(path)) => result.0.get(path) == :folder
         else => true
       }
     }
   }
 
   claim if succeeds {
-    every path, node in result {
+    every path, node in result.0 {
       if node is :file(content) { read_request returned some(:file(path, content)) }
     }
   }
@@ -139,7 +148,7 @@ fn read_listing(edit connection: Connection) -> Tree {
     match read_request(edit connection) {
       some(:file(path, content)) => listing.add(path, :file(content))
       some(:folder(path)) => listing.add(path, :folder)
-      some(:end) => return listing.tree
+      some(:end(ending)) => return (listing.tree, ending)
       else => fail expected("FILE path size checksum, FOLDER path or END, at line {line_number}")
     }
   }
