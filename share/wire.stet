@@ -17,7 +17,7 @@ fn is_mark(word: Str) -> Bool {
 }
 
 // What a listing is for, which its last line says.
-pub type Ending = run | preview
+pub type Ending = run(approved: Mark?) | preview
 
 // What a caller says.
 pub type Request =
@@ -38,7 +38,8 @@ pub fn parse_request(line: [u8]) -> Request? {
       checksum: try parse_checksum(checksum),
     })
     ["FOLDER", path] => :folder(try paths.from_wire(path))
-    ["END"] => :end(:run)
+    ["END"] => :end(:run(none))
+    ["END", mark] => :end(:run(try Mark.of(mark)))
     ["PREVIEW"] => :end(:preview)
     ["PIECE", checksum] => :piece(try parse_checksum(checksum))
     ["THANKS"] => :thanks
@@ -52,7 +53,8 @@ pub fn Request.line(self) -> Text {
     :file(path, content) =>
       "FILE {paths.to_wire(path)} {content.size} {codec.hex(content.checksum)}\n"
     :folder(path) => "FOLDER {paths.to_wire(path)}\n"
-    :end(:run) => "END\n"
+    :end(:run(none)) => "END\n"
+    :end(:run(some(mark))) => "END {mark}\n"
     :end(:preview) => "PREVIEW\n"
     :piece(checksum) => "PIECE {codec.hex(checksum)}\n"
     :thanks => "THANKS\n"

@@ -3,7 +3,8 @@ test "a request reads back as it was written" (content: Content) {
     :hello("token"),
     :file("a b/é", content),
     :folder("a\n"),
-    :end(:run),
+    :end(:run(none)),
+    :end(:run("aZ09".repeat(16))),
     :end(:preview),
     :thanks,
     :piece(content.checksum),
@@ -16,7 +17,10 @@ test "a malformed line isn't a request" {
   expect parse_request("FILE a 1 {checksum}") is not none
   for line in [
     "",
-    "END now",
+    "END ",
+    "END now!",
+    "END right now",
+    "END {"a".repeat(65)}",
     "PREVIEW now",
     "FOLDER a b",
     "FILE ../a 1 {checksum}",

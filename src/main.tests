@@ -1182,3 +1182,97 @@ test "any preview changes nothing, and a run then gives its list, its bytes and 
     expect plan.reply == "{lines.join("\n")}\n"
   })
 }
+
+// ## Approval
+
+const stale = "ERR stale preview again\n"
+
+// A caller who has previewed `tree`, and sends that mark.
+fn approving(tree: Str) -> Caller { Caller { tree, ending: "END {preview(tree).mark}" } }
+
+test "a preview's mark approves its run, whatever the limit" {
+  with_limit(each(0, 1), () => {
+    expect approving(two_files).begin() == "NEED 1\nb 0 4\n"
+    expect send("ann", piece("four")) == "DONE 5 4\n{five_changes}"
+    expect folder_now() == two_files
+  })
+}
+
+test "a mark is stale once either tree has changed, even without a limit" {
+  with_server(five_files, options: each("--max-loss 1", ""), () => {
+    plan = preview(two_files)
+    ending = "END {plan.mark}"
+    expect Caller { name: "bo", tree: "b=five x=one", ending }.begin() == stale
+
+    write_file("copy/c", "other")
+    expect Caller { tree: two_files, ending }.begin() == stale
+    expect folder_now() == "a=one b=two c=other d=one e="
+
+    fresh = preview(two_files)
+    expect fresh.reply == plan.reply and fresh.mark != plan.mark
+  })
+}
+
+test "an approved run stops at a new file to lose, and keeps the content that it was sent" {
+  with_limit(1, () => {
+    var ann = approving(two_files)
+    need = ann.begin()
+    write_file("copy/n", "mine")
+    expect ann.answer(need) == stale
+    expect folder_now() == "{five_files} n=mine"
+
+    plan = preview(two_files)
+    expect plan.reply.starts_with("PLAN 6 0 3 M\n")
+    expect plan.reply.ends_with("\nlost b\nlost c\nlost n\n")
+    again = Caller { name: "again", tree: two_files, ending: "END {plan.mark}" }
+    expect again.begin().starts_with("DONE 6 0\n")
+  })
+}
+
+test "an approval is for each lost file's path and content together, even within the limit" {
+  with_limit(9, () => {
+    var ann = approving(two_files)
+    need = ann.begin()
+    (path, bytes) = each(("c", "other"), ("c", "two"), ("n", "three"))
+    write_file("copy/{path}", bytes)
+    edited = folder_now()
+    expect ann.answer(need) == stale and folder_now() == edited
+  })
+}
+
+test "an approved run goes on past edits that lose nothing more" {
+  with_limit(0, () => {
+    var ann = approving(two_files)
+    need = ann.begin()
+    remove_file("copy/c")
+    write_file("copy/e", "one")
+    write_file("copy/n", "")
+    expect ann.answer(need) == "DONE 5 4\nremoved d\nremoved e\nremoved n\nmoved a x\nchanged b\n"
+  })
+}
+
+test "a protected copy doesn't keep a file from being lost, and editing it leaves the mark good" {
+  with_limit(0, "a=one keep/k=one", () => {
+    plan = preview("keep/k=one")
+    expect plan.reply == "PLAN 1 0 1 M\nremoved a\nlost a\n"
+    write_file("copy/keep/k", "edited")
+    expect Caller { tree: "keep/k=one", ending: "END {plan.mark}" }.begin()
+      == "DONE 1 0\nremoved a\n"
+  })
+}
+
+test "of two approvals that come at once, the later one is stale" {
+  with_limit(0, "a=1 b=2", () => {
+    rivals = [approving("a=1"), Caller { ..approving("b=2"), name: "bo" }]
+    replies = simulate(only: [], () => tasks.map(rivals, rival => {
+      var caller = copy rival
+      caller.push()
+    }))
+
+    if folder_now() == "a=1" {
+      expect replies == ["DONE 1 0\nremoved b\n", stale]
+    } else {
+      expect replies == [stale, "DONE 1 0\nremoved a\n"] and folder_now() == "b=2"
+    }
+  })
+}

@@ -8,6 +8,7 @@ pub type Reason =
   | conflict   // The listing says two things about one path.
   | large      // The listing is over the server's limits.
   | loss       // The run would lose more files than the operator allows.
+  | stale      // The run isn't the one that was previewed, or would lose more than that showed.
   | damaged    // Pieces keep failing their checksums.
   | mismatch   // The pieces of a file don't add up to what was listed.
   | unstable   // Someone else is changing the folder.
@@ -20,3 +21,5 @@ pub fn Refusal.line(self) -> Text { "ERR {@reason.name} {@detail}\n" }
 pub fn expected(what: Str) -> Refusal { Refusal { reason: :bad, detail: "expected {what}" } }
 
 pub fn stopping() -> Refusal { Refusal { reason: :busy, detail: "the server is stopping" } }
+
+pub fn stale() -> Refusal { Refusal { reason: :stale, detail: "preview again" } }

@@ -8,15 +8,16 @@ import /share/layout
 import /share/protection { Protection }
 import /share/survey { Checksums }
 import /share/trees { Tree }
-import /share/wire { PieceSize }
+import /share/wire { Mark, PieceSize }
 import ./changes { Change, Report }
 import ./downloads { Download }
 import ./executor
 import ./inbox
 import ./journal
-import ./losses
+import ./losses { Approval }
+import ./marks
 import ./plans { Plan }
-import ./refusal { Refusal, stopping }
+import ./refusal { Refusal, stale, stopping }
 import ./targets
 
 // A run takes a round to fetch, one to apply and one to confirm. It takes more only if another
@@ -47,6 +48,8 @@ pub spec fn is_confirmed(listing: Tree, protection: Protection) -> Bool {
 pub type Run {
   mirror: read Mirror,
   listing: Tree,
+  mark: Mark?,  // that the listing came with
+  approval: Approval? = none,
   pub checksums: Checksums = Checksums(),
   report: Report,
   is_resumed: Bool,  // whether the journal had this listing when the run was made
@@ -56,9 +59,9 @@ pub type Run {
 pub type Outcome = needs(List<Download>) | done(List<Change>)
 
 // Starts a run, or continues the journal's if that has the same listing.
-pub fn Run.new(mirror: Mirror, take listing: Tree) -> Run {
+pub fn Run.new(mirror: Mirror, take listing: Tree, take mark: Mark? = none) -> Run {
   earlier = journal.recall(listing)
-  Run { mirror, listing, is_resumed: earlier is not none, report: earlier else Report {} }
+  Run { mirror, listing, mark, is_resumed: earlier is not none, report: earlier else Report {} }
 }
 
 // Goes on until the run needs content from the caller, or a scan finds the wanted tree.
@@ -110,7 +113,11 @@ fn Run.play_round(edit self) -> Outcome? {
   found = survey.scan(root, protection, edit @checksums)
   targets.refuse_links_above(found.tree, protection)
   wanted = targets.wanted_tree(@listing, protection, found.protected)
-  losses.check(found.tree, wanted, @mirror.max_loss)
+  if @mark is some(mark) and @approval?.mark != mark {
+    @approval = approve(mark, found.tree, @listing, wanted, protection)
+  }
+
+  losses.check(found.tree, wanted, @approval, @mirror.max_loss)
 
   // Nothing has been changed so far, so a listing that's refused leaves the remembered run alone.
   if @rounds == 1 and not @is_resumed { journal.forget() }
@@ -144,6 +151,18 @@ fn Run.play_round(edit self) -> Outcome? {
   journal.mark_finished()
   @report.settle()
   none
+}
+
+fn approve(
+  mark: Mark,
+  found: Tree,
+  listing: Tree,
+  wanted: Tree,
+  protection: Protection,
+) -> Approval {
+  current = cores.compute(() => marks.of(found, listing, protection)) else fail stopping()
+  if mark != current { fail stale() }
+  Approval { mark, lost: losses.lost_files(found, wanted) }
 }
 
 fn start_missing(root: io.Folder, stock: Tree, wanted: Tree) -> List<Download> {

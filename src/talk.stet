@@ -10,7 +10,7 @@ import server/listener { Connection }
 import server/saved_state
 import /share/paths
 import /share/trees { Tree }
-import /share/wire { Ending, Request }
+import /share/wire { Ending, Mark, Request }
 import ./changes { Change }
 import ./journal
 import ./listing { Listing }
@@ -83,12 +83,12 @@ fn serve_turn(edit connection: Connection, mirror: Mirror) {
   (listing, ending) = read_listing(edit connection)
   match ending {
     :preview => connection.send(previews.make(mirror, listing).lines())
-    :run => serve_run(edit connection, mirror, listing)
+    :run(mark) => serve_run(edit connection, mirror, listing, mark)
   }
 }
 
-fn serve_run(edit connection: Connection, mirror: Mirror, take listing: Tree) {
-  var run = Run(mirror, listing), bytes_received = 0
+fn serve_run(edit connection: Connection, mirror: Mirror, take listing: Tree, mark: Mark?) {
+  var run = Run(mirror, listing, mark), bytes_received = 0
   loop {
     match take run.advance() {
       :needs(downloads) =>

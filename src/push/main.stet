@@ -58,7 +58,7 @@ fn send_listing(edit connection: Connection, tree: Tree) {
     }
   }
 
-  connection.send(lines + Request.end(:run).line())
+  connection.send(lines + Request.end(:run(none)).line())
 }
 
 fn send_pieces(edit connection: Connection, root: io.Folder, tree: Tree, count: Int) {
