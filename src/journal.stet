@@ -7,7 +7,9 @@ import server/rules
 import server/saved_state
 import server/store
 import /share/trees { Node, Tree }
+import /share/wire { Mark }
 import ./changes { Change, Report }
+import ./losses { Approval }
 
 // How much of an incoming file is safely on disk. The file may be longer, and the rest is junk.
 data Progress { received: Size }
@@ -23,6 +25,8 @@ pub type Journal {
   changes: store.Table<Int, ChangePage> = store.Table(),
   is_unfinished: Bool = false,
   settled: Size = 0,  // how many of the changes had been carried out before the latest steps began
+  approved_mark: Mark? = none,
+  approved_losses: store.Table<Int, ListingPage> = store.Table(),
 
   progress: store.Table<Text, Progress> = store.Table(),  // by the incoming file's name
 }
@@ -37,35 +41,57 @@ pub const database = saved_state.Database<Journal>.new()
 
 // ## The run
 
-// Returns the changes of an earlier try at this listing, if that's the remembered run.
-pub fn recall(listing: Tree) -> Report? {
+pub data EarlierTry { report: Report = Report {}, approval: Approval? = none }
+
+// Returns none unless the remembered run has this listing.
+pub fn recall(listing: Tree) -> EarlierTry? {
   journal = database.state()
-  if not journal.has_run() or journal.listed_tree() != listing { return none }
+  if not journal.has_run() or tree_in(journal.listing) != listing { return none }
   changes = journal.changes.all().values().flat_map(page => page.changes)
-  Report { settled: if journal.is_unfinished { journal.settled } else { changes.size }, changes }
+  settled = if journal.is_unfinished { journal.settled } else { changes.size }
+  EarlierTry {
+    report: Report { changes, settled },
+    approval: journal.approved_mark.map(mark => Approval {
+      mark,
+      lost: tree_in(journal.approved_losses),
+    }),
+  }
 }
 
 // The listing of a run that stopped among its steps.
 pub fn unfinished_listing() -> Tree? {
   journal = database.state()
-  if journal.is_unfinished { journal.listed_tree() } else { none }
+  if journal.is_unfinished { tree_in(journal.listing) } else { none }
 }
 
 // A run with an empty listing is only recorded if it has something to remove.
 fn Journal.has_run(self) -> Bool { @listing.size() > 0 or @changes.size() > 0 }
 
-fn Journal.listed_tree(self) -> Tree {
-  Map.of_pairs(@listing.all().values().flat_map(page => page.entries))
+fn tree_in(pages: store.Table<Int, ListingPage>) -> Tree {
+  Map.of_pairs(pages.all().values().flat_map(page => page.entries))
 }
 
-pub fn record(listing: Tree, report: Report) {
-  entries = listing.map((path, node) => (Text(path), node))
-  database.change(rules.no_caller(), (journal, _) => {
-    journal.listing.clear()
-    for page in entries.chunks(page_size) {
-      journal.listing.insert(journal.listing.size(), ListingPage { entries: page })
-    }
+fn put_tree(edit pages: store.Table<Int, ListingPage>, tree: Tree) {
+  pages.clear()
+  entries = tree.map((path, node) => (Text(path), node))
+  for page in entries.chunks(page_size) {
+    pages.insert(pages.size(), ListingPage { entries: page })
+  }
+}
 
+fn Journal.put_approval(edit self, approval: Approval?) {
+  @approved_mark = approval?.mark
+  if approval is some(approved) {
+    put_tree(edit @approved_losses, approved.lost)
+  } else {
+    @approved_losses.clear()
+  }
+}
+
+pub fn record(listing: Tree, report: Report, approval: Approval?) {
+  database.change(rules.no_caller(), (journal, _) => {
+    put_tree(edit journal.listing, listing)
+    journal.put_approval(approval)
     journal.changes.clear()
     for page in report.changes.chunks(page_size) {
       journal.changes.insert(journal.changes.size(), ChangePage { changes: page })
@@ -74,6 +100,12 @@ pub fn record(listing: Tree, report: Report) {
     journal.settled = report.settled
     journal.is_unfinished = true
   })
+}
+
+// Gives the remembered run this approval, and keeps the rest of it.
+pub fn replace_approval(approval: Approval?) {
+  if database.state().approved_mark == approval?.mark { return }
+  database.change(rules.no_caller(), (journal, _) => journal.put_approval(approval))
 }
 
 // Notes that the steps for all of the recorded changes have been carried out, and are on the disk.
@@ -90,6 +122,7 @@ pub fn forget() {
   database.change(rules.no_caller(), (journal, _) => {
     journal.listing.clear()
     journal.changes.clear()
+    journal.put_approval(none)
     journal.settled = 0
     journal.is_unfinished = false
   })

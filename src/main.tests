@@ -1276,3 +1276,142 @@ test "of two approvals that come at once, the later one is stale" {
     }
   })
 }
+
+test "an approval is remembered with its run until THANKS, whatever is previewed or refused" {
+  with_limit(1, () => {
+    var ann = approving(two_files)
+    expect ann.push_without_thanks() == "DONE 5 4\n{five_changes}"
+    close("ann")
+    kill()
+    start([])
+
+    expect preview("").reply.starts_with("PLAN 2 0 2 M\n")
+    expect Caller { name: "bo", tree: "" }.begin() == "ERR loss 2 1\n"
+    expect Caller { ..ann, name: "cy", tree: "" }.begin() == stale
+    expect Caller { ..ann, name: "di", ending: "END guess" }.begin() == stale
+    expect ann.begin() == "DONE 5 0\n{five_changes}"
+    close("ann")
+
+    var unmarked = Caller { name: "unmarked", tree: two_files }
+    expect unmarked.push() == "DONE 5 0\n{five_changes}"
+    expect ann.begin() == stale and stored_rows("approved_losses").is_empty()
+  })
+}
+
+test "at its start, the server finishes an approved run, whatever the limit" {
+  with_limit(1, "a=1 b=2 c=3 d=4", () => {
+    var ann = approving("a=2 b=1")
+    kill_among_steps(ann)
+    start(arguments("--max-loss 0"))
+    expect becomes_true(1s, () => folder_now() == ann.tree)
+    expect ann.push() == "DONE 4 0\nremoved c\nremoved d\nmoved b a\nmoved a b\n"
+  })
+}
+
+test "at its start, the server leaves an approved run waiting if there's more to lose" {
+  with_server("a=1 b=2 c=3", () => {
+    ann = approving("a=2 b=1")
+    kill_among_steps(ann)
+    write_file("copy/c", "edited")
+    (half_done, since) = (folder_now(), checkpoint())
+    start([])
+    expect becomes_true(1s, () => since.was_logged("ERR stale preview again"))
+    expect ann.begin() == stale and Caller { name: "bo", tree: ann.tree }.begin() == stale
+    expect folder_now() == half_done
+
+    var again = Caller { ..approving(ann.tree), name: "again" }
+    expect again.push() == "DONE 3 0\nremoved c\nmoved b a\nmoved a b\n"
+  })
+}
+
+test "a fresh mark replaces a remembered approval at once, and keeps the list" {
+  with_limit(0, "a=1 b=2", () => {
+    first = Caller { ..approving("b=2"), name: "first" }
+    expect first.begin() == "DONE 1 0\nremoved a\n"
+    close("first")
+
+    write_file("copy/b", "edited")
+    expect approving("b=2").begin() == "NEED 1\nb 0 1\n"
+    power_loss()
+    start([])
+    expect first.begin() == stale
+
+    var unmarked = Caller { name: "unmarked", tree: "b=2" }
+    expect unmarked.push() == "DONE 2 1\nremoved a\nchanged b\n"
+  })
+}
+
+test "an approval isn't remembered before its steps begin, and its mark is still good" {
+  with_limit(1, () => {
+    var ann = approving(two_files)
+    expect ann.begin() == "NEED 1\nb 0 4\n"
+    close("ann")
+    expect Caller { name: "bo", tree: two_files }.begin() == "ERR loss 2 1\n"
+    expect ann.push() == "DONE 5 4\n{five_changes}"
+  })
+}
+
+test "an empty listing's approval is remembered just if it had steps" {
+  (before, reply) = each(("a=1", "DONE 2 0\nremoved a\nremoved a\n"), ("", "ERR loss 1 0\n"))
+  with_limit(0, before, () => {
+    expect approving("").begin().starts_with("DONE ")
+    close("ann")
+    write_file("copy/a", "1")
+    expect Caller { tree: "" }.begin() == reply
+  })
+}
+
+test "whatever fails, an approved run never has to be approved again" {
+  set_time_limit(120s)
+  with_limit(0, () => {
+    var ann = approving(two_files)
+    _ = simulate(() => ann.push_without_thanks())
+    close("ann")
+
+    if folder_now() != five_files and each(true, false) { ann.ending = "END" }
+    expect changes_in(ann.push()).join("\n") == five_changes.trim_end()
+    expect folder_now() == two_files
+  })
+}
+
+test "whatever is edited, a run loses only what its preview showed or the limit allows" (
+  before: List<Sketch>,
+  after: [Sketch],
+  edits: List<Sketch>,
+  is_approved: Bool,
+  is_repeat: Bool,
+) {
+  set_time_limit(120s)
+  (old_files, edited) = (unprotected_files(before), unprotected_files(edits + before))
+  listed = unprotected_files(after) + [("new", "4")]
+  with_limit(1, spelled(old_files), () => {
+    var ann = if is_approved {
+      approving(spelled(listed))
+    } else {
+      Caller { tree: spelled(listed) }
+    }
+
+    (shown, lost) = (lost_between(old_files, listed), lost_between(edited, listed))
+    var reply = if is_repeat { ann.push_without_thanks() } else { ann.begin() }
+    if not is_approved and shown.size > 1 {
+      expect reply == "ERR loss {shown.size} 1\n"
+      return
+    }
+
+    replace_folder(edited)
+    if is_repeat {
+      close("ann")
+      reply = ann.begin()
+    }
+
+    while reply.starts_with("NEED ") { reply = ann.answer(reply) }
+    files_now = callers.files_of(folder_now()).sorted()
+    is_allowed = if is_approved { lost.all(file => shown.has(file)) } else { lost.size <= 1 }
+    if is_allowed {
+      expect reply.starts_with("DONE ") and files_now == listed.sorted()
+    } else {
+      expect reply == if is_approved { stale } else { "ERR loss {lost.size} 1\n" }
+      expect files_now == edited.sorted()
+    }
+  })
+}

@@ -13,7 +13,7 @@ import ./changes { Change, Report }
 import ./downloads { Download }
 import ./executor
 import ./inbox
-import ./journal
+import ./journal { EarlierTry }
 import ./losses { Approval }
 import ./marks
 import ./plans { Plan }
@@ -49,7 +49,7 @@ pub type Run {
   mirror: read Mirror,
   listing: Tree,
   mark: Mark?,  // that the listing came with
-  approval: Approval? = none,
+  approval: Approval?,
   pub checksums: Checksums = Checksums(),
   report: Report,
   is_resumed: Bool,  // whether the journal had this listing when the run was made
@@ -61,7 +61,9 @@ pub type Outcome = needs(List<Download>) | done(List<Change>)
 // Starts a run, or continues the journal's if that has the same listing.
 pub fn Run.new(mirror: Mirror, take listing: Tree, take mark: Mark? = none) -> Run {
   earlier = journal.recall(listing)
-  Run { mirror, listing, mark, is_resumed: earlier is not none, report: earlier else Report {} }
+  is_resumed = earlier is not none
+  EarlierTry { report, approval } = (earlier else EarlierTry {})
+  Run { mirror, listing, mark, approval, report, is_resumed }
 }
 
 // Goes on until the run needs content from the caller, or a scan finds the wanted tree.
@@ -102,7 +104,7 @@ fn Run.play_round(edit self) -> Outcome? {
 
   // **The journal comes first.** It has the listing before any step is taken.
   claim before executor.apply(_, _, _) {
-    last journal.record(listing, _) returned _ and identical(listing, (old self).listing)
+    last journal.record(listing, _, _) returned _ and identical(listing, (old self).listing)
   }
 
   // **Finished steps.** The journal is told as soon as they're all carried out, so that a later
@@ -113,6 +115,8 @@ fn Run.play_round(edit self) -> Outcome? {
   found = survey.scan(root, protection, edit @checksums)
   targets.refuse_links_above(found.tree, protection)
   wanted = targets.wanted_tree(@listing, protection, found.protected)
+
+  // A mark is only compared with the trees once, since the run's own steps change the folder.
   if @mark is some(mark) and @approval?.mark != mark {
     @approval = approve(mark, found.tree, @listing, wanted, protection)
   }
@@ -120,7 +124,10 @@ fn Run.play_round(edit self) -> Outcome? {
   losses.check(found.tree, wanted, @approval, @mirror.max_loss)
 
   // Nothing has been changed so far, so a listing that's refused leaves the remembered run alone.
-  if @rounds == 1 and not @is_resumed { journal.forget() }
+  if @rounds == 1 {
+    if @is_resumed { journal.replace_approval(@approval) } else { journal.forget() }
+  }
+
   var stock = inbox.keep_held(root, wanted, edit @checksums)
   spec held = stock
   for path, node in found.tree { stock[path] = node }
@@ -146,7 +153,7 @@ fn Run.play_round(edit self) -> Outcome? {
 
   plan = make_plan(stock, wanted, protection)
   @report = cores.compute(() => @report.updated(copy found.tree, copy wanted)) else fail stopping()
-  journal.record(@listing, @report)
+  journal.record(@listing, @report, @approval)
   executor.apply(root, plan, edit @checksums)
   journal.mark_finished()
   @report.settle()
