@@ -797,10 +797,12 @@ test "steps that end during a shutdown count as carried out" {
 }
 
 // Runs the real caller, on a machine of its own whose folder holds `tree`.
-fn run_push(tree: Str, given_token: Str) -> CommandResult {
+fn run_push(tree: Str, given_token: Str, options: Str = "") -> CommandResult {
   for (path, bytes) in callers.files_of(tree) { host("desk").write_file("work/{path}", bytes) }
-  host("desk")
-    .run_command("TOKEN={given_token} --server server:8090 --folder work", program: "push")
+  host("desk").run_command(
+    "TOKEN={given_token} --server server:8090 --folder work {options}",
+    program: "push",
+  )
 }
 
 test "push mirrors a folder and prints the changes" {
@@ -818,6 +820,7 @@ test "push says why it was refused" {
   with_server("old=1", () => {
     result = run_push("new=1", "guess")
     expect result.exit_code == 1 and result.stderr.contains("ERR denied wrong token")
+    expect not result.stderr.contains("--preview")
   })
 }
 
@@ -1413,5 +1416,50 @@ test "whatever is edited, a run loses only what its preview showed or the limit 
       expect reply == if is_approved { stale } else { "ERR loss {lost.size} 1\n" }
       expect files_now == edited.sorted()
     }
+  })
+}
+
+test "push previews a run, suggests that when it's refused, and runs it with the mark" {
+  with_limit(1, () => {
+    mark = preview(two_files).mark
+    expect run_push(two_files, token, "--preview") == CommandResult {
+      stdout: """
+        {five_changes}lost b
+        lost c
+        5 changes, 4 bytes of content to send, 2 files to lose
+        to run this, use --approve {mark}
+
+        """,
+    }
+
+    for (options, refusal) in [("", "ERR loss 2 1"), ("--approve guess", "ERR stale")] {
+      result = run_push(two_files, token, options)
+      expect result.exit_code == 1 and result.stdout == ""
+      expect result.stderr.contains(refusal) and result.stderr.contains("--preview")
+    }
+
+    expect folder_now() == five_files
+    expect run_push(two_files, token, "--approve {mark}")
+      == CommandResult { stdout: "{five_changes}5 changes, 4 bytes of content sent\n" }
+  })
+}
+
+test "push writes a preview's counts as it writes a run's" {
+  (before, totals) = each(
+    (Text("new=old"), "1 change, 1 byte of content to send, 1 file to lose"),
+    (
+      List.filled_by(1000, i => "{i}=old").join(" "),
+      "1,001 changes, 1 byte of content to send, 1,000 files to lose",
+    ),
+  )
+  with_server(before, () => {
+    expect run_push("new=1", token, "--preview").stdout.contains("\n{totals}\n")
+  })
+}
+
+test "push exits with 2 for a malformed mark, or a mark with --preview" {
+  with_server("a=1", () => {
+    options = each("--preview --approve {preview("b=2").mark}", "--approve no-mark")
+    expect run_push("b=2", token, options).exit_code == 2 and folder_now() == "a=1"
   })
 }

@@ -9,23 +9,35 @@ import server/listener { Connection }
 import /share/protection { Protection }
 import /share/survey { Checksums }
 import /share/trees { Tree }
-import /share/wire { Piece, Request }
+import /share/wire { Ending, Mark, Piece, Request }
 
 // Makes a server's folder match this one. TOKEN holds the token to sign in with.
 data Options is cli.Cli {
   server: settings.Peer,  // the server's HOST:PORT
   folder: cli.File,       // the folder to list
+  preview: Bool,          // show what a run would change and lose, and change nothing
+  approve: Mark?,         // run what the preview with this mark showed, whatever the limit
 }
 
 // A line that the conversation can't go on from, which is usually an ERR.
 data Unexpected { line: Text }
 
 Unexpected is Shown {
-  fn text(self) -> LogLine { "the server said {@line}" }
+  fn text(self) -> LogLine {
+    if @line.words().list() is ["ERR", "loss" | "stale", ..] {
+      "the server said {@line}; to see what would be lost, use --preview"
+    } else {
+      "the server said {@line}"
+    }
+  }
 }
 
 pub fn main() {
   options = cli.read<Options>("push")
+  if options.preview and options.approve is not none {
+    fail cli.invalid("push", "--preview and --approve can't be used together")
+  }
+
   token = settings.secret("TOKEN") else fail cli.invalid("push", "TOKEN isn't set")
   root = io.Folder.open_to_read(options.folder.path())
   var checksums = Checksums()
@@ -36,19 +48,30 @@ pub fn main() {
   var connection = listener.wrap_outgoing(socket.id(), forever)
   connection.send(Request.hello(copy Str(token.expose())).line())
   read_exactly(edit connection, "OK")
-  send_listing(edit connection, tree)
+  send_listing(
+    edit connection,
+    tree,
+    if options.preview { :preview } else { :run(options.approve) },
+  )
   loop {
     line = read_line(edit connection)
     match line.words().list() {
       ["NEED", count] => send_pieces(edit connection, root, tree, parse_count(count, line))
       ["DONE", count, bytes] =>
         return print_changes(edit connection, parse_count(count, line), parse_count(bytes, line))
+      ["PLAN", count, bytes, lost, mark] if options.preview => return print_plan(
+        edit connection,
+        parse_count(count, line),
+        parse_count(bytes, line),
+        parse_count(lost, line),
+        Mark.of(mark) else fail Unexpected { line },
+      )
       else => fail Unexpected { line }
     }
   }
 }
 
-fn send_listing(edit connection: Connection, tree: Tree) {
+fn send_listing(edit connection: Connection, tree: Tree, ending: Ending) {
   var lines = ""
   for path, node in tree {
     match node {
@@ -58,7 +81,7 @@ fn send_listing(edit connection: Connection, tree: Tree) {
     }
   }
 
-  connection.send(lines + Request.end(:run(none)).line())
+  connection.send(lines + Request.end(ending).line())
 }
 
 fn send_pieces(edit connection: Connection, root: io.Folder, tree: Tree, count: Int) {
@@ -82,8 +105,7 @@ fn send_pieces(edit connection: Connection, root: io.Folder, tree: Tree, count: 
 }
 
 fn print_changes(edit connection: Connection, count: Int, bytes: Int) {
-  var report = ""
-  for _ in 0..count { report.add("{read_line(edit connection)}\n") }
+  var report = read_lines(edit connection, count)
   report.add(
     "{count.with_noun("change", "changes")}, {bytes.with_noun("byte", "bytes")} of content sent\n"
   )
@@ -92,6 +114,22 @@ fn print_changes(edit connection: Connection, count: Int, bytes: Int) {
   io.write_stdout(report)
   connection.send(Request.thanks.line())
   read_exactly(edit connection, "BYE")
+}
+
+fn print_plan(edit connection: Connection, count: Int, bytes: Int, lost: Int, mark: Mark) {
+  var plan = read_lines(edit connection, count)
+  plan.add(read_lines(edit connection, lost))
+  plan.add("{count.with_noun("change", "changes")}, ")
+  plan.add("{bytes.with_noun("byte", "bytes")} of content to send, ")
+  plan.add("{lost.with_noun("file", "files")} to lose\n")
+  plan.add("to run this, use --approve {mark}\n")
+  io.write_stdout(plan)
+}
+
+fn read_lines(edit connection: Connection, count: Int) -> Text {
+  var lines = ""
+  for _ in 0..count { lines.add("{read_line(edit connection)}\n") }
+  lines
 }
 
 // A reply can name any path that the server had, and those have no limit.
