@@ -30,32 +30,39 @@ class Server:
             return next(int(line.split()[1]) for line in status if "VmHWM" in line) // 1024
 
 
-def start_push():
+def start_push(*options):
     return subprocess.Popen(
-        [f"{os.environ['BIN']}/push", "--server", f"127.0.0.1:{PORT}", "--folder", "work"],
+        [f"{os.environ['BIN']}/push", "--server", f"127.0.0.1:{PORT}", "--folder", "work"]
+        + list(options),
         env={**os.environ, "TOKEN": TOKEN},
         stdout=subprocess.PIPE,
         text=True,
     )
 
 
-def push(title):
-    """Returns the lines that push prints, the last of which has the totals."""
+def push(title, *options):
+    """Returns the lines that push prints. A run's last has the totals."""
     began = time.monotonic()
-    process = start_push()
+    process = start_push(*options)
     lines = process.communicate()[0].splitlines()
     assert process.returncode == 0, title
     print(f"{title}: {lines[-1]}, in {time.monotonic() - began:.1f} s", flush=True)
     return lines
 
 
-def first_reply(listing):
+def preview(title):
+    """Returns the totals that push --preview prints, and its mark."""
+    *_, totals, advice = push(title, "--preview")
+    return totals, advice.split()[-1]
+
+
+def first_reply(listing, ending="END"):
     """Sends the lines of a listing by hand, and returns the first line of the reply."""
     with socket.create_connection(("127.0.0.1", PORT)) as connection:
         replies = connection.makefile()
         connection.sendall(f"MIRROR {TOKEN}\n".encode())
         assert replies.readline() == "OK\n"
-        connection.sendall("".join(listing).encode() + b"END\n")
+        connection.sendall("".join(listing).encode() + f"{ending}\n".encode())
         return replies.readline()
 
 

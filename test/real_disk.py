@@ -6,7 +6,7 @@ import socket
 import sys
 
 sys.dont_write_bytecode = True
-from harness import PORT, Server, push, start_push, tree, wait_until, write
+from harness import PORT, Server, preview, push, start_push, tree, wait_until, write
 
 
 def odd_names_and_links():
@@ -106,12 +106,33 @@ def killed_in_a_long_ring():
     assert sorted(lines) == sorted(f"moved {i} {(i + 1) % count}" for i in range(count))
 
 
+def killed_in_an_approved_loss():
+    count = 20_835
+    for i in range(count):
+        write(f"copy/{i}", b"%d" % i)
+    os.mkdir("work")
+    with Server("--max-loss", "100"):
+        assert start_push().wait() == 1
+        totals, mark = preview("a preview from an empty folder")
+        assert totals == "20,835 changes, 0 bytes of content to send, 20,835 files to lose"
+        caller = start_push("--approve", mark)
+        wait_until(lambda: not os.path.exists("copy/9999"))  # the first to go
+    assert caller.wait() == 1
+
+    with Server("--max-loss", "0"):
+        wait_until(lambda: os.listdir("copy") == [".mirror"])
+        lines = push("a loss that the server finished alone", "--approve", mark)
+    assert lines.pop() == "20,835 changes, 0 bytes of content sent"
+    assert lines == sorted(f"removed {i}" for i in range(count))
+
+
 for case in [
     odd_names_and_links,
     a_path_longer_than_a_caller_can_list,
     a_server_that_asks_for_too_much,
     killed_in_a_large_file,
     killed_in_a_long_ring,
+    killed_in_an_approved_loss,
 ]:
     case()
     shutil.rmtree("copy")
