@@ -1,4 +1,3 @@
-import /share/trees { Node }
 import ./samples { tree_of }
 
 fn lost_paths(found: Str, wanted: Str) -> Text {

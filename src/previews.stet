@@ -1,22 +1,32 @@
 // Works out what a fresh run would do, without doing any of it.
 import cores
+import server/saved_state
 import /share/paths
 import /share/survey { Checksums }
 import /share/trees { Tree }
-import /share/wire { Mark }
 import ./changes { Change }
 import ./downloads
 import ./inbox
-import ./losses
-import ./marks
+import ./losses { Approval }
 import ./refusal { stopping }
 import ./runs { Mirror }
 import ./targets
 
 // A listing's sizes can add up to more than an Int holds.
-pub data Preview { changes: List<Change>, bytes: i128, lost: Tree, mark: Mark }
+pub data Preview { changes: List<Change>, bytes: i128, offer: Approval }
 
 pub fn make(mirror: Mirror, listing: Tree) -> Preview {
+  // **A preview changes nothing,** in the folder or in the journal.
+  claim never uses files except [files.read]
+  claim saved_state.Database.change never called
+
+  // Its losses and its mark come from one scan.
+  claim before Approval.new(from, listed, wanted, skipped) {
+    last survey.scan returned found
+      and identical((from, listed, skipped), (found.tree, listing, mirror.protection))
+      and targets.is_mirror(wanted, listing, mirror.protection, found.protected)
+  }
+
   Mirror { root, protection, .. } = mirror
   var checksums = Checksums()
   found = survey.scan(root, protection, edit checksums)
@@ -32,17 +42,18 @@ pub fn make(mirror: Mirror, listing: Tree) -> Preview {
     bytes += download.file.content.size - download.received
   }
 
-  cores.compute(() => Preview {
-    changes: changes.between(found.tree, wanted),
-    bytes,
-    lost: losses.lost_files(found.tree, wanted),
-    mark: marks.of(found.tree, listing, protection),
-  }) else fail stopping()
+  list = cores.compute(() => changes.between(found.tree, wanted)) else fail stopping()
+  offer =
+    cores.compute(() => Approval(found.tree, listing, wanted, protection)) else fail stopping()
+  Preview { changes: list, bytes, offer }
 }
 
 pub fn Preview.lines(self) -> Text {
-  var text = "PLAN {@changes.size} {@bytes} {@lost.size} {@mark}\n"
+  claim result.starts_with("PLAN ")
+
+  Approval { mark, lost } = @offer
+  var text = "PLAN {@changes.size} {@bytes} {lost.size} {mark}\n"
   for change in @changes { text.add(change.line()) }
-  for path in @lost.map((path, _) => paths.to_wire(path)).sorted() { text.add("lost {path}\n") }
+  for path in lost.map((path, _) => paths.to_wire(path)).sorted() { text.add("lost {path}\n") }
   text
 }

@@ -15,7 +15,6 @@ import ./executor
 import ./inbox
 import ./journal { EarlierTry }
 import ./losses { Approval }
-import ./marks
 import ./plans { Plan }
 import ./refusal { Refusal, stale, stopping }
 import ./targets
@@ -81,6 +80,24 @@ pub fn Run.advance(edit self) -> Outcome {
   fail Refusal { reason: :unstable, detail: "the folder keeps changing" }
 }
 
+// Whether the latest scan's losses have passed the operator's limit, or an approval.
+spec fn has_checked_losses(run: Run) -> Bool {
+  last survey.scan returned found
+    and last targets.wanted_tree returned wanted
+    and any losses.check(from, to, _, limit) returned _ {
+      identical(from, found.tree) and identical(to, wanted) and limit == run.mirror.max_loss
+    }
+}
+
+// Whether `approval` is what a preview of these trees would offer, and has the caller's mark.
+spec fn is_fresh(approval: Approval?, run: Run, found: Tree, wanted: Tree) -> Bool {
+  any Approval.new(from, listed, to, skipped) returned offer {
+    identical((from, listed, to, skipped), (found, run.listing, wanted, run.mirror.protection))
+      and identical(approval, some(offer))
+      and run.mark == offer.mark
+  }
+}
+
 fn Run.play_round(edit self) -> Outcome? {
   claim if succeeds and result is some(:done(_)) { is_confirmed(@listing, @mirror.protection) }
 
@@ -107,6 +124,32 @@ fn Run.play_round(edit self) -> Outcome? {
     last journal.record(listing, _, _) returned _ and identical(listing, (old self).listing)
   }
 
+  // **Losses are checked first.** Until then, a round changes neither a file nor the journal.
+  claim before executor.apply(_, _, _) { has_checked_losses(old self) }
+  claim before inbox.keep_held(_, _, _) { has_checked_losses(old self) }
+  claim before inbox.start_downloads(_, _) { has_checked_losses(old self) }
+  claim before saved_state.Database.change { has_checked_losses(old self) }
+  claim if succeeds { has_checked_losses(old self) }
+  claim never uses files except [
+    files.read,
+    executor.apply,
+    inbox.keep_held,
+    inbox.start_downloads,
+    io.Folder.sync_all,
+    saved_state.Store,
+  ]
+
+  // **Approval.** A run only gets a new one from its caller's mark.
+  claim before losses.check(found, wanted, approval, _) {
+    identical(approval, (old self).approval) or is_fresh(approval, old self, found, wanted)
+  }
+
+  // The journal has that approval before any step is taken.
+  claim before executor.apply(_, _, _) {
+    last journal.record(_, _, recorded) returned _
+      and any losses.check(_, _, approval, _) returned _ { identical(recorded, approval) }
+  }
+
   // **Finished steps.** The journal is told as soon as they're all carried out, so that a later
   // edit can't pass for a half-done step.
   claim after executor.apply returned _ { journal.mark_finished called }
@@ -118,10 +161,14 @@ fn Run.play_round(edit self) -> Outcome? {
 
   // A mark is only compared with the trees once, since the run's own steps change the folder.
   if @mark is some(mark) and @approval?.mark != mark {
-    @approval = approve(mark, found.tree, @listing, wanted, protection)
+    offer =
+      cores.compute(() => Approval(found.tree, @listing, wanted, protection)) else fail stopping()
+    if offer.mark != mark { fail stale() }
+    @approval = offer
   }
 
-  losses.check(found.tree, wanted, @approval, @mirror.max_loss)
+  cores.compute(() => losses.check(found.tree, wanted, @approval, @mirror.max_loss))
+    else fail stopping()
 
   // Nothing has been changed so far, so a listing that's refused leaves the remembered run alone.
   if @rounds == 1 {
@@ -158,18 +205,6 @@ fn Run.play_round(edit self) -> Outcome? {
   journal.mark_finished()
   @report.settle()
   none
-}
-
-fn approve(
-  mark: Mark,
-  found: Tree,
-  listing: Tree,
-  wanted: Tree,
-  protection: Protection,
-) -> Approval {
-  current = cores.compute(() => marks.of(found, listing, protection)) else fail stopping()
-  if mark != current { fail stale() }
-  Approval { mark, lost: losses.lost_files(found, wanted) }
 }
 
 fn start_missing(root: io.Folder, stock: Tree, wanted: Tree) -> List<Download> {
