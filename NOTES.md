@@ -1,8 +1,8 @@
 # Notes
 
 ## Open questions
-- Should a file that cut-off steps have set aside count as lost? It's in `.mirror`, so by the ticket it doesn't. A different listing that doesn't want it then clears it away, though no preview shows that and no limit stops it.
-- Does "a listing that's refused at once doesn't replace the remembered run" cover `ERR protected`, and `ERR disk` from the first scan? It's taken to, since that loses less. Both used to replace it.
+- If cut-off steps have left a path empty, and a different listing then replaces their run, should that path still keep its permissions? By the ticket it held nothing at the new run's scan, so it doesn't: a new file there gets the server's defaults.
+- A moving file can't always be given its new path's permissions. If it has another hard link, that would change the other path too, even a protected one, and only root may change someone else's file. It's then copied, so it gets the server's owner and group and a new time, though the ticket leaves owners as they were. Is that better than refusing the run? It's taken to be.
 
 ## Rules that must always hold
 1. Reorganizing never destroys my content: no step overwrites or removes content that a later step still needs.
@@ -18,6 +18,8 @@
 11. A preview changes nothing. If nothing else changes either, a fresh run then gives just the list and the bytes that it showed.
 12. An approved run loses no file, of those that it scanned, that its preview didn't show as lost. An unapproved run takes no step after a scan that finds more to lose than the limit.
 13. An interruption alone never makes me approve a run again.
+14. A path that holds a file before and after a run has the permissions that I gave it.
+15. An interruption alone never changes the permissions that a run ends with.
 
 ## Other rules that a user would notice
 - The operator names the protected paths, and a caller can't add to them or lift them. A caller needs a token.
@@ -29,11 +31,15 @@
 - A listed path that's protected, or in `.mirror`, is ignored without a word. Protected content is never the source of a copy, so the same content has to be sent if it's wanted elsewhere.
 - The folders above a protected path stay while that path exists. A listing that has a file in place of one is refused, and so is any run while a link is in place of one.
 - Links, pipes and devices aren't mirrored. `push` skips them with a warning, and the server removes its own without following them.
-- A moved file keeps its mode and times. A new, changed or copied file gets the server's defaults. So does one that moves away from a path above a protected one, since it's copied and not renamed.
+- A path that holds a file before and after a run keeps its nine permission bits, whatever the umask, and never shows its new content with others. If its content changes, it ends with no set-user-ID, set-group-ID or sticky bit.
+- The permissions that count are those at the last scan before the steps begin. A later edit is put right with those at the scan that found it.
+- At any other path, a moved file keeps its mode, and a new or copied one gets the server's defaults. So does one that moves away from a path above a protected one, since it's copied and not renamed.
+- A file that's renamed keeps its owner, group and times. Permissions don't affect a list, the bytes sent, a loss or a mark.
 - The tree doesn't change until all new content has arrived and all copies are made, so the disk needs room for those beside the old files. While the steps run, a reader can see a mix of the two trees, but never part of a file. A moving file can be at neither of its paths for a while.
 - A file that a move or a copy overwrites is also listed as removed. Among files with the same content, a move keeps its name if it can.
 - One run goes on at a time. Another caller waits 5 s, and then gets `ERR busy`. A caller who is silent for a minute, or takes half an hour over a listing or a batch, loses their turn.
 - The server remembers one run. A different listing replaces it, along with its list of changes and any fetched or set-aside content that the new listing doesn't want. One that's refused before or at its first scan, for any reason, replaces nothing.
+- A file that cut-off steps have set aside doesn't count as lost.
 - An interruption loses at most one batch, which is about eight pieces' worth of bytes. Three batches in a row that bring nothing intact end the run.
 - If a crash or a shutdown cuts the steps off, the server finishes them at its next start, without the caller. If the limit or the approval refuses that, it logs why and the run waits. After `ERR disk`, they wait for that start or for the next run.
 - Each run reads every unprotected file once, and fails if it can't. What others edit during a run is put right too, unless the edit keeps the file's size and time.
