@@ -11,6 +11,9 @@ pub const held = ".mirror/held"
 // Files that are being written. After an interruption, only what the journal vouches for is used.
 pub const incoming = ".mirror/incoming"
 
+// An empty file that's created for a moment, to see which mode a new file gets.
+pub const sample = ".mirror/sample"
+
 pub fn is_own(path: Str) -> Bool {
   claim result == (path == ".mirror" or path.starts_with(".mirror/"))
 

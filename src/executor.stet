@@ -1,10 +1,12 @@
 // Carries out a plan. Nothing else changes the mirrored folder outside the server's own files.
+import file_details
 import io
 import tasks
 import /share/layout
 import /share/paths
 import /share/survey { Checksums }
 import ./matching { Route }
+import ./modes { Permissions }
 import ./plans { Plan }
 import ./steps { Step }
 
@@ -30,6 +32,9 @@ pub fn apply(root: io.Folder, plan: Plan, edit checksums: Checksums) {
   // **No half-made file in the tree.** A copy is written among the server's own files.
   claim before io.Folder.create_new(_, path, _, _, _) { layout.is_own(path) }
 
+  // Nor is a mode set anywhere else.
+  claim before file_details.set_metadata(_, path, _, _, _, _, _) { layout.is_own(path) }
+
   // **The plan is what runs.** Its steps are performed in order, and none after one has failed.
   claim before perform(_, step, _) {
     plan.steps.get(perform.calls.size) == step and perform never failed
@@ -51,6 +56,8 @@ pub fn apply(root: io.Folder, plan: Plan, edit checksums: Checksums) {
     io.File.add,
     io.File.close,
     io.File.stat,
+    file_details.metadata_in,
+    file_details.set_metadata,
     survey.read_through,
   ]
 
@@ -67,6 +74,7 @@ pub fn apply(root: io.Folder, plan: Plan, edit checksums: Checksums) {
         unsynced.add(paths.parent(path))
       }
       :make_folder(path) => unsynced.extend([path, paths.parent(path)])
+      :set_mode(path, _) => unsynced.add(path)
       :sync => {
         root.sync_all(unsynced.keys())
         unsynced.clear()
@@ -94,8 +102,16 @@ fn perform(root: io.Folder, step: Step, edit checksums: Checksums) {
     :replace(route) => root.rename(route.from, route.to, durable: false)
     :remove(path) => root.remove(path, durable: false)
     :make_folder(path) => root.make_folders(path, durable: false)
+    :set_mode(path, permissions) => set_mode(root, path, permissions)
     :sync => {}
   }
+}
+
+// A mode belongs to a file and not to its name, so this refuses one that has another name too.
+fn set_mode(root: io.Folder, path: Str, permissions: Permissions) {
+  metadata = file_details.metadata_in(root, path) else fail root.error(path, :missing)
+  if metadata.kind is not :file or metadata.links > 1 { fail root.error(path, :changed) }
+  file_details.set_metadata(root, path, mode: permissions)
 }
 
 fn duplicate(root: io.Folder, route: Route, edit checksums: Checksums) {

@@ -1,5 +1,6 @@
 // Keeps new content among the server's own files until a plan moves it into the tree.
 import codec
+import file_details
 import io
 import /share/layout
 import /share/paths
@@ -7,6 +8,7 @@ import /share/survey { Checksums }
 import /share/trees { Content, File, Tree }
 import ./downloads { Download }
 import ./journal
+import ./modes { Details }
 import ./refusal { Refusal }
 
 fn name_of(content: Content) -> Text { "{codec.hex(content.checksum)}-{content.size}" }
@@ -175,4 +177,12 @@ fn record_progress(batch: [Download]) {
   }
 
   journal.set_progress(progress)
+}
+
+// What a file gets when the server creates it. A default ACL can override the umask, so this tries.
+pub fn sample_new_file(root: io.Folder) -> Details {
+  root.remove(layout.sample, durable: false)
+  metadata = file_details.metadata_of(root.create_new(layout.sample, none))
+  root.remove(layout.sample, durable: false)
+  modes.details_of(metadata)
 }

@@ -1,5 +1,6 @@
 // Starts the server. README.md describes its options and its protocol.
 import cli
+import file_details
 import io
 import net
 import system
@@ -116,7 +117,10 @@ fn serve(address: net.Address, tokens: config.Tokens, mirror: Mirror) {
   claim before io.Folder.rename(_, from, _, _, _) { not mirror.protection.has_any_below(from) }
   claim before io.Folder.rename_new(_, from, _, _, _) { not mirror.protection.has_any_below(from) }
 
-  // It has no other way to a file. Walking and listing only read names.
+  // A mode is only set on one of the server's own files.
+  claim before file_details.set_metadata(_, path, _, _, _, _, _) { layout.is_own(path) }
+
+  // It has no other way to a file. Walking, listing and metadata don't reach a file's content.
   claim never uses files except [
     io.Folder.open,
     io.Folder.open_to_write,
@@ -134,6 +138,9 @@ fn serve(address: net.Address, tokens: config.Tokens, mirror: Mirror) {
     io.File.resize,
     io.File.close,
     io.File.stat,
+    file_details.metadata_in,
+    file_details.metadata_of,
+    file_details.set_metadata,
     survey.read_through,
     saved_state.Store,
   ]

@@ -4,6 +4,7 @@ import io
 import json
 import sim
 import tasks
+import unix
 import server/scenarios {
   CommandResult, becomes_true, checkpoint, count_writes_containing, host, close, kill, main_host,
   power_loss, read_file, remove_file, send_sigterm, set_disk_fault, start, write_file, wait,
@@ -1461,5 +1462,133 @@ test "push exits with 2 for a malformed mark, or a mark with --preview" {
   with_server("a=1", () => {
     options = each("--preview --approve {preview("b=2").mark}", "--approve no-mark")
     expect run_push("b=2", token, options).exit_code == 2 and folder_now() == "a=1"
+  })
+}
+
+// ## Permissions
+
+// Sets modes that are written as in "a=600 b/c=4755", and makes them outlast a power failure.
+fn set_modes(modes: Str) {
+  main_host().run_function(() => chmod_all(modes) catch e { panic("{e}") })
+}
+
+fn chmod_all(modes: Str) {
+  root = io.Folder.open_to_edit("copy")
+  for (path, digits) in callers.files_of(modes) {
+    file_details.set_metadata(root, path, mode: digits.parse_digits(8) else panic("not a mode"))
+    root.sync(path)
+  }
+}
+
+fn metadata_now(path: Str) -> unix.Metadata? {
+  main_host().run_function(() => {
+    file_details.metadata_in(io.Folder.open_to_read("copy"), path) catch e { panic("{e}") }
+  })
+}
+
+fn mode_now(path: Str) -> Text? { metadata_now(path).map(found => found.mode.to_radix(8, 3)) }
+
+// The mode of each file in the server's folder, written as `set_modes` takes them.
+fn modes_now() -> Text {
+  spelled(callers.files_of(folder_now()).map(((path, _)) => (path, mode_now(path) else "gone")))
+}
+
+fn with_modes(tree: Str, modes: Str, options: Str = "", scene: fn()) {
+  with_server(tree, piece_size: 3, options: options, () => {
+    set_modes(modes)
+    scene()
+  })
+}
+
+const three_files = "run.sh=one secret=two team=six"
+const three_modes = "run.sh=755 secret=600 team=666"
+const three_changes = "changed run.sh\nchanged secret\nchanged team\n"
+
+test "a path keeps its permissions when new content is sent, whatever the umask" {
+  with_modes(three_files, three_modes, () => {
+    (umask, default) = each((0o022, "644"), (0o077, "600"), (0, "666"))
+    main_host().edit_disk(disk => { disk.default_umask = umask })
+    start([])
+
+    var ann = Caller { tree: "run.sh=ONE secret=TWO team=SIX" }
+    expect ann.push() == "DONE 3 9\n{three_changes}"
+    expect modes_now() == three_modes
+
+    var bo = Caller { name: "bo", tree: "{ann.tree} u=new" }
+    expect bo.push() == "DONE 1 3\nadded u\n"
+    expect modes_now() == "{three_modes} u={default}"
+  })
+}
+
+test "in a swap each path keeps its own permissions, and the files are still just renamed" {
+  with_modes("a=one b=two", "a=600 b=755", () => {
+    (a, b) = (metadata_now("a"), metadata_now("b"))
+    expect Caller { tree: "a=two b=one" }.begin() == "DONE 2 0\nmoved b a\nmoved a b\n"
+    expect modes_now() == "a=600 b=755"
+    expect metadata_now("a")?.inode == b?.inode and metadata_now("b")?.modified == a?.modified
+  })
+}
+
+test "a rotated log and the new one both have the old one's permissions" {
+  with_modes("log=one", "log=640", () => {
+    var ann = Caller { tree: "log.1=one log=two" }
+    expect ann.push() == "DONE 2 3\nmoved log log.1\nadded log\n"
+    expect modes_now() == "log=640 log.1=640"
+  })
+}
+
+test "a copy has its path's permissions or the defaults, and never its source's" {
+  with_modes("a=one b=two", "a=700 b=444", () => {
+    expect Caller { tree: "a=one b=one c=one" }.begin()
+      == "DONE 3 0\nremoved b\ncopied a b\ncopied a c\n"
+    expect modes_now() == "a=700 b=444 c=644"
+  })
+}
+
+test "new content doesn't get a set-user-ID bit, or a link's permissions" {
+  with_modes("a=one b=two", "a=600 b=4755", () => {
+    make_link("copy/c", "a")
+    var ann = Caller { tree: "a=new b=new c=new" }
+    expect ann.push() == "DONE 4 3\nremoved c\nchanged a\nchanged b\nadded c\n"
+    expect modes_now() == "a=600 b=755 c=644"
+  })
+}
+
+test "a moved file keeps its special bits just where no file was" {
+  with_modes("a=one b=two c=six d=ten", "a=7755 b=7755 c=7755 d=7755", () => {
+    expect Caller { tree: "b=one c=six e=ten" }.begin().starts_with("DONE 3 0\n")
+    expect modes_now() == "b=755 c=7755 e=7755"
+  })
+}
+
+test "permissions don't affect a mark, and those at the last scan count" {
+  with_modes("a=one", "a=644", options: "--max-loss 0", () => {
+    ann = approving("a=two")
+    set_modes("a=640")
+    expect ann.begin() == "NEED 1\na 0 3\n"
+    set_modes("a=600")
+    expect send("ann", piece("two")) == "DONE 1 3\nchanged a\n"
+    expect modes_now() == "a=600"
+  })
+}
+
+test "a later edit is put right with the permissions at the scan that found it" {
+  with_modes(three_files, three_modes, () => {
+    var ann = Caller { tree: "run.sh=ONE secret=TWO team=SIX" }
+    expect ann.push_without_thanks() == "DONE 3 9\n{three_changes}"
+    close("ann")
+
+    if each(true, false) {
+      write_file("copy/secret", "mine")
+      set_modes("secret=640")
+      expect ann.push() == "DONE 4 3\n{three_changes}changed secret\n"
+      expect modes_now() == "run.sh=755 secret=640 team=666"
+    } else {
+      remove_file("copy/secret")
+      expect ann.push() == "DONE 4 3\n{three_changes}added secret\n"
+      expect modes_now() == "run.sh=755 secret=644 team=666"
+    }
+
+    expect folder_now() == ann.tree
   })
 }

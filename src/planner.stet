@@ -4,10 +4,11 @@ import /share/paths
 import /share/protection { Protection }
 import /share/trees { Tree }
 import ./matching { Route }
+import ./modes { Modes, Permissions }
 import ./steps { Step }
 
 // `found` has to hold every content that's wanted, in the tree or among the held files.
-pub fn propose(found: Tree, wanted: Tree, protection: Protection) -> List<Step> {
+pub fn propose(found: Tree, wanted: Tree, protection: Protection, modes: Modes) -> List<Step> {
   files = matching.match_files(found, wanted)
   if not files.new.is_empty() {
     panic("new content has to be fetched before the steps are planned")
@@ -18,12 +19,20 @@ pub fn propose(found: Tree, wanted: Tree, protection: Protection) -> List<Step> 
   moves_by_copy = files.moves.filter(route => protection.has_any_below(route.from))
   renames = files.moves.filter(route => not protection.has_any_below(route.from))
   var draft = Draft { found, wanted, moving: Set.of(renames.map(route => route.from)) }
+  for route in files.copies + moves_by_copy {
+    if modes.change_for_copy(route) is some(change) { draft.mode_changes[route.to] = change }
+  }
+
+  for route in renames {
+    if modes.change_for_rename(route) is some(change) { draft.mode_changes[route.to] = change }
+  }
 
   // Copies come first, while each source is where it was found. A full disk then stops the run
   // before it has changed the tree.
   copies = draft.make_copies(files.copies)
   stand_ins = draft.make_copies(moves_by_copy)
   routes = copies + draft.move_aside(stand_ins + renames)
+  draft.set_modes(routes)
   leftovers = draft.leftovers()
   draft.remove(leftovers.filter(path => draft.is_in_the_way(path)))
   draft.make_folders()
@@ -35,7 +44,8 @@ pub fn propose(found: Tree, wanted: Tree, protection: Protection) -> List<Step> 
 type Draft {
   found: read Tree,
   wanted: read Tree,
-  moving: Set<Text>,  // the found files that are renamed
+  moving: Set<Text>,                             // the found files that are renamed
+  mode_changes: Map<Text, Permissions> = Map(),  // by destination
   names_tried: Int = 0,
   steps: List<Step> = [],
 }
@@ -68,13 +78,19 @@ fn Draft.make_copies(edit self, copies: [Route]) -> List<Route> {
   moves
 }
 
-// Holds each moving file that's in the way under a temporary name, and returns the moves that are
-// left. A copy that stands in for a moving file is held too, since a restart clears out the
-// incoming files.
+// A copy that stands in for a moving file is held, since a restart clears out the incoming files.
+// So is a file whose mode changes, since its old path mustn't show that.
+fn Draft.has_to_be_held(self, route: Route) -> Bool {
+  paths.parent(route.from) == layout.incoming
+    or @is_in_the_way(route.from)
+    or (@mode_changes.has(route.to) and not layout.is_own(route.from))
+}
+
+// Holds each moving file that needs it under a temporary name, and returns the moves that are left.
 fn Draft.move_aside(edit self, take moves: List<Route>) -> List<Route> {
   var wave = List<Step>()
   for edit route in moves {
-    if paths.parent(route.from) != layout.incoming and not @is_in_the_way(route.from) { continue }
+    if not @has_to_be_held(route) { continue }
     name = @temporary_name(layout.held)
     wave.push(:move(Route { ..route, to: name }))
     route.from = name
@@ -82,6 +98,11 @@ fn Draft.move_aside(edit self, take moves: List<Route>) -> List<Route> {
 
   @add_wave(wave)
   moves
+}
+
+// Each mode is on the disk before its file moves into place.
+fn Draft.set_modes(edit self, routes: [Route]) {
+  @add_wave(routes.filter_map(route => Step.set_mode(route.from, try @mode_changes.get(route.to))))
 }
 
 // Whether a found path has to go before a file can become a folder, or a folder a file.

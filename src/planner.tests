@@ -1,8 +1,10 @@
 import /share/trees { Node }
 import ./changes
+import ./modes { Mode }
 import ./plans
 import ./samples {
-  Sketch, each_protection, drawn_listing, drawn_tree, tree_of, with_new_content_held,
+  Access, Sketch, drawn_modes, modes_of, each_protection, drawn_listing, drawn_tree, tree_of,
+  with_new_content_held,
 }
 
 fn describe(step: Step) -> Text {
@@ -12,13 +14,20 @@ fn describe(step: Step) -> Text {
     :replace(route) => "replace {route.from} {route.to}"
     :remove(path) => "remove {path}"
     :make_folder(path) => "make {path}"
+    :set_mode(path, permissions) => "set {path} {permissions.to_radix(8, 3)}"
     :sync => "|"
   }
 }
 
 // A bar stands for a sync.
-fn steps_between(found: Str, wanted: Str, protection: Protection = Protection {}) -> Text {
-  propose(tree_of(found), tree_of(wanted), protection)
+fn steps_between(
+  before: Str,
+  after: Str,
+  protection: Protection = Protection {},
+  given: [(Text, Mode)] = [],
+) -> Text {
+  (found, wanted) = (tree_of(before), tree_of(after))
+  propose(found, wanted, protection, modes_of(found, wanted, given))
     .map(describe)
     .join(" ")
     .replace(".mirror/", "")
@@ -54,8 +63,21 @@ test "a file above a protected path isn't renamed, and stays until its copy is h
 
 test "a temporary name that an interrupted run left isn't used again" {
   found = tree_of("a=1 b=2 .mirror/held/1=3")
-  expect describe(propose(found, tree_of("a=2 b=1 c=3 .mirror/held/"), Protection {})[1])
+  wanted = tree_of("a=2 b=1 c=3 .mirror/held/")
+  expect describe(propose(found, wanted, Protection {}, modes_of(found, wanted))[1])
     == "move b .mirror/held/2"
+}
+
+test "a mode is set while its file is out of the tree, and synced before it's in place" {
+  expect steps_between("a=1 b=2", "b=1", given: [("b", 0o600)])
+    == "move a held/1 | set held/1 600 | replace held/1 b |"
+  expect steps_between("a=1 b=2", "a=1 b=1", given: [("b", 0o600)])
+    == "copy a incoming/1 | set incoming/1 600 | replace incoming/1 b |"
+}
+
+test "a file whose mode is right takes no more steps" {
+  expect steps_between("a=1 b=2", "b=1", given: [("a", 0o600), ("b", 0o4600)]) == "replace a b |"
+  expect steps_between("a=1", "b=1", given: [("a", 0o4755)]) == "move a b |"
 }
 
 // A disk that refuses what a real one would.
@@ -85,6 +107,7 @@ fn ModelDisk.perform(edit self, step: Step) {
     }
     :remove(path) => _ = @delete(path)
     :make_folder(path) => @create(path, :folder)
+    :set_mode(path, _) => expect @tree.get(path) is some(:file(_))
     :sync => {}
   }
 }
@@ -92,11 +115,12 @@ fn ModelDisk.perform(edit self, step: Step) {
 test "any tree can be reached, and no wanted content is lost on the way" (
   before: [Sketch],
   after: [Sketch],
+  accesses: [Access; 8],
 ) {
   wanted = drawn_listing(after)
   found = with_new_content_held(drawn_tree(before), wanted)
   var disk = ModelDisk { tree: found }
-  for step in propose(found, wanted, each_protection()) {
+  for step in propose(found, wanted, each_protection(), drawn_modes(found, wanted, accesses)) {
     disk.perform(step)
     expect wanted.values().all(node => node is :folder or disk.tree.values().has(node))
   }
@@ -122,20 +146,21 @@ fn force(edit tree: Tree, step: Step) {
     }
     :remove(path) => tree.swap_remove(path)
     :make_folder(path) => tree[path] = :folder
-    :sync => {}
+    :set_mode(_, _) | :sync => {}
   }
 }
 
 test "whichever unsynced steps a power failure keeps, a new plan needs no content and no new list" (
   before: [Sketch],
   after: [Sketch],
+  accesses: [Access; 8],
   is_kept: [Bool; 8],
 ) {
   (old_tree, wanted) = (drawn_tree(before), drawn_listing(after))
   found = with_new_content_held(old_tree, wanted)
   list = changes.between(old_tree, wanted)
   var latest = copy found, surviving = copy found
-  for i, step in propose(found, wanted, each_protection()) {
+  for i, step in propose(found, wanted, each_protection(), drawn_modes(found, wanted, accesses)) {
     force(edit latest, step)
     if step is :sync {
       surviving = copy latest
@@ -158,6 +183,7 @@ data Chain { size: ChainSize, is_ring: Bool }
 
 test "however long its chains, a plan has few syncs, and a path has one step between them" (
   chains: [Chain; 3],
+  accesses: [Access; 8],
 ) {
   var before = "", after = ""
   for c, chain in chains {
@@ -168,7 +194,9 @@ test "however long its chains, a plan has few syncs, and a path has one step bet
     }
   }
 
-  steps = plans.make(tree_of(before), tree_of(after), Protection {}).steps
+  (found, wanted) = (tree_of(before), tree_of(after))
+  known = each(modes_of(found, wanted), drawn_modes(found, wanted, accesses))
+  steps = plans.make(found, wanted, Protection {}, known).steps
   expect steps.count(step => step is :sync) <= 100
 
   // So a power failure can keep any of the unsynced moves without the others.

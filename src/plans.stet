@@ -2,6 +2,7 @@
 // be as clever as it likes without a proof of its own.
 import /share/protection { Protection }
 import /share/trees { Content, Tree }
+import ./modes { Modes }
 import ./planner
 import ./steps { Step, node_after, survives }
 
@@ -11,7 +12,7 @@ pub type Plan { pub readonly steps: List<Step>, pub readonly protection: Protect
   claim every step in @steps { not step.writes_in_tree() }
 
 // `found` has to hold every content that's wanted, and neither tree may have a protected path.
-pub fn make(found: Tree, wanted: Tree, protection: Protection) -> Plan {
+pub fn make(found: Tree, wanted: Tree, protection: Protection, modes: Modes) -> Plan {
   claim result.protection == protection
 
   // **Exact match.** The steps end at the wanted tree, with no temporary name left over.
@@ -30,12 +31,12 @@ pub fn make(found: Tree, wanted: Tree, protection: Protection) -> Plan {
     }
   }
 
-  proposal = planner.propose(found, wanted, protection)
+  proposal = planner.propose(found, wanted, protection, modes)
   if not proposal.all(step => step.avoids(protection)) {
     panic("a step could reach a protected path")
   }
 
-  if proposal.any(step => step.writes_in_tree()) { panic("a copy is made in the tree") }
+  if proposal.any(step => step.writes_in_tree()) { panic("a file is written in the tree") }
   if not rehearse(found, proposal, wanted) { panic("the steps don't lead to the wanted tree") }
 
   prove every count in 0..=proposal.size {
@@ -84,7 +85,7 @@ fn rehearse(found: Tree, proposal: [Step], wanted: Tree) -> Bool {
       }
       :remove(path) => tree.swap_remove(path)
       :make_folder(path) => tree[path] = :folder
-      :sync => {}
+      :set_mode(_, _) | :sync => {}
     }
   }
 
@@ -101,6 +102,7 @@ fn is_possible(tree: Tree, step: Step) -> Bool {
       and tree.get(route.to) is some(:file(_) | :special)
     :remove(path) => tree.has(path)
     :make_folder(path) => not tree.has(path)
+    :set_mode(path, _) => tree.get(path) is some(:file(_))
     :sync => true
   }
 }

@@ -1,6 +1,7 @@
 import ./matching { Route }
 import ./samples {
-  Sketch, content_of, drawn_listing, drawn_tree, each_protection, tree_of, with_new_content_held,
+  Access, Sketch, drawn_modes, content_of, drawn_listing, drawn_tree, each_protection, tree_of,
+  with_new_content_held,
 }
 
 fn route(from: Str, to: Str, bytes: Str) -> Route { Route { from, to, content: content_of(bytes) } }
@@ -28,6 +29,7 @@ test "a step avoids protected paths at both ends" {
   expect not Step.duplicate(route("keep/a", "b", "1")).avoids(protection)
   expect not Step.move(route("b", "keep/a", "1")).avoids(protection)
   expect not Step.remove("keep").avoids(protection)
+  expect not Step.set_mode("keep/a", 0o600).avoids(protection)
   expect Step.remove("keeper").avoids(protection)
 }
 
@@ -39,8 +41,13 @@ test "a path above a protected one may be copied or removed, but not renamed" {
   expect Step.move(route(each("a/c", "a/b/k"), "c", "1")).avoids(protection)
 }
 
-test "the planner's steps pass their rehearsal" (before: [Sketch], after: [Sketch]) {
+test "the planner's steps pass their rehearsal" (
+  before: [Sketch],
+  after: [Sketch],
+  accesses: [Access; 8],
+) {
   wanted = drawn_listing(after)
   found = with_new_content_held(drawn_tree(before), wanted)
-  expect make(found, wanted, each_protection()).steps.is_empty() == (found == wanted)
+  plan = make(found, wanted, each_protection(), drawn_modes(found, wanted, accesses))
+  expect plan.steps.is_empty() == (found == wanted)
 }

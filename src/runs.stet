@@ -15,6 +15,7 @@ import ./executor
 import ./inbox
 import ./journal { EarlierTry }
 import ./losses { Approval }
+import ./modes { Modes }
 import ./plans { Plan }
 import ./refusal { Refusal, stale, stopping }
 import ./targets
@@ -115,7 +116,7 @@ fn Run.play_round(edit self) -> Outcome? {
 
   // No steps are taken until a plan has been rehearsed, and that's for the wanted tree.
   claim before executor.apply(_, _, _) { plans.make returned _ }
-  claim before plans.make(_, goal, _) {
+  claim before plans.make(_, goal, _, _) {
     any targets.wanted_tree returned tree { identical(goal, tree) }
   }
 
@@ -128,6 +129,7 @@ fn Run.play_round(edit self) -> Outcome? {
   claim before executor.apply(_, _, _) { has_checked_losses(old self) }
   claim before inbox.keep_held(_, _, _) { has_checked_losses(old self) }
   claim before inbox.start_downloads(_, _) { has_checked_losses(old self) }
+  claim before inbox.sample_new_file(_) { has_checked_losses(old self) }
   claim before saved_state.Database.change { has_checked_losses(old self) }
   claim if succeeds { has_checked_losses(old self) }
   claim never uses files except [
@@ -135,6 +137,7 @@ fn Run.play_round(edit self) -> Outcome? {
     executor.apply,
     inbox.keep_held,
     inbox.start_downloads,
+    inbox.sample_new_file,
     io.Folder.sync_all,
     saved_state.Store,
   ]
@@ -170,12 +173,15 @@ fn Run.play_round(edit self) -> Outcome? {
   cores.compute(() => losses.check(found.tree, wanted, @approval, @mirror.max_loss))
     else fail stopping()
 
+  var details = modes.read_details(root, found.tree, wanted)
+
   // Nothing has been changed so far, so a listing that's refused leaves the remembered run alone.
   if @rounds == 1 {
     if @is_resumed { journal.replace_approval(@approval) } else { journal.forget() }
   }
 
   var stock = inbox.keep_held(root, wanted, edit @checksums)
+  for path, held_file in modes.read_details(root, stock, wanted) { details[path] = held_file }
   spec held = stock
   for path, node in found.tree { stock[path] = node }
   prove every path: Text {
@@ -198,7 +204,8 @@ fn Run.play_round(edit self) -> Outcome? {
     return :done(@report.changes)
   }
 
-  plan = make_plan(stock, wanted, protection)
+  known_modes = Modes { found: details, new_file: inbox.sample_new_file(root) }
+  plan = make_plan(stock, wanted, protection, known_modes)
   @report = cores.compute(() => @report.updated(copy found.tree, copy wanted)) else fail stopping()
   journal.record(@listing, @report, @approval)
   executor.apply(root, plan, edit @checksums)
@@ -217,10 +224,10 @@ fn start_missing(root: io.Folder, stock: Tree, wanted: Tree) -> List<Download> {
 }
 
 // This is a function of its own to keep a plan's other claims out of a round's proofs.
-fn make_plan(stock: Tree, wanted: Tree, protection: Protection) -> Plan {
+fn make_plan(stock: Tree, wanted: Tree, protection: Protection, known_modes: Modes) -> Plan {
   claim if succeeds { identical(result.protection, protection) }
 
-  cores.compute(() => plans.make(stock, wanted, protection)) else fail stopping()
+  cores.compute(() => plans.make(stock, wanted, protection, known_modes)) else fail stopping()
 }
 
 // The last steps of a run that was killed can be visible without being on the disk yet.

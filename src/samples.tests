@@ -4,6 +4,7 @@ import /share/layout
 import /share/protection { Protection }
 import /share/trees { Content, Node, Tree }
 import ./listing { Listing }
+import ./modes { Details, Mode, Modes }
 
 pub fn content_of(bytes: [u8]) -> Content {
   Content { size: bytes.size, checksum: sha256.sha256(bytes) }
@@ -67,4 +68,30 @@ pub fn with_new_content_held(take tree: Tree, wanted: Tree) -> Tree {
   }
 
   tree
+}
+
+// A new file gets 0644, and so does each found file that `given` leaves out.
+pub fn modes_of(found: Tree, wanted: Tree, given: [(Text, Mode)] = []) -> Modes {
+  chosen = Map.of_pairs(given)
+  var details = Map<Text, Details>()
+  for path, node in found {
+    if node is :file(_) and wanted.get(path) != node {
+      details[path] = Details { mode: chosen.get(path) else 0o644 }
+    }
+  }
+
+  Modes { found: details, new_file: Details { mode: 0o644 } }
+}
+
+pub table Access | mode: Mode {
+  usual          | 0o644
+  secret         | 0o600
+  script         | 0o755
+  set_user       | 0o4755
+}
+
+// Gives the found files these modes in turn.
+pub fn drawn_modes(found: Tree, wanted: Tree, accesses: [Access; 8]) -> Modes {
+  paths = found.keys()
+  modes_of(found, wanted, List.filled_by(paths.size, i => (paths[i], accesses[i % 8].mode)))
 }

@@ -3,6 +3,7 @@ import /share/layout
 import /share/protection { Protection }
 import /share/trees { Content, Node, Tree }
 import ./matching { Route }
+import ./modes { Permissions }
 
 pub type Step =
   | duplicate(Route)    // to a free name
@@ -10,6 +11,7 @@ pub type Step =
   | replace(Route)      // moves a file over another, so that the name is never missing
   | remove(path: Text)  // anything but a folder that still holds something
   | make_folder(path: Text)
+  | set_mode(path: Text, permissions: Permissions)
   | sync  // The steps before it reach the disk before any later one begins.
 
 // Whether the step neither reads nor changes a protected path, whatever is on the disk by then.
@@ -19,14 +21,19 @@ pub fn Step.avoids(self, protection: Protection) -> Bool {
     :move(route) | :replace(route) => not protection.covers(route.from)
       and not protection.covers(route.to)
       and not protection.has_any_below(route.from)
-    :remove(path) | :make_folder(path) => not protection.covers(path)
+    :remove(path) | :make_folder(path) | :set_mode(path, _) => not protection.covers(path)
     :sync => true
   }
 }
 
-// Whether the step would show a file in the tree before it's whole and checked.
+// Whether the step would show a file in the tree before it's whole and checked, or change the
+// permissions that a path in the tree shows.
 pub fn Step.writes_in_tree(self) -> Bool {
-  self is :duplicate(route) and not layout.is_own(route.to)
+  match self {
+    :duplicate(route) => not layout.is_own(route.to)
+    :set_mode(path, _) => not layout.is_own(path)
+    :move(_) | :replace(_) | :remove(_) | :make_folder(_) | :sync => false
+  }
 }
 
 // What a disk has at `path` after the first `count` steps, if it starts with `found`.
@@ -48,7 +55,7 @@ pub spec fn node_after(found: Tree, steps: [Step], count: Int, path: Text) -> No
     }
     :remove(removed) => if path == removed { none } else { unchanged }
     :make_folder(made) => if path == made { :folder } else { unchanged }
-    :sync => unchanged
+    :set_mode(_, _) | :sync => unchanged
   }
 }
 

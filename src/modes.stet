@@ -1,0 +1,56 @@
+// Decides which mode a file has to have before a step puts it in its place.
+import file_details
+import io
+import tasks
+import unix
+import /share/trees { Tree }
+import ./matching { Route }
+
+pub type Mode = Int where 0 <= it <= 0o7777
+
+// A mode without its set-user-ID, set-group-ID and sticky bits.
+pub type Permissions = Int where 0 <= it <= 0o777
+
+pub fn permissions_in(mode: Mode) -> Permissions { mode % 0o1000 }
+
+pub data Details { mode: Mode }
+
+pub fn details_of(metadata: unix.Metadata) -> Details { Details { mode: metadata.mode } }
+
+// Completes a scan, for the files of `tree` that aren't wanted where they are. It leaves out one
+// that has gone meanwhile.
+pub fn read_details(root: io.Folder, tree: Tree, wanted: Tree) -> Map<Text, Details> {
+  var found = Map<Text, Details>()
+  for path, node in tree {
+    if node is not :file(_) or wanted.get(path) == node { continue }
+    if not tasks.yield_now() { fail root.error(path, :canceled) }
+    if file_details.metadata_in(root, path) is some(metadata) and metadata.kind is :file {
+      found[path] = details_of(metadata)
+    }
+  }
+
+  found
+}
+
+pub data Modes {
+  found: Map<Text, Details>,  // of the files that may be moved or overwritten, held ones included
+  new_file: Details,
+}
+
+// The mode that any file has to have at this path, if there is one.
+pub fn Modes.required_at(self, path: Str) -> Mode? {
+  @found.get(path).map(details => permissions_in(details.mode))
+}
+
+// The permissions to give a file that's renamed, or none if it's right as it is.
+pub fn Modes.change_for_rename(self, route: Route) -> Permissions? {
+  change(@found.get(route.from)?.mode, try @required_at(route.to))
+}
+
+pub fn Modes.change_for_copy(self, route: Route) -> Permissions? {
+  change(@new_file.mode, try @required_at(route.to))
+}
+
+fn change(mode: Mode?, goal: Mode) -> Permissions? {
+  if mode == goal { none } else { permissions_in(goal) }
+}
