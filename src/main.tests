@@ -3,6 +3,7 @@ import file_details
 import io
 import json
 import sim
+import system
 import tasks
 import unix
 import server/scenarios {
@@ -1590,5 +1591,64 @@ test "a later edit is put right with the permissions at the scan that found it" 
     }
 
     expect folder_now() == ann.tree
+  })
+}
+
+fn make_hard_link(from: Path, at: Path) {
+  main_host().run_function(() => file_details.make_hard_link(from, at) catch e { panic("{e}") })
+}
+
+test "a moving file's other hard links keep their permissions" {
+  with_modes("a=one b=two keep/k=0", "a=600 b=755", () => {
+    write_file("elsewhere/e", "0")
+    (twin_path, listed) =
+      each(("copy/keep/twin", ""), ("elsewhere/twin", ""), ("copy/twin", "twin=one"))
+    other = system.any_path(twin_path)
+    make_hard_link("copy/a", other)
+    expect Caller { tree: "a=two b=one {listed}" }.begin() == "DONE 2 0\nmoved b a\nmoved a b\n"
+    expect modes_now().starts_with("a=600 b=755 ")
+
+    twin =
+      main_host().run_function(() => file_details.metadata(other, false) catch e { panic("{e}") })
+    expect twin?.mode == 0o600 and work_files().is_empty()
+  })
+}
+
+test "a hard link that's made after the scan stops the run, and keeps its permissions" {
+  with_modes("a=one b=two keep/k=0", "a=600 b=755", () => {
+    var ann = Caller { tree: "b=one" }
+    reply = begin_with_meddling(ann, () => make_hard_link("copy/a", "copy/keep/twin"))
+    expect reply.starts_with("ERR disk changed .mirror/held/")
+
+    ann.name = "again"
+    expect ann.push() == "DONE 2 0\nremoved b\nmoved a b\n"
+    expect modes_now() == "b=755 keep/k=644 keep/twin=600"
+  })
+}
+
+// Gives the server's folder to the user that it runs as, apart from the files a and b.
+fn hand_over(user: Int) {
+  root = io.Folder.open_to_edit("copy")
+  file_details.set_metadata(root, user: user)
+  for entry in root.walk(enter: _ => true) {
+    file_details.set_metadata(
+      root,
+      entry.name,
+      user: if entry.name is "a" | "b" { 7 } else { user },
+    )
+  }
+}
+
+test "someone else's file is only copied if the server can't give it its permissions" {
+  with_modes("a=one b=two c=six", "a=664 b=755 c=644", () => {
+    (user, owner_after) = each((0, 7), (1000, 1000))
+    kill()
+    main_host().run_function(() => hand_over(user) catch e { panic("{e}") })
+    main_host().edit_disk(disk => { disk.user = user })
+    start([])
+
+    expect Caller { tree: "c=one d=two" }.begin() == "DONE 3 0\nremoved c\nmoved a c\nmoved b d\n"
+    expect modes_now() == "c=644 d=755"
+    expect metadata_now("c")?.user == owner_after and metadata_now("d")?.user == 7
   })
 }

@@ -13,9 +13,13 @@ pub type Permissions = Int where 0 <= it <= 0o777
 
 pub fn permissions_in(mode: Mode) -> Permissions { mode % 0o1000 }
 
-pub data Details { mode: Mode }
+const root_user = 0
 
-pub fn details_of(metadata: unix.Metadata) -> Details { Details { mode: metadata.mode } }
+pub data Details { mode: Mode, owner: Int, hard_links: Int }
+
+pub fn details_of(metadata: unix.Metadata) -> Details {
+  Details { mode: metadata.mode, owner: metadata.user, hard_links: metadata.links }
+}
 
 // Completes a scan, for the files of `tree` that aren't wanted where they are. It leaves out one
 // that has gone meanwhile.
@@ -45,6 +49,15 @@ pub fn Modes.required_at(self, path: Str) -> Mode? {
 // The permissions to give a file that's renamed, or none if it's right as it is.
 pub fn Modes.change_for_rename(self, route: Route) -> Permissions? {
   change(@found.get(route.from)?.mode, try @required_at(route.to))
+}
+
+// Whether a file needs other permissions, and can't be given them. Any other name for it would show
+// them too, and only root may change a file that's someone else's.
+pub fn Modes.forbids_rename(self, route: Route) -> Bool {
+  file = @found.get(route.from) else return false
+  may_change =
+    file.hard_links <= 1 and (@new_file.owner == root_user or @new_file.owner == file.owner)
+  not may_change and @change_for_rename(route) is not none
 }
 
 pub fn Modes.change_for_copy(self, route: Route) -> Permissions? {

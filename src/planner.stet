@@ -14,10 +14,8 @@ pub fn propose(found: Tree, wanted: Tree, protection: Protection, modes: Modes) 
     panic("new content has to be fetched before the steps are planned")
   }
 
-  // A file above a protected path moves by a copy and a removal. If someone has put a folder there
-  // meanwhile, those fail, where a rename would take the protected path along.
-  moves_by_copy = files.moves.filter(route => protection.has_any_below(route.from))
-  renames = files.moves.filter(route => not protection.has_any_below(route.from))
+  moves_by_copy = files.moves.filter(route => needs_stand_in(route, protection, modes))
+  renames = files.moves.filter(route => not needs_stand_in(route, protection, modes))
   var draft = Draft { found, wanted, moving: Set.of(renames.map(route => route.from)) }
   for route in files.copies + moves_by_copy {
     if modes.change_for_copy(route) is some(change) { draft.mode_changes[route.to] = change }
@@ -39,6 +37,12 @@ pub fn propose(found: Tree, wanted: Tree, protection: Protection, modes: Modes) 
   draft.move_in_order(routes)
   draft.remove(leftovers.filter(path => not draft.is_in_the_way(path)))
   draft.steps
+}
+
+// Whether a file moves by a copy and a removal. One above a protected path does, since if someone
+// has put a folder there meanwhile, those fail, where a rename would take the protected path along.
+fn needs_stand_in(route: Route, protection: Protection, modes: Modes) -> Bool {
+  protection.has_any_below(route.from) or modes.forbids_rename(route)
 }
 
 type Draft {

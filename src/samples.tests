@@ -70,28 +70,41 @@ pub fn with_new_content_held(take tree: Tree, wanted: Tree) -> Tree {
   tree
 }
 
-// A new file gets 0644, and so does each found file that `given` leaves out.
+const new_file = Details { mode: 0o644, owner: 1000, hard_links: 1 }
+
+// Each found file is like a new one, apart from the modes that are given.
 pub fn modes_of(found: Tree, wanted: Tree, given: [(Text, Mode)] = []) -> Modes {
   chosen = Map.of_pairs(given)
   var details = Map<Text, Details>()
   for path, node in found {
     if node is :file(_) and wanted.get(path) != node {
-      details[path] = Details { mode: chosen.get(path) else 0o644 }
+      details[path] = Details { ..new_file, mode: chosen.get(path) else new_file.mode }
     }
   }
 
-  Modes { found: details, new_file: Details { mode: 0o644 } }
+  Modes { found: details, new_file }
 }
 
-pub table Access | mode: Mode {
-  usual          | 0o644
-  secret         | 0o600
-  script         | 0o755
-  set_user       | 0o4755
+pub table Access | mode: Mode | owner: Int | hard_links: Int {
+  usual          | 0o644      | 1000       | 1
+  secret         | 0o600      | 1000       | 1
+  script         | 0o755      | 1000       | 1
+  set_user       | 0o4755     | 1000       | 1
+  linked         | 0o640      | 1000       | 2
+  foreign        | 0o664      | 1001       | 1
 }
 
-// Gives the found files these modes in turn.
+// Gives the found files these details in turn.
 pub fn drawn_modes(found: Tree, wanted: Tree, accesses: [Access; 8]) -> Modes {
-  paths = found.keys()
-  modes_of(found, wanted, List.filled_by(paths.size, i => (paths[i], accesses[i % 8].mode)))
+  var drawn = modes_of(found, wanted)
+  for i, path in drawn.found.keys() {
+    access = accesses[i % 8]
+    drawn.found[path] = Details {
+      mode: access.mode,
+      owner: access.owner,
+      hard_links: access.hard_links,
+    }
+  }
+
+  drawn
 }
