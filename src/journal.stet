@@ -10,6 +10,7 @@ import /share/trees { Node, Tree }
 import /share/wire { Mark }
 import ./changes { Change, Report }
 import ./losses { Approval }
+import ./modes { Mode }
 
 // How much of an incoming file is safely on disk. The file may be longer, and the rest is junk.
 data Progress { received: Size }
@@ -18,6 +19,7 @@ data Progress { received: Size }
 const page_size = 1000
 data ListingPage { entries: List<(Text, Node)> }
 data ChangePage { changes: List<Change> }
+data ModePage { modes: List<(Text, Mode)> }
 
 pub type Journal {
   // A run is recorded before its first step, and kept until its caller has the list of changes.
@@ -27,6 +29,7 @@ pub type Journal {
   settled: Size = 0,  // how many of the changes had been carried out before the latest steps began
   approved_mark: Mark? = none,
   approved_losses: store.Table<Int, ListingPage> = store.Table(),
+  promised_modes: store.Table<Int, ModePage> = store.Table(),  // only while it's unfinished
 
   progress: store.Table<Text, Progress> = store.Table(),  // by the incoming file's name
 }
@@ -64,6 +67,11 @@ pub fn unfinished_listing() -> Tree? {
   if journal.is_unfinished { tree_in(journal.listing) } else { none }
 }
 
+// The modes that the remembered run's unfinished steps were going to end with.
+pub fn promised_modes() -> Map<Text, Mode> {
+  Map.of_pairs(database.state().promised_modes.all().values().flat_map(page => page.modes))
+}
+
 // A run with an empty listing is only recorded if it has something to remove.
 fn Journal.has_run(self) -> Bool { @listing.size() > 0 or @changes.size() > 0 }
 
@@ -88,10 +96,19 @@ fn Journal.put_approval(edit self, approval: Approval?) {
   }
 }
 
-pub fn record(listing: Tree, report: Report, approval: Approval?) {
+fn Journal.put_modes(edit self, final_modes: Map<Text, Mode>) {
+  @promised_modes.clear()
+  entries = final_modes.map((path, mode) => (Text(path), mode))
+  for page in entries.chunks(page_size) {
+    @promised_modes.insert(@promised_modes.size(), ModePage { modes: page })
+  }
+}
+
+pub fn record(listing: Tree, report: Report, approval: Approval?, final_modes: Map<Text, Mode>) {
   database.change(rules.no_caller(), (journal, _) => {
     put_tree(edit journal.listing, listing)
     journal.put_approval(approval)
+    journal.put_modes(final_modes)
     journal.changes.clear()
     for page in report.changes.chunks(page_size) {
       journal.changes.insert(journal.changes.size(), ChangePage { changes: page })
@@ -114,7 +131,10 @@ pub fn mark_finished() {
 
   // A shutdown can't stop the last sync of the steps, so it mustn't stop this either.
   tasks.uncanceled(forever, () => {
-    database.change(rules.no_caller(), (journal, _) => { journal.is_unfinished = false })
+    database.change(rules.no_caller(), (journal, _) => {
+      journal.promised_modes.clear()
+      journal.is_unfinished = false
+    })
   })
 }
 
@@ -123,6 +143,7 @@ pub fn forget() {
     journal.listing.clear()
     journal.changes.clear()
     journal.put_approval(none)
+    journal.promised_modes.clear()
     journal.settled = 0
     journal.is_unfinished = false
   })

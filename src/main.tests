@@ -1652,3 +1652,84 @@ test "someone else's file is only copied if the server can't give it its permiss
     expect metadata_now("c")?.user == owner_after and metadata_now("d")?.user == 7
   })
 }
+
+test "a swap that's killed among its steps ends with each path's own permissions" {
+  with_modes("a=one b=two", "a=600 b=755", () => {
+    var ann = Caller { tree: "a=two b=one" }
+    kill_among_steps(ann)
+    start([])
+    expect becomes_true(1s, () => folder_now() == ann.tree)
+    expect ann.push() == "DONE 2 0\nmoved b a\nmoved a b\n"
+    expect modes_now() == "a=600 b=755" and stored_rows("promised_modes").is_empty()
+  })
+}
+
+// Each file that's in the folder has the mode from before the run or after it, as its content says.
+fn expect_no_other_modes(before: (Str, Str), after: (Str, Str)) {
+  for file in callers.files_of(folder_now()) {
+    modes = if callers.files_of(after.0).has(file) { after.1 } else { before.1 }
+    expect callers.files_of(modes).has((file.0, mode_now(file.0) else "gone"))
+  }
+}
+
+test "whatever fails, a run ends with the same modes, and no path shows another on the way" {
+  set_time_limit(240s)
+  (before, after) = each(
+    (("a=one b=two", "a=600 b=755"), ("a=two b=one", "a=600 b=755")),
+    (("log=one", "log=640"), ("log=two log.1=one new=two", "log=640 log.1=640 new=644")),
+    (("a=one b=two", "a=700 b=444"), ("a=one b=one c=one", "a=700 b=444 c=644")),
+    // Once z has been set aside, a new plan would move it to b, and copy it to e/z.
+    (("z=one", "z=700"), ("b=one e/z=one z/", "b=644 e/z=700")),
+  )
+  with_modes(before.0, before.1, () => {
+    var ann = Caller { tree: after.0 }
+    _ = simulate(() => ann.push_without_thanks())
+    close("ann")
+    expect_no_other_modes(before, after)
+
+    ann.name = "again"
+    expect ann.push().starts_with("DONE ")
+    power_loss()
+    start([])
+    expect modes_now() == after.1
+  })
+}
+
+test "a mode that a killed run had set but not synced outlasts a power failure" {
+  with_modes("a=one", "a=600", () => {
+    var ann = Caller { tree: "a=two" }
+    set_disk_fault(:slow(1s))
+    _ = tasks.all(
+      () => ann.push_without_thanks(),
+      () => {
+        expect becomes_true(1m, () => held_modes() == ["600"])
+        kill()
+      },
+    )
+
+    set_disk_fault(:ok)
+    start([])
+    expect becomes_true(1s, () => folder_now() == "a=two")
+    power_loss()
+    start([])
+    expect modes_now() == "a=600"
+  })
+}
+
+fn held_modes() -> List<Text> {
+  names =
+    main_host().run_function(() => io.list_names("copy/.mirror/held") catch e { panic("{e}") })
+  names.filter_map(name => mode_now(".mirror/held/{name}")).sorted()
+}
+
+test "after cut-off steps, a path that has a file goes by the new scan" {
+  with_modes("a=one b=two", "a=600 b=755", () => {
+    var ann = Caller { tree: "a=two b=one" }
+    kill_among_steps(ann)
+    write_file("copy/a", "mine")
+    set_modes("a=640")
+    start([])
+    expect ann.push().starts_with("DONE ")
+    expect folder_now() == ann.tree and modes_now() == "a=640 b=755"
+  })
+}

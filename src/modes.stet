@@ -39,11 +39,21 @@ pub fn read_details(root: io.Folder, tree: Tree, wanted: Tree) -> Map<Text, Deta
 pub data Modes {
   found: Map<Text, Details>,  // of the files that may be moved or overwritten, held ones included
   new_file: Details,
+
+  // What cut-off steps were going to end with. They may have emptied a path, or changed the mode of
+  // a held file that a new plan sends elsewhere.
+  promised: Map<Text, Mode> = Map(),
 }
 
 // The mode that any file has to have at this path, if there is one.
 pub fn Modes.required_at(self, path: Str) -> Mode? {
-  @found.get(path).map(details => permissions_in(details.mode))
+  if @found.get(path) is some(file) { permissions_in(file.mode) } else { @promised.get(path) }
+}
+
+// No step grants a special bit, since the file that got it might have a different owner.
+pub fn Modes.allows(self, path: Str, mode: Mode?) -> Bool {
+  required = @required_at(path) else return true
+  mode == required or mode == permissions_in(required)
 }
 
 // The permissions to give a file that's renamed, or none if it's right as it is.

@@ -2,11 +2,15 @@
 // be as clever as it likes without a proof of its own.
 import /share/protection { Protection }
 import /share/trees { Content, Tree }
-import ./modes { Modes }
+import ./modes { Mode, Modes }
 import ./planner
 import ./steps { Step, node_after, survives }
 
-pub type Plan { pub readonly steps: List<Step>, pub readonly protection: Protection }
+pub type Plan {
+  pub readonly steps: List<Step>,
+  pub readonly protection: Protection,
+  pub readonly final_modes: Map<Text, Mode>,  // of the files that the steps put in place
+}
   // **Protected paths.** No step of a plan names a protected path, or renames a path above one.
   claim every step in @steps { step.avoids(@protection) }
   claim every step in @steps { not step.writes_in_tree() }
@@ -38,6 +42,7 @@ pub fn make(found: Tree, wanted: Tree, protection: Protection, modes: Modes) -> 
 
   if proposal.any(step => step.writes_in_tree()) { panic("a file is written in the tree") }
   if not rehearse(found, proposal, wanted) { panic("the steps don't lead to the wanted tree") }
+  final_modes = rehearse_modes(modes, proposal) else panic("a file arrives with the wrong mode")
 
   prove every count in 0..=proposal.size {
     every path: Text {
@@ -49,7 +54,7 @@ pub fn make(found: Tree, wanted: Tree, protection: Protection, modes: Modes) -> 
     }
   }
 
-  Plan { steps: proposal, protection }
+  Plan { steps: proposal, protection, final_modes }
 }
 
 spec fn finds_its_content(found: Tree, proposal: [Step], i: Int) -> Bool {
@@ -105,4 +110,26 @@ fn is_possible(tree: Tree, step: Step) -> Bool {
     :set_mode(path, _) => tree.get(path) is some(:file(_))
     :sync => true
   }
+}
+
+// Returns the modes that the steps end with, or none if they move a file to a path that needs
+// another mode.
+fn rehearse_modes(modes: Modes, proposal: [Step]) -> Map<Text, Mode>? {
+  var current = Map<Text, Mode>()
+  for path, file in modes.found { current[path] = file.mode }
+  for step in proposal {
+    match step {
+      :duplicate(route) => current[route.to] = modes.new_file.mode
+      :move(route) | :replace(route) => {
+        moving = current.swap_remove(route.from)
+        if not modes.allows(route.to, moving) { return none }
+        if moving is some(mode) { current[route.to] = mode } else { current.swap_remove(route.to) }
+      }
+      :remove(path) => current.swap_remove(path)
+      :set_mode(path, permissions) => current[path] = permissions
+      :make_folder(_) | :sync => {}
+    }
+  }
+
+  current
 }

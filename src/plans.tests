@@ -51,3 +51,12 @@ test "the planner's steps pass their rehearsal" (
   plan = make(found, wanted, each_protection(), drawn_modes(found, wanted, accesses))
   expect plan.steps.is_empty() == (found == wanted)
 }
+
+test "a file passes its rehearsal only if it has its mode before it arrives" {
+  known = samples.modes_of(tree_of("a=1 b=2"), tree_of("b=1"), [("a", 0o4600), ("b", 0o600)])
+  (aside, arrive) = (Step.move(route("a", "t", "1")), Step.replace(route("t", "b", "1")))
+  expect rehearse_modes(known, [aside, :set_mode("t", 0o600), arrive])?.get("b") == 0o600
+  expect rehearse_modes(known, [aside, arrive, :set_mode("b", 0o600)]) is none
+  expect rehearse_modes(known, [aside, :set_mode("t", 0o640), arrive]) is none
+  expect rehearse_modes(known, [:duplicate(route("a", "t", "1")), arrive]) is none
+}

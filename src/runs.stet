@@ -122,7 +122,7 @@ fn Run.play_round(edit self) -> Outcome? {
 
   // **The journal comes first.** It has the listing before any step is taken.
   claim before executor.apply(_, _, _) {
-    last journal.record(listing, _, _) returned _ and identical(listing, (old self).listing)
+    last journal.record(listing, _, _, _) returned _ and identical(listing, (old self).listing)
   }
 
   // **Losses are checked first.** Until then, a round changes neither a file nor the journal.
@@ -149,7 +149,7 @@ fn Run.play_round(edit self) -> Outcome? {
 
   // The journal has that approval before any step is taken.
   claim before executor.apply(_, _, _) {
-    last journal.record(_, _, recorded) returned _
+    last journal.record(_, _, recorded, _) returned _
       and any losses.check(_, _, approval, _) returned _ { identical(recorded, approval) }
   }
 
@@ -188,7 +188,7 @@ fn Run.play_round(edit self) -> Outcome? {
     stock.get(path) == (found.tree.get(path) else held.get(path))
   }
 
-  if @rounds == 1 { sync_folders(root, found.tree) }
+  if @rounds == 1 { sync_earlier_steps(root, stock) }
 
   needed = start_missing(root, stock, wanted)
   prove every download in needed { not downloads.holds(found.tree, download.file.content) } by {
@@ -204,10 +204,15 @@ fn Run.play_round(edit self) -> Outcome? {
     return :done(@report.changes)
   }
 
-  known_modes = Modes { found: details, new_file: inbox.sample_new_file(root) }
+  known_modes = Modes {
+    found: details,
+    new_file: inbox.sample_new_file(root),
+    promised: journal.promised_modes(),
+  }
+
   plan = make_plan(stock, wanted, protection, known_modes)
   @report = cores.compute(() => @report.updated(copy found.tree, copy wanted)) else fail stopping()
-  journal.record(@listing, @report, @approval)
+  journal.record(@listing, @report, @approval, plan.final_modes)
   executor.apply(root, plan, edit @checksums)
   journal.mark_finished()
   @report.settle()
@@ -231,9 +236,10 @@ fn make_plan(stock: Tree, wanted: Tree, protection: Protection, known_modes: Mod
 }
 
 // The last steps of a run that was killed can be visible without being on the disk yet.
-fn sync_folders(root: io.Folder, tree: Tree) {
-  folders = tree.keys().filter(path => tree[path] is :folder)
-  root.sync_all(folders + ["", layout.held])
+// They can have changed a folder, or the mode of a held file.
+fn sync_earlier_steps(root: io.Folder, stock: Tree) {
+  changed = stock.keys().filter(path => stock[path] is :folder or layout.is_own(path))
+  root.sync_all(changed + ["", layout.held])
 }
 
 // Finishes the steps that a crash or a shutdown cut off, so that the folder isn't left half
