@@ -1678,7 +1678,8 @@ test "whatever fails, a run ends with the same modes, and no path shows another 
     (("a=one b=two", "a=600 b=755"), ("a=two b=one", "a=600 b=755")),
     (("log=one", "log=640"), ("log=two log.1=one new=two", "log=640 log.1=640 new=644")),
     (("a=one b=two", "a=700 b=444"), ("a=one b=one c=one", "a=700 b=444 c=644")),
-    // Once z has been set aside, a new plan would move it to b, and copy it to e/z.
+    // Once z has been set aside, its name no longer says that it's the one to move to e/z.
+    (("z=one", "z=4700"), ("b=one e/z=one z/", "b=644 e/z=4700")),
     (("z=one", "z=700"), ("b=one e/z=one z/", "b=644 e/z=700")),
   )
   with_modes(before.0, before.1, () => {

@@ -11,12 +11,16 @@ pub data Matching {
   new: List<File>,      // No file has this content.
 }
 
-pub fn match_files(found: Tree, wanted: Tree) -> Matching {
+// `reserved` has moves that are already decided.
+pub fn match_files(found: Tree, wanted: Tree, reserved: [Route] = []) -> Matching {
   var leaving = differing_files(found, wanted), arriving = differing_files(wanted, found)
+  drop_paths(edit leaving, reserved.map(route => route.from))
+  drop_paths(edit arriving, reserved.map(route => route.to))
 
   // Among files with the same content, one that keeps its name is likeliest to be the one that
   // moved.
-  var moves = pair_up(edit leaving, edit arriving, paths.name)
+  var moves = copy reserved
+  moves.append(pair_up(edit leaving, edit arriving, paths.name))
   moves.append(pair_up(edit leaving, edit arriving, _ => ""))
 
   var matching = Matching { moves, copies: [], new: [] }
@@ -37,6 +41,11 @@ fn differing_files(tree: Tree, other: Tree) -> List<File> {
     :file(content) = tree[path] else return none
     File { path, content }
   })
+}
+
+fn drop_paths(edit files: List<File>, taken: [Text]) {
+  dropped = Set.of(taken)
+  files.retain(file => not dropped.has(file.path))
 }
 
 // Pairs files that have the same content and label, in order, and takes them out of both lists.

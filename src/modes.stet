@@ -56,6 +56,21 @@ pub fn Modes.allows(self, path: Str, mode: Mode?) -> Bool {
   mode == required or mode == permissions_in(required)
 }
 
+// Matches each path that was promised a special bit with a file that has it already.
+pub fn Modes.reserved_moves(self, found: Tree, wanted: Tree) -> List<Route> {
+  var arriving = Map<Mode, Tree>(), leaving = Map<Mode, Tree>()
+  for path, mode in @promised {
+    if mode == permissions_in(mode) or found.get(path) is some(:file(_)) { continue }
+    if wanted.get(path) is some(node) { arriving.get_or_insert(mode, Tree())[path] = node }
+  }
+
+  for path, file in @found {
+    if arriving.has(file.mode) { leaving.get_or_insert(file.mode, Tree())[path] = found[path] }
+  }
+
+  leaving.keys().flat_map(mode => matching.match_files(leaving[mode], arriving[mode]).moves)
+}
+
 // The permissions to give a file that's renamed, or none if it's right as it is.
 pub fn Modes.change_for_rename(self, route: Route) -> Permissions? {
   change(@found.get(route.from)?.mode, try @required_at(route.to))

@@ -208,3 +208,56 @@ test "however long its chains, a plan has few syncs, and a path has one step bet
     }
   }
 }
+
+// What a scan would find of the modes once a step has been taken.
+fn follow(edit known: Modes, step: Step) {
+  match step {
+    :duplicate(route) => known.found[route.to] = known.new_file
+    :move(route) | :replace(route) =>
+      known.found[route.to] = known.found.swap_remove(route.from) else panic("no such file")
+    :remove(path) => known.found.swap_remove(path)
+    :set_mode(path, permissions) => {
+      expect known.found[path].hard_links == 1 and known.found[path].owner == known.new_file.owner
+      known.found[path].mode = permissions
+    }
+    :make_folder(_) | :sync => {}
+  }
+}
+
+// Takes the first `count` steps, and returns what the next round would start from.
+fn cut_off(tree: Tree, wanted: Tree, known: Modes, plan: plans.Plan, count: Int) -> (Tree, Modes) {
+  var left = copy tree, scanned = Modes { ..known, promised: plan.final_modes }
+  for step in plan.steps[..count] {
+    force(edit left, step)
+    follow(edit scanned, step)
+  }
+
+  left.retain((path, _) => paths.parent(path) != layout.incoming)
+  scanned.found.retain((path, _) => left.has(path) and left.get(path) != wanted.get(path))
+  (left, scanned)
+}
+
+test "each path keeps its permissions, and wherever a plan is cut off, the next gives the same modes" (
+  before: [Sketch],
+  after: [Sketch],
+  accesses: [Access; 8],
+) {
+  set_time_limit(120s)
+  (wanted, protection) = (drawn_listing(after), each_protection())
+  found = with_new_content_held(drawn_tree(before), wanted)
+  known = drawn_modes(found, wanted, accesses)
+  plan = plans.make(found, wanted, protection, known)
+
+  var finished = copy known
+  for step in plan.steps { follow(edit finished, step) }
+  for path, file in known.found {
+    if wanted.get(path) is some(:file(_)) { expect finished.found[path].mode == file.mode & 0o777 }
+  }
+
+  for count in 0..plan.steps.size {
+    (left, scanned) = cut_off(found, wanted, known, plan, count)
+    var resumed = copy scanned
+    for step in propose(left, wanted, protection, scanned) { follow(edit resumed, step) }
+    for path, file in resumed.found { expect file.mode == finished.found[path].mode }
+  }
+}
