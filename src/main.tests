@@ -1696,19 +1696,23 @@ test "whatever fails, a run ends with the same modes, and no path shows another 
   })
 }
 
+// Kills the server once its held files have these modes, before it has synced them.
+fn kill_with_modes_set(edit caller: Caller, modes: [Text]) {
+  set_disk_fault(:slow(1s))
+  _ = tasks.all(
+    () => caller.push_without_thanks(),
+    () => {
+      expect becomes_true(1m, () => held_modes() == modes)
+      kill()
+    },
+  )
+  set_disk_fault(:ok)
+}
+
 test "a mode that a killed run had set but not synced outlasts a power failure" {
   with_modes("a=one", "a=600", () => {
     var ann = Caller { tree: "a=two" }
-    set_disk_fault(:slow(1s))
-    _ = tasks.all(
-      () => ann.push_without_thanks(),
-      () => {
-        expect becomes_true(1m, () => held_modes() == ["600"])
-        kill()
-      },
-    )
-
-    set_disk_fault(:ok)
+    kill_with_modes_set(edit ann, ["600"])
     start([])
     expect becomes_true(1s, () => folder_now() == "a=two")
     power_loss()
@@ -1732,5 +1736,17 @@ test "after cut-off steps, a path that has a file goes by the new scan" {
     start([])
     expect ann.push().starts_with("DONE ")
     expect folder_now() == ann.tree and modes_now() == "a=640 b=755"
+  })
+}
+
+test "a different listing doesn't get the modes that cut-off steps had set or promised" {
+  with_modes("a=one b=two c=six", "a=600 b=755 c=666", () => {
+    var ann = Caller { tree: "b=one c=new d=six" }
+    kill_with_modes_set(edit ann, ["666", "755"])
+    start(arguments("--max-loss 0"))  // The run waits, since it would lose b.
+
+    var bo = Caller { name: "bo", tree: "b=two c=six d=new e=one" }
+    expect bo.push() == "DONE 2 0\nadded d\nadded e\n"
+    expect modes_now() == "b=755 c=666 d=644 e=600"
   })
 }

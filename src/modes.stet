@@ -3,6 +3,8 @@ import file_details
 import io
 import tasks
 import unix
+import /share/layout
+import /share/paths
 import /share/trees { Tree }
 import ./matching { Route }
 
@@ -73,7 +75,7 @@ pub fn Modes.reserved_moves(self, found: Tree, wanted: Tree) -> List<Route> {
 
 // The permissions to give a file that's renamed, or none if it's right as it is.
 pub fn Modes.change_for_rename(self, route: Route) -> Permissions? {
-  change(@found.get(route.from)?.mode, try @required_at(route.to))
+  change(@found.get(route.from)?.mode, try (@required_at(route.to) else noted_mode(route.from)))
 }
 
 // Whether a file needs other permissions, and can't be given them. Any other name for it would show
@@ -87,6 +89,18 @@ pub fn Modes.forbids_rename(self, route: Route) -> Bool {
 
 pub fn Modes.change_for_copy(self, route: Route) -> Permissions? {
   change(@new_file.mode, try @required_at(route.to))
+}
+
+// Ends the name that a file is held under while its mode is changed. If the steps are cut off, and
+// a different listing moves it to a new path, it can then have its own permissions back.
+pub fn Modes.note_for(self, path: Str) -> Text {
+  ".{(@found.get(path) else @new_file).mode.to_radix(8, 3)}"
+}
+
+pub fn noted_mode(path: Str) -> Mode? {
+  if paths.parent(path) != layout.held { return none }
+  (_, note) = paths.name(path).cut('.')
+  Mode.of(try (try note).parse_digits(8))
 }
 
 fn change(mode: Mode?, goal: Mode) -> Permissions? {

@@ -4,7 +4,7 @@ import /share/paths
 import /share/protection { Protection }
 import /share/trees { Tree }
 import ./matching { Route }
-import ./modes { Modes, Permissions }
+import ./modes { Modes, Permissions, noted_mode }
 import ./steps { Step }
 
 // `found` has to hold every content that's wanted, in the tree or among the held files.
@@ -16,7 +16,7 @@ pub fn propose(found: Tree, wanted: Tree, protection: Protection, modes: Modes) 
 
   moves_by_copy = files.moves.filter(route => needs_stand_in(route, protection, modes))
   renames = files.moves.filter(route => not needs_stand_in(route, protection, modes))
-  var draft = Draft { found, wanted, moving: Set.of(renames.map(route => route.from)) }
+  var draft = Draft { found, wanted, modes, moving: Set.of(renames.map(route => route.from)) }
   for route in files.copies + moves_by_copy {
     if modes.change_for_copy(route) is some(change) { draft.mode_changes[route.to] = change }
   }
@@ -48,6 +48,7 @@ fn needs_stand_in(route: Route, protection: Protection, modes: Modes) -> Bool {
 type Draft {
   found: read Tree,
   wanted: read Tree,
+  modes: read Modes,
   moving: Set<Text>,                             // the found files that are renamed
   mode_changes: Map<Text, Permissions> = Map(),  // by destination
   names_tried: Int = 0,
@@ -61,10 +62,10 @@ fn Draft.add_wave(edit self, take wave: List<Step>) {
   @steps.push(:sync)
 }
 
-fn Draft.temporary_name(edit self, folder: Str) -> Text {
+fn Draft.temporary_name(edit self, folder: Str, ending: Str = "") -> Text {
   loop {
     @names_tried += 1
-    name = "{folder}/{@names_tried}"
+    name = "{folder}/{@names_tried}{ending}"
     if not @found.has(name) { return name }
   }
 }
@@ -83,11 +84,12 @@ fn Draft.make_copies(edit self, copies: [Route]) -> List<Route> {
 }
 
 // A copy that stands in for a moving file is held, since a restart clears out the incoming files.
-// So is a file whose mode changes, since its old path mustn't show that.
+// So is a file whose mode changes, since its old path mustn't show that, under a name that notes
+// the mode that it had.
 fn Draft.has_to_be_held(self, route: Route) -> Bool {
   paths.parent(route.from) == layout.incoming
     or @is_in_the_way(route.from)
-    or (@mode_changes.has(route.to) and not layout.is_own(route.from))
+    or (@mode_changes.has(route.to) and noted_mode(route.from) is none)
 }
 
 // Holds each moving file that needs it under a temporary name, and returns the moves that are left.
@@ -95,7 +97,8 @@ fn Draft.move_aside(edit self, take moves: List<Route>) -> List<Route> {
   var wave = List<Step>()
   for edit route in moves {
     if not @has_to_be_held(route) { continue }
-    name = @temporary_name(layout.held)
+    note = if @mode_changes.has(route.to) { @modes.note_for(route.from) } else { "" }
+    name = @temporary_name(layout.held, note)
     wave.push(:move(Route { ..route, to: name }))
     route.from = name
   }

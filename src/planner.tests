@@ -70,7 +70,7 @@ test "a temporary name that an interrupted run left isn't used again" {
 
 test "a mode is set while its file is out of the tree, and synced before it's in place" {
   expect steps_between("a=1 b=2", "b=1", given: [("b", 0o600)])
-    == "move a held/1 | set held/1 600 | replace held/1 b |"
+    == "move a held/1.644 | set held/1.644 600 | replace held/1.644 b |"
   expect steps_between("a=1 b=2", "a=1 b=1", given: [("b", 0o600)])
     == "copy a incoming/1 | set incoming/1 600 | replace incoming/1 b |"
 }
