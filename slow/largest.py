@@ -8,10 +8,18 @@ import sys
 
 sys.dont_write_bytecode = True
 sys.path.insert(0, os.path.join(os.path.dirname(__file__), "..", "test"))
-from harness import Server, first_reply, preview, push, tree, write
+from harness import Server, first_reply, mode, preview, push, tree, write
 
 FOLDERS, FILES_IN_EACH = 1000, 999  # a million paths in all
 PADDING = "x" * 120  # brings them close to 128 MiB
+
+
+def folder_modes():
+    """Yields each of the server's files, with a mode that the next folder's don't have."""
+    for folder in range(FOLDERS):
+        for file in range(FILES_IN_EACH):
+            yield f"copy/new{folder}/{PADDING}{file}", [0o600, 0o755][folder % 2]
+
 
 for folder in range(FOLDERS):
     for file in range(FILES_IN_EACH):
@@ -28,6 +36,8 @@ with Server("--max-loss", "0") as server:
     assert totals == "1,001,000 changes, 0 bytes of content to send, 0 files to lose"
     assert push("all moved")[-1] == "1,001,000 changes, 0 bytes of content sent"
 
+    for path, bits in folder_modes():
+        os.chmod(path, bits)
     os.rename("work/new0", "work/spare")
     for folder in range(1, FOLDERS):
         os.rename(f"work/new{folder}", f"work/new{folder - 1}")
@@ -42,6 +52,7 @@ with Server("--max-loss", "0") as server:
     totals, mark = preview("a preview of all changed")
     assert totals.endswith(" 999,000 files to lose")
     assert push("all changed", "--approve", mark)[-1].startswith("999,000 changes, ")
+    assert all(mode(path) == bits for path, bits in folder_modes())
 
     assert first_reply([]) == "ERR loss 999000 0\n"
     mark = first_reply([], "PREVIEW").split()[-1]

@@ -10,11 +10,12 @@ PORT = int(os.environ["PORT"])
 
 
 class Server:
-    def __init__(self, *options):
+    def __init__(self, *options, umask=0o022):
         self.process = subprocess.Popen(
             [os.environ["PROGRAM"], "--listen", f"127.0.0.1:{PORT}", "--folder", "copy", *options],
             env={**os.environ, "TOKENS": f"test:{TOKEN}"},
             stdout=subprocess.PIPE,
+            umask=umask,
         )
         assert self.process.stdout.readline().startswith(b"listening on ")
 
@@ -70,6 +71,10 @@ def write(path, content):
     os.makedirs(os.path.dirname(path), exist_ok=True)
     with open(path, "wb") as file:
         file.write(content)
+
+
+def mode(path):
+    return os.lstat(path).st_mode & 0o7777
 
 
 def tree(top, skip=(".mirror",)):

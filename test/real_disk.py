@@ -1,12 +1,12 @@
 #!/usr/bin/env python3
-"""What a simulated disk can't show: real links, odd names, large files and real kills."""
+"""What a simulated disk can't show: real links, odd names, umasks, large files and real kills."""
 import os
 import shutil
 import socket
 import sys
 
 sys.dont_write_bytecode = True
-from harness import PORT, Server, preview, push, start_push, tree, wait_until, write
+from harness import PORT, Server, mode, preview, push, start_push, tree, wait_until, write
 
 
 def odd_names_and_links():
@@ -106,6 +106,52 @@ def killed_in_a_long_ring():
     assert sorted(lines) == sorted(f"moved {i} {(i + 1) % count}" for i in range(count))
 
 
+def permissions_under_a_strict_umask():
+    before = {"run.sh": 0o755, "team": 0o666, "set-user": 0o6755, "a": 0o600, "b": 0o444}
+    for name, bits in before.items():
+        write(f"copy/{name}", name.encode())
+        os.chmod(f"copy/{name}", bits)
+        write(f"work/{name}", {"a": "b", "b": "a"}.get(name, name.upper()).encode())
+    write("work/new", b"TEAM")
+    os.link("copy/a", "outside-twin")
+    twin, renamed = os.stat("outside-twin"), os.stat("copy/b")
+
+    with Server(umask=0o027):
+        push("permissions under a strict umask")
+    assert tree("copy") == tree("work")
+    after = {name: mode(f"copy/{name}") for name in os.listdir("work")}
+    assert after == {**before, "set-user": 0o755, "new": 0o640}
+    assert os.stat("outside-twin").st_mode == twin.st_mode
+    assert os.path.samestat(os.stat("copy/a"), renamed)
+    assert os.stat("copy/a").st_mtime_ns == renamed.st_mtime_ns
+
+
+def killed_in_a_ring_of_modes():
+    count = 20_000
+    modes = {f"copy/{i}": [0o600, 0o755, 0o644, 0o444][i % 4] for i in range(count)}
+    for i in range(count):
+        write(f"copy/{i}", b"%d" % i)
+        os.chmod(f"copy/{i}", modes[f"copy/{i}"])
+        write(f"work/{(i + 1) % count}", b"%d" % i)
+
+    # The first kill comes as the files are set aside, and the second as they're put back.
+    with Server():
+        caller = start_push()
+        wait_until(lambda: not os.path.exists("copy/0"))
+    assert caller.wait() == 1
+    assert all(mode(path) == bits for path, bits in modes.items() if os.path.exists(path))
+    with Server():
+        wait_until(lambda: os.path.exists("copy/0"))
+    assert all(mode(path) == bits for path, bits in modes.items() if os.path.exists(path))
+
+    with Server():
+        wait_until(lambda: not os.listdir("copy/.mirror/held"))
+        totals = push("a ring of modes that was killed twice")[-1]
+    assert totals == f"{count:,} changes, 0 bytes of content sent"
+    assert tree("copy") == tree("work")
+    assert all(mode(path) == bits for path, bits in modes.items())
+
+
 def killed_in_an_approved_loss():
     count = 20_835
     for i in range(count):
@@ -132,6 +178,8 @@ for case in [
     a_server_that_asks_for_too_much,
     killed_in_a_large_file,
     killed_in_a_long_ring,
+    permissions_under_a_strict_umask,
+    killed_in_a_ring_of_modes,
     killed_in_an_approved_loss,
 ]:
     case()
