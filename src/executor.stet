@@ -91,6 +91,26 @@ fn perform(root: io.Folder, step: Step, edit checksums: Checksums) {
 
   claim before io.Folder.remove(_, path, _) { step == :remove(path) }
 
+  // A step's mode is set as planned, and no owner, group or time is.
+  claim before file_details.set_metadata(_, path, mode, modified, accessed, user, group) {
+    step is :set_mode(planned, permissions)
+      and path == planned
+      and mode is some(bits)
+      and bits == permissions
+      and modified is none
+      and accessed is none
+      and user is none
+      and group is none
+  }
+
+  // **Hard links.** That only reaches a file that has just been found to have no other name.
+  claim before file_details.set_metadata(_, path, _, _, _, _, _) {
+    last file_details.metadata_in(_, examined) returned some(metadata)
+      and examined == path
+      and metadata.kind is :file
+      and metadata.links <= 1
+  }
+
   // **Copies are checked.** A copy fails unless the bytes that it read are the planned content.
   claim if succeeds and step is :duplicate(route) {
     last survey.read_through returned content and content == route.content

@@ -1,10 +1,11 @@
 // A plan is rehearsed in memory before it may touch the disk. The planner only proposes, so it can
 // be as clever as it likes without a proof of its own.
+import /share/layout
 import /share/protection { Protection }
 import /share/trees { Content, Tree }
 import ./modes { Mode, Modes }
 import ./planner
-import ./steps { Step, node_after, survives }
+import ./steps { Step, mode_after, node_after, survives }
 
 pub type Plan {
   pub readonly steps: List<Step>,
@@ -35,6 +36,18 @@ pub fn make(found: Tree, wanted: Tree, protection: Protection, modes: Modes) -> 
     }
   }
 
+  // **Permissions are kept.** That holds wherever the steps are cut off, and at their end.
+  claim every count in 0..=result.steps.size {
+    every path: Text { keeps_permissions(found, modes, result.steps, count, path) }
+  }
+
+  // The plan knows the modes that it ends with, and keeps an earlier plan's promises.
+  claim every path: Text {
+    result.final_modes.get(path) == mode_after(modes, result.steps, result.steps.size, path)
+  }
+
+  claim every i in 0..result.steps.size { brings_its_mode(modes, result.steps, i) }
+
   proposal = planner.propose(found, wanted, protection, modes)
   if not proposal.all(step => step.avoids(protection)) {
     panic("a step could reach a protected path")
@@ -54,6 +67,12 @@ pub fn make(found: Tree, wanted: Tree, protection: Protection, modes: Modes) -> 
     }
   }
 
+  prove every count in 0..=proposal.size {
+    every path: Text { keeps_permissions(found, modes, proposal, count, path) }
+  } by {
+    permissions_last(found, modes, proposal, count, path)
+  }
+
   Plan { steps: proposal, protection, final_modes }
 }
 
@@ -63,6 +82,49 @@ spec fn finds_its_content(found: Tree, proposal: [Step], i: Int) -> Bool {
   } else {
     true
   }
+}
+
+// Whether a path of the tree that had a file now has none, or that file as it was, or one with the
+// same nine permission bits and no others.
+spec fn keeps_permissions(
+  found: Tree,
+  modes: Modes,
+  proposal: [Step],
+  count: Int,
+  path: Text,
+) -> Bool {
+  file = modes.found.get(path) else return true
+  node = node_after(found, proposal, count, path)
+  mode = mode_after(modes, proposal, count, path)
+  layout.is_own(path)
+    or node is not some(:file(_))
+    or (node == found.get(path) and mode == some(file.mode))
+    or (mode is some(bits) and bits == file.mode % 0o1000)
+}
+
+// Whether a file arrives with the permissions that its path had, or else those promised for it.
+spec fn brings_its_mode(modes: Modes, proposal: [Step], i: Int) -> Bool {
+  some(:move(route) | :replace(route)) = proposal.get(i) else return true
+  mode = mode_after(modes, proposal, i, route.from)
+  if modes.found.get(route.to) is some(file) {
+    mode is some(bits) and bits == file.mode % 0o1000
+  } else if modes.promised.get(route.to) is some(promised) {
+    mode is some(bits) and bits % 0o1000 == promised % 0o1000
+  } else {
+    true
+  }
+}
+
+proof fn permissions_last(found: Tree, modes: Modes, proposal: [Step], count: Int, path: Text) {
+  require 0 <= count <= proposal.size
+  require every step in proposal { not step.writes_in_tree() }
+  require every i in 0..proposal.size { brings_its_mode(modes, proposal, i) }
+  claim keeps_permissions(found, modes, proposal, count, path)
+  decreases count
+
+  if count == 0 { return }
+  permissions_last(found, modes, proposal, count - 1, path)
+  prove brings_its_mode(modes, proposal, count - 1)
 }
 
 fn rehearse(found: Tree, proposal: [Step], wanted: Tree) -> Bool {
@@ -115,9 +177,22 @@ fn is_possible(tree: Tree, step: Step) -> Bool {
 // Returns the modes that the steps end with, or none if they move a file to a path that needs
 // another mode.
 fn rehearse_modes(modes: Modes, proposal: [Step]) -> Map<Text, Mode>? {
+  claim if result is some(final_modes) {
+    every path: Text {
+      final_modes.get(path) == mode_after(modes, proposal, proposal.size, path)
+    }
+  }
+
+  claim if result is not none {
+    every i in 0..proposal.size { brings_its_mode(modes, proposal, i) }
+  }
+
   var current = Map<Text, Mode>()
   for path, file in modes.found { current[path] = file.mode }
-  for step in proposal {
+  for at, step in proposal {
+    invariant every path: Text { current.get(path) == mode_after(modes, proposal, at, path) }
+    invariant every i in 0..at { brings_its_mode(modes, proposal, i) }
+
     match step {
       :duplicate(route) => current[route.to] = modes.new_file.mode
       :move(route) | :replace(route) => {

@@ -153,6 +153,11 @@ fn Run.play_round(edit self) -> Outcome? {
       and any losses.check(_, _, approval, _) returned _ { identical(recorded, approval) }
   }
 
+  // It also has the modes that those steps end with.
+  claim before executor.apply(_, plan, _) {
+    last journal.record(_, _, _, promised) returned _ and identical(promised, plan.final_modes)
+  }
+
   // **Finished steps.** The journal is told as soon as they're all carried out, so that a later
   // edit can't pass for a half-done step.
   claim after executor.apply returned _ { journal.mark_finished called }

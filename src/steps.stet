@@ -3,7 +3,7 @@ import /share/layout
 import /share/protection { Protection }
 import /share/trees { Content, Node, Tree }
 import ./matching { Route }
-import ./modes { Permissions }
+import ./modes { Mode, Modes, Permissions }
 
 pub type Step =
   | duplicate(Route)    // to a free name
@@ -56,6 +56,25 @@ pub spec fn node_after(found: Tree, steps: [Step], count: Int, path: Text) -> No
     :remove(removed) => if path == removed { none } else { unchanged }
     :make_folder(made) => if path == made { :folder } else { unchanged }
     :set_mode(_, _) | :sync => unchanged
+  }
+}
+
+// The mode of the file at `path` after the first `count` steps, if `modes` tells.
+pub spec fn mode_after(modes: Modes, steps: [Step], count: Int, path: Text) -> Mode? {
+  if count <= 0 or count > steps.size { return modes.found.get(path)?.mode }
+  unchanged = mode_after(modes, steps, count - 1, path)
+  match steps[count - 1] {
+    :duplicate(route) => if path == route.to { modes.new_file.mode } else { unchanged }
+    :move(route) | :replace(route) => if path == route.to {
+      mode_after(modes, steps, count - 1, route.from)
+    } else if path == route.from {
+      none
+    } else {
+      unchanged
+    }
+    :remove(removed) => if path == removed { none } else { unchanged }
+    :set_mode(changed, permissions) => if path == changed { permissions } else { unchanged }
+    :make_folder(_) | :sync => unchanged
   }
 }
 
