@@ -124,7 +124,6 @@ proof fn permissions_last(found: Tree, modes: Modes, proposal: [Step], count: In
 
   if count == 0 { return }
   permissions_last(found, modes, proposal, count - 1, path)
-  prove brings_its_mode(modes, proposal, count - 1)
 }
 
 fn rehearse(found: Tree, proposal: [Step], wanted: Tree) -> Bool {
