@@ -39,7 +39,9 @@
 - A file that a move or a copy overwrites is also listed as removed. Among files with the same content, a move keeps its name if it can.
 - One run goes on at a time. Another caller waits 5 s, and then gets `ERR busy`. A caller who is silent for a minute, or takes half an hour over a listing or a batch, loses their turn.
 - The server remembers one run. A different listing replaces it, along with its list of changes and any fetched or set-aside content that the new listing doesn't want. One that's refused before or at its first scan, for any reason, replaces nothing.
-- A file that cut-off steps have set aside doesn't count as lost.
+- A file that cut-off steps have set aside doesn't count as lost. If a different listing moves it to a path that holds no file, it has its own permissions, and not those that the steps gave it.
+- When cut-off steps are finished, a path that holds a file goes by the new scan's permissions, and any other gets those that the steps would have given it.
+- A hard link that's made to a moving file after the scan can end the run with `ERR disk`, rather than have its permissions changed.
 - An interruption loses at most one batch, which is about eight pieces' worth of bytes. Three batches in a row that bring nothing intact end the run.
 - If a crash or a shutdown cuts the steps off, the server finishes them at its next start, without the caller. If the limit or the approval refuses that, it logs why and the run waits. After `ERR disk`, they wait for that start or for the next run.
 - Each run reads every unprotected file once, and fails if it can't. What others edit during a run is put right too, unless the edit keeps the file's size and time.
