@@ -5,6 +5,7 @@ import tasks
 import unix
 import /share/layout
 import /share/paths
+import /share/protection { Protection }
 import /share/trees { Tree }
 import ./matching { Route }
 
@@ -58,8 +59,14 @@ pub fn Modes.allows(self, path: Str, mode: Mode?) -> Bool {
   mode == required or mode == permissions_in(required)
 }
 
-// Matches each path that was promised a special bit with a file that has it already.
-pub fn Modes.reserved_moves(self, found: Tree, wanted: Tree) -> List<Route> {
+// Matches each path that was promised a special bit with a file that has it already. One above a
+// protected path won't do, since it moves by a copy.
+pub fn Modes.reserved_moves(
+  self,
+  found: Tree,
+  wanted: Tree,
+  protection: Protection,
+) -> List<Route> {
   var arriving = Map<Mode, Tree>(), leaving = Map<Mode, Tree>()
   for path, mode in @promised {
     if mode == permissions_in(mode) or found.get(path) is some(:file(_)) { continue }
@@ -67,7 +74,8 @@ pub fn Modes.reserved_moves(self, found: Tree, wanted: Tree) -> List<Route> {
   }
 
   for path, file in @found {
-    if arriving.has(file.mode) { leaving.get_or_insert(file.mode, Tree())[path] = found[path] }
+    if not arriving.has(file.mode) or protection.has_any_below(path) { continue }
+    leaving.get_or_insert(file.mode, Tree())[path] = found[path]
   }
 
   leaving.keys().flat_map(mode => matching.match_files(leaving[mode], arriving[mode]).moves)

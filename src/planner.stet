@@ -9,7 +9,7 @@ import ./steps { Step }
 
 // `found` has to hold every content that's wanted, in the tree or among the held files.
 pub fn propose(found: Tree, wanted: Tree, protection: Protection, modes: Modes) -> List<Step> {
-  files = matching.match_files(found, wanted, modes.reserved_moves(found, wanted))
+  files = matching.match_files(found, wanted, modes.reserved_moves(found, wanted, protection))
   if not files.new.is_empty() {
     panic("new content has to be fetched before the steps are planned")
   }

@@ -261,3 +261,12 @@ test "each path keeps its permissions, and wherever a plan is cut off, the next 
     for path, file in resumed.found { expect file.mode == finished.found[path].mode }
   }
 }
+
+test "a special bit that was promised comes from a file that can be renamed" {
+  (found, wanted) = (tree_of("a=1 c=1"), tree_of("x=1 y=1"))
+  known = modes_of(found, wanted, [("a", 0o4755), ("c", 0o4755)])
+  protection = Protection { tops: ["a/keep"] }
+  promised = plans.make(found, wanted, protection, known).final_modes
+  expect promised == Map.of_pairs([("x", 0o644), ("y", 0o4755)])
+  expect plans.make(found, wanted, protection, Modes { ..known, promised }).final_modes == promised
+}
