@@ -1,8 +1,7 @@
 # Notes
 
 ## Open questions
-- If cut-off steps have left a path empty, and a different listing then replaces their run, should that path still keep its permissions? By the ticket it held nothing at the new run's scan, so it doesn't: a new file there gets the server's defaults.
-- A moving file can't always be given its new path's permissions. If it has another hard link, that would change the other path too, even a protected one, and only root may change someone else's file. It's then copied, so it gets the server's owner and group and a new time, though the ticket leaves owners as they were. Is that better than refusing the run? It's taken to be.
+None.
 
 ## Rules that must always hold
 1. Reorganizing never destroys my content: no step overwrites or removes content that a later step still needs.
@@ -40,6 +39,8 @@
 - One run goes on at a time. Another caller waits 5 s, and then gets `ERR busy`. A caller who is silent for a minute, or takes half an hour over a listing or a batch, loses their turn.
 - The server remembers one run. A different listing replaces it, along with its list of changes and any fetched or set-aside content that the new listing doesn't want. One that's refused before or at its first scan, for any reason, replaces nothing.
 - A file that cut-off steps have set aside doesn't count as lost. If a different listing moves it to a path that holds no file, it has its own permissions, and not those that the steps gave it.
+- For a different listing, a path that cut-off steps left empty held nothing, so a new file there gets the server's defaults.
+- A moving file that can't be given its new path's permissions is copied, and the run isn't refused. It then has the server's owner and group, and a new time.
 - When cut-off steps are finished, a path that holds a file goes by the new scan's permissions, and any other gets those that the steps would have given it.
 - A hard link that's made to a moving file after the scan can end the run with `ERR disk`, rather than have its permissions changed.
 - An interruption loses at most one batch, which is about eight pieces' worth of bytes. Three batches in a row that bring nothing intact end the run.
