@@ -1750,3 +1750,57 @@ test "a different listing doesn't get the modes that cut-off steps had set or pr
     expect modes_now() == "b=755 c=666 d=644 e=600"
   })
 }
+
+// ## Renames during a push
+
+// While push waits at a path of its folder, the caller makes these renames.
+data Pause { at: Text, renames: List<(Text, Text)> = [] }
+
+// Runs the real caller on a folder that holds `tree`. Also returns each set of files that it held.
+fn push_with_pauses(tree: Str, pauses: [Pause], options: Str = "") -> (CommandResult, List<Text>) {
+  desk = host("desk")
+  for (path, bytes) in callers.files_of(tree) { desk.write_file("work/{path}", bytes) }
+  var states: List<Text> = [callers_files()]
+  _ = desk.edit_disk(disk => disk.stall("work"))
+  process = desk.start_command(
+    "TOKEN={token} --server server:8090 --folder work {options}",
+    program: "push",
+  )
+  for pause in pauses {
+    if not desk.edit_disk(disk => disk.stall("work/{pause.at}")) { continue }
+    wait(1s)
+    for (from, to) in pause.renames {
+      desk.run_function(() => io.Folder.open_to_edit("work").rename_new(from, to) catch _ {})
+      states.push(callers_files())
+    }
+  }
+
+  _ = desk.edit_disk(disk => disk.stall(none))
+  exit_code = process.wait_for_exit(1m) else panic("push is stuck")
+  (CommandResult { exit_code, stdout: process.stdout(), stderr: process.stderr() }, states)
+}
+
+fn callers_files() -> Text {
+  host("desk").edit_disk(disk => {
+    spelled(
+      disk.files
+        .filter_map((path, bytes) => { (Text(try path.strip_prefix("work/")), bytes.utf8_lossy()) })
+        .sorted()
+    )
+  })
+}
+
+fn says_folder_changed(result: CommandResult) -> Bool {
+  result.exit_code == 1 and result.stdout == "" and result.stderr.contains("the folder changed")
+}
+
+test "push changes nothing if a folder is renamed just after it has started" {
+  with_server("a/1=1 a/2=2 m/3=3", () => {
+    pause = Pause { at: "m", renames: [("a", "z")] }
+    (result, _) = push_with_pauses("a/1=1 a/2=2 m/3=3", [pause], each("", "--preview"))
+    expect folder_now() == "a/ a/1=1 a/2=2 m/ m/3=3"
+    expect says_folder_changed(result)
+    expect run_push("", token).stdout
+      == "removed a/\nadded z/\nmoved a/1 z/1\nmoved a/2 z/2\n4 changes, 0 bytes of content sent\n"
+  })
+}
