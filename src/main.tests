@@ -1771,7 +1771,7 @@ fn push_with_pauses(tree: Str, pauses: [Pause], options: Str = "") -> (CommandRe
     wait(1s)
     for (from, to) in pause.renames {
       desk.run_function(() => io.Folder.open_to_edit("work").rename_new(from, to) catch _ {})
-      states.push(callers_files())
+      states.push_unique(callers_files())
     }
   }
 
@@ -1802,5 +1802,47 @@ test "push changes nothing if a folder is renamed just after it has started" {
     expect says_folder_changed(result)
     expect run_push("", token).stdout
       == "removed a/\nadded z/\nmoved a/1 z/1\nmoved a/2 z/2\n4 changes, 0 bytes of content sent\n"
+  })
+}
+
+const desk_files = "a/x=1 a/y=2 f=3 m/x=4 z/x=5"
+const desk_paths: List<Text> = ["a", "a/x", "a/y", "f", "m", "m/x", "z", "z/x"]
+type DeskPath = Int where 0 <= it < 8
+
+// Each of these leaves every file under some name. A rotation gives `from` to another file.
+type Shuffle = nothing | rename | move_into | swap | rotate
+data PauseSketch { at: DeskPath, shuffle: Shuffle, from: DeskPath, other: DeskPath }
+
+fn drawn_pause(sketch: PauseSketch) -> Pause {
+  (from, other) = (desk_paths[sketch.from], desk_paths[sketch.other])
+  Pause {
+    at: desk_paths[sketch.at],
+    renames: match sketch.shuffle {
+      :nothing => []
+      :rename => [(from, "{from}2")]
+      :move_into => [(from, "{other}/new")]
+      :swap => [(from, "spare"), (other, from), ("spare", other)]
+      :rotate => [(from, "{from}2"), (other, from)]
+    },
+  }
+}
+
+test "whatever is renamed during a push, it lists a tree that the caller had, or changes nothing" (
+  sketches: [PauseSketch],
+) {
+  set_time_limit(120s)
+  with_server(desk_files, () => {
+    before = folder_now()
+
+    // Going back to a path takes push to its next pass over the folder.
+    passes =
+      List.filled_by(each(0, 2, 4), i => Pause { at: if i % 2 == 0 { "a/x" } else { "z/x" } })
+    (result, states) = push_with_pauses(desk_files, passes + sketches.map(drawn_pause))
+    if result.exit_code == 0 {
+      expect states.has(spelled(callers.files_of(folder_now()).sorted()))
+    } else {
+      expect says_folder_changed(result) and folder_now() == before
+      expect states.size > 1
+    }
   })
 }
