@@ -19,6 +19,7 @@ None.
 13. An interruption alone never makes me approve a run again.
 14. A path that holds a file before and after a run has the permissions that I gave it.
 15. An interruption alone never changes the permissions that a run ends with.
+16. Within the limit that README.md gives, a file that I only rename during a push stays on the server. A folder that nobody is changing is never refused for that.
 
 ## Other rules that a user would notice
 - The operator names the protected paths, and a caller can't add to them or lift them. A caller needs a token.

@@ -5,7 +5,7 @@ import system { FileTime }
 import tasks
 import ./layout
 import ./protection { Protection }
-import ./trees { Content, Tree }
+import ./trees { Content, Node, Tree }
 
 pub data Survey {
   tree: Tree = Map(),
@@ -42,11 +42,7 @@ pub fn scan(root: io.Folder, protection: Protection, edit checksums: Checksums) 
       continue
     }
 
-    survey.tree[entry.name] = match entry.stat.kind {
-      :file => :file(checksums.content_of(root, entry.name, entry.stat))
-      :folder => :folder
-      :link | :pipe | :socket | :char_device | :block_device | :unknown => :special
-    }
+    survey.tree[entry.name] = checksums.node_of(root, entry)
   }
 
   survey
@@ -64,6 +60,17 @@ fn version_of(stat: io.Stat) -> Version {
 }
 
 pub fn Checksums.new() -> Checksums { Checksums {} }
+
+pub fn Checksums.knows(self, stat: io.Stat) -> Bool { @known.has(version_of(stat)) }
+
+// `entry` is from a walk of `root`.
+pub fn Checksums.node_of(edit self, root: io.Folder, entry: io.Entry) -> Node {
+  match entry.stat.kind {
+    :file => :file(@content_of(root, entry.name, entry.stat))
+    :folder => :folder
+    :link | :pipe | :socket | :char_device | :block_device | :unknown => :special
+  }
+}
 
 pub fn Checksums.content_of(edit self, root: io.Folder, path: Str, stat: io.Stat) -> Content {
   if @known.get(version_of(stat)) is some(content) { return content }

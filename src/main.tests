@@ -1756,28 +1756,45 @@ test "a different listing doesn't get the modes that cut-off steps had set or pr
 // While push waits at a path of its folder, the caller makes these renames.
 data Pause { at: Text, renames: List<(Text, Text)> = [] }
 
+// Starts the real caller, which waits until its disk is let go.
+fn start_push(options: Str = "") -> scenarios.HostProcess {
+  expect stall_desk_at("work")
+  host("desk")
+    .start_command("TOKEN={token} --server server:8090 --folder work {options}", program: "push")
+}
+
+fn finish_push(process: scenarios.HostProcess) -> CommandResult {
+  _ = stall_desk_at(none)
+  exit_code = process.wait_for_exit(1m) else panic("push is stuck")
+  CommandResult { exit_code, stdout: process.stdout(), stderr: process.stderr() }
+}
+
+// Lets push go on until it next touches `path`. Returns false if there's nothing there.
+fn stall_desk_at(path: Text?) -> Bool {
+  is_there = host("desk").edit_disk(disk => disk.stall(path))
+  wait(1s)
+  is_there
+}
+
+// Does nothing if an earlier rename has made this one impossible.
+fn rename_on_desk(from: Str, to: Str) {
+  host("desk").run_function(() => io.Folder.open_to_edit("work").rename_new(from, to) catch _ {})
+}
+
 // Runs the real caller on a folder that holds `tree`. Also returns each set of files that it held.
 fn push_with_pauses(tree: Str, pauses: [Pause], options: Str = "") -> (CommandResult, List<Text>) {
-  desk = host("desk")
-  for (path, bytes) in callers.files_of(tree) { desk.write_file("work/{path}", bytes) }
+  for (path, bytes) in callers.files_of(tree) { host("desk").write_file("work/{path}", bytes) }
   var states: List<Text> = [callers_files()]
-  _ = desk.edit_disk(disk => disk.stall("work"))
-  process = desk.start_command(
-    "TOKEN={token} --server server:8090 --folder work {options}",
-    program: "push",
-  )
+  process = start_push(options)
   for pause in pauses {
-    if not desk.edit_disk(disk => disk.stall("work/{pause.at}")) { continue }
-    wait(1s)
+    if not stall_desk_at("work/{pause.at}") { continue }
     for (from, to) in pause.renames {
-      desk.run_function(() => io.Folder.open_to_edit("work").rename_new(from, to) catch _ {})
+      rename_on_desk(from, to)
       states.push_unique(callers_files())
     }
   }
 
-  _ = desk.edit_disk(disk => disk.stall(none))
-  exit_code = process.wait_for_exit(1m) else panic("push is stuck")
-  (CommandResult { exit_code, stdout: process.stdout(), stderr: process.stderr() }, states)
+  (finish_push(process), states)
 }
 
 fn callers_files() -> Text {
@@ -1835,8 +1852,7 @@ test "whatever is renamed during a push, it lists a tree that the caller had, or
     before = folder_now()
 
     // Going back to a path takes push to its next pass over the folder.
-    passes =
-      List.filled_by(each(0, 2, 4), i => Pause { at: if i % 2 == 0 { "a/x" } else { "z/x" } })
+    passes = List.filled_by(each(0, 2, 4), i => Pause { at: if i % 2 == 0 { "a" } else { "z" } })
     (result, states) = push_with_pauses(desk_files, passes + sketches.map(drawn_pause))
     if result.exit_code == 0 {
       expect states.has(spelled(callers.files_of(folder_now()).sorted()))
@@ -1844,5 +1860,33 @@ test "whatever is renamed during a push, it lists a tree that the caller had, or
       expect says_folder_changed(result) and folder_now() == before
       expect states.size > 1
     }
+  })
+}
+
+test "push isn't refused for a file that grows before it's read" {
+  with_server("a/log=1 z/x=2", () => {
+    desk = host("desk")
+    for path in ["a/log", "z/x"] { desk.write_file("work/{path}", "2") }
+    process = start_push()
+    for path in ["a", "z", "a", "z", "a"][..each(1..=5)] { expect stall_desk_at("work/{path}") }
+
+    desk.run_function(() => io.Folder.open_to_edit("work").open_to_write("a/log").add("3") catch e {
+      panic("{e}")
+    })
+
+    expect finish_push(process).exit_code == 0
+    expect folder_now() == "a/ a/log=23 z/ z/x=2"
+  })
+}
+
+test "push says that the folder changed if a file is renamed before its content is sent" {
+  with_server("old=1", () => {
+    set_disk_fault(:stalled("copy/.mirror/held"))
+    host("desk").write_file("work/a", "2")
+    process = start_push()
+    _ = stall_desk_at(none)
+    rename_on_desk("a", "b")
+    set_disk_fault(:ok)
+    expect says_folder_changed(finish_push(process)) and folder_now() == "old=1"
   })
 }

@@ -31,12 +31,13 @@ class Server:
             return next(int(line.split()[1]) for line in status if "VmHWM" in line) // 1024
 
 
-def start_push(*options):
+def start_push(*options, stderr=None):
     return subprocess.Popen(
         [f"{os.environ['BIN']}/push", "--server", f"127.0.0.1:{PORT}", "--folder", "work"]
         + list(options),
         env={**os.environ, "TOKEN": TOKEN},
         stdout=subprocess.PIPE,
+        stderr=stderr,
         text=True,
     )
 

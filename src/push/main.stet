@@ -6,10 +6,9 @@ import settings
 import sha256
 import system
 import server/listener { Connection }
-import /share/protection { Protection }
-import /share/survey { Checksums }
 import /share/trees { Tree }
 import /share/wire { Ending, Mark, Piece, Request }
+import ./snapshot
 
 // Makes a server's folder match this one. TOKEN holds the token to sign in with.
 data Options is cli.Cli {
@@ -40,8 +39,7 @@ pub fn main() {
 
   token = settings.secret("TOKEN") else fail cli.invalid("push", "TOKEN isn't set")
   root = io.Folder.open_to_read(options.folder.path())
-  var checksums = Checksums()
-  tree = survey.scan(root, Protection {}, edit checksums).tree
+  tree = snapshot.read(root)
 
   // The server is silent while it reads its own folder, however long that takes.
   socket = net.connect(options.server.host, options.server.port)
@@ -98,7 +96,7 @@ fn send_pieces(edit connection: Connection, root: io.Folder, tree: Tree, count: 
   }
 
   for piece in pieces {
-    file = root.open(piece.path)
+    file = root.open(piece.path) catch e { snapshot.fail_to_read(e) }
     bytes = file.read_exact(piece.offset, piece.size) else fail file.error(:changed)
     connection.send(concat([Request.piece(sha256.sha256(bytes)).line(), bytes]))
   }
