@@ -1890,3 +1890,50 @@ test "push says that the folder changed if a file is renamed before its content 
     expect says_folder_changed(finish_push(process)) and folder_now() == "old=1"
   })
 }
+
+// ## Finishing a run without its caller
+
+// Gives the server an empty folder z that it may not write, so that adding z/n cuts a run off.
+fn make_locked_folder() {
+  main_host().run_function(() => io.make_folders("copy/z") catch e { panic("{e}") })
+  set_modes("z=555")
+}
+
+test "at its start, the server finishes a run that got ERR disk, unless someone has added work" {
+  with_server("", piece_size: 3, () => {
+    make_locked_folder()
+    var ann = Caller { tree: "z/n=new" }
+    expect ann.push().starts_with("ERR disk denied ")
+    close("ann")
+    set_modes("z=755")
+
+    has_work = each(true, false)
+    if has_work { write_file("copy/week/work", "mine") }
+    since = checkpoint()
+    start([])
+    wait(1s)
+    if has_work {
+      expect folder_now() == "week/ week/work=mine z/"
+      expect since.was_logged("an interrupted run is waiting") and since.was_logged("week")
+      expect ann.push() == "DONE 3 0\nadded z/n\nremoved week/\nremoved week/work\n"
+    } else {
+      expect folder_now() == "z/ z/n=new" and since.was_logged("finished an interrupted run")
+      expect ann.push() == "DONE 1 0\nadded z/n\n"
+    }
+  })
+}
+
+test "at its start, the server leaves a killed swap waiting if someone has added work" {
+  with_server("a=one b=two", () => {
+    var ann = Caller { tree: "a=two b=one" }
+    kill_among_steps(ann)
+    write_file("copy/week/work", "mine")
+    half_done = (folder_now(), work_files())
+    since = checkpoint()
+    start([])
+    wait(1s)
+    expect (folder_now(), work_files()) == half_done
+    expect since.was_logged("an interrupted run is waiting")
+    expect ann.push() == "DONE 4 0\nmoved b a\nmoved a b\nremoved week/\nremoved week/work\n"
+  })
+}
