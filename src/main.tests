@@ -1937,3 +1937,86 @@ test "at its start, the server leaves a killed swap waiting if someone has added
     expect ann.push() == "DONE 4 0\nmoved b a\nmoved a b\nremoved week/\nremoved week/work\n"
   })
 }
+
+// How many more syncs a run's steps are given, once the journal has them.
+type Syncs = Int where 0 <= it <= 5
+
+// Leaves the server stopped, unless the caller only hangs up.
+fn cut_off(edit caller: Caller, syncs: Syncs, interruption: Interruption) {
+  set_disk_fault(:slow(1s), optional: true)
+  _ = tasks.all(
+    () => caller.push_without_thanks(),
+    () => {
+      _ = becomes_true(20s, () => not stored_rows("changes").is_empty())
+      wait(1s * syncs)
+      interrupt(interruption)
+    },
+  )
+  set_disk_fault(:ok)
+  close(caller.name)
+}
+
+// Writes or removes a file on the server, unless something is in the way.
+fn edit_on_server(path: Str, bytes: Text?) {
+  main_host().run_function(() => {
+    {
+      root = io.Folder.open_to_edit("copy")
+      text = bytes else return root.remove(path)
+      if path.cut('/') is (above, some(_)) { root.make_folders(above) }
+      root.save(path, text)
+    } catch _ {}
+  })
+}
+
+// The paths that these lines move from, write or remove.
+fn paths_named(lines: [Text]) -> List<Text> {
+  lines.flat_map(line => {
+    words = line.words().map(word => Text(word.trim_suffix("/")))
+    copy words[if words[0] == "copied" { 2 } else { 1 }..]
+  })
+}
+
+fn entries_apart_from(named: [Text], tree: Str) -> List<Text> {
+  tree.words()
+    .map(word => Text(word))
+    .filter(word => not named.has(word.cut('=').0.trim_suffix("/")))
+}
+
+test "whatever is edited after a run is cut off, a start changes only what its list already names" (
+  before: [Sketch],
+  after: [Sketch],
+  edits: [(Sketch, Bool)],
+  syncs: Syncs,
+  is_power_loss: Bool,
+  is_approved: Bool,
+) {
+  set_time_limit(120s)
+  with_server(spelled(unprotected_files(before)), piece_size: 5, () => {
+    tree = spelled(unprotected_files(after))
+    named = paths_named(
+      preview(tree).reply
+        .lines()[1..]
+        .filter(line => not line.starts_with("lost "))
+        .map(line => Text(line))
+    )
+    unnamed = entries_apart_from(named, folder_now())
+    var ann = if is_approved { approving(tree) } else { Caller { tree } }
+    cut_off(edit ann, syncs, if is_power_loss { :power_loss } else { :kill })
+    for (sketch, is_removal) in edits {
+      for (path, bytes) in unprotected_files([sketch]) {
+        edit_on_server(path, if is_removal { none } else { bytes })
+      }
+    }
+
+    (edited, waiting, list) = (folder_now(), work_files(), stored_rows("changes"))
+    start([])
+    wait(1s)
+    expect entries_apart_from(named, folder_now()) == entries_apart_from(named, edited)
+    expect stored_rows("changes") == list
+    if entries_apart_from(named, edited) != unnamed {
+      expect folder_now() == edited and work_files() == waiting
+    } else if edits.is_empty() {
+      expect callers.files_of(folder_now()).sorted() == unprotected_files(after).sorted()
+    }
+  })
+}
