@@ -20,6 +20,7 @@ None.
 14. A path that holds a file before and after a run has the permissions that I gave it.
 15. An interruption alone never changes the permissions that a run ends with.
 16. Within the limit that README.md gives, a file that I only rename during a push stays on the server. A folder that nobody is changing is never refused for that.
+17. With no caller there, the server never adds a change to a run's list.
 
 ## Other rules that a user would notice
 - The operator names the protected paths, and a caller can't add to them or lift them. A caller needs a token.
@@ -45,7 +46,7 @@ None.
 - When cut-off steps are finished, a path that holds a file goes by the new scan's permissions, and any other gets those that the steps would have given it.
 - A hard link that's made to a moving file after the scan can end the run with `ERR disk`, rather than have its permissions changed.
 - An interruption loses at most one batch, which is about eight pieces' worth of bytes. Three batches in a row that bring nothing intact end the run.
-- If a crash or a shutdown cuts the steps off, the server finishes them at its next start, without the caller. If the limit or the approval refuses that, it logs why and the run waits. After `ERR disk`, they wait for that start or for the next run.
+- Whatever cuts the steps off, the server finishes them at its next start, without the caller, if that adds no line to the run's list and the limit or the approval allows it. Otherwise it changes nothing, logs why, and the run waits for a caller. After `ERR disk`, they wait for that start or for the next run.
 - Each run reads every unprotected file once, and fails if it can't. What others edit during a run is put right too, unless the edit keeps the file's size and time.
 - An edit that comes between a scan and a step can end the run with `ERR disk`, as when a copy's source has changed or a move's destination is taken. A run that's undone five times ends with `ERR unstable`. Either way, the caller can just try again.
 - A second server on the same folder refuses to start.

@@ -52,12 +52,35 @@ pub data Report { changes: List<Change> = [], settled: Size = 0 } where settled 
 // Adds what it takes to turn `found` into `wanted`. A path whose step may be half done stays as
 // it's listed. A difference anywhere else is someone else's edit, which the run has to undo too.
 pub fn Report.updated(self, take found: Tree, take wanted: Tree) -> Report {
-  for path in @changes[@settled..].flat_map(change => change.altered_paths()) {
+  for path in @unsettled_paths() {
     found.swap_remove(path)
     wanted.swap_remove(path)
   }
 
   Report { changes: @changes + between(found, wanted), settled: @settled }
+}
+
+// Whether the trees differ only where a step may be half done.
+pub spec fn accounts_for(report: Report, found: Tree, wanted: Tree) -> Bool {
+  every path: Text {
+    found.get(path) == wanted.get(path) or report.unsettled_paths().has(path)
+  }
+}
+
+// A path that `updated` would add a line for.
+pub fn Report.unlisted_path(self, found: Tree, wanted: Tree) -> Text? {
+  claim if result is none { accounts_for(self, found, wanted) }
+
+  listed = Set.of(@unsettled_paths())
+  for path in trees.differing_paths(found, wanted) + trees.differing_paths(wanted, found) {
+    if not listed.has(path) { return path }
+  }
+
+  none
+}
+
+fn Report.unsettled_paths(self) -> List<Text> {
+  @changes[@settled..].flat_map(change => change.altered_paths())
 }
 
 pub fn Report.settle(edit self) { @settled = @changes.size }

@@ -54,3 +54,17 @@ test "a resumed run keeps its list, and adds what others have changed since" {
   expect cut_off.updated(tree_of("b=1 c=4 d=5"), wanted).changes
     == earlier + [:removed("d"), :changed("c")]
 }
+
+test "a path is unlisted just when a resumed run would add a line" (
+  before: [Sketch],
+  now: [Sketch],
+  after: [Sketch],
+  is_settled: Bool,
+) {
+  wanted = drawn_listing(after)
+  var earlier = Report { changes: between(drawn_tree(before), wanted) }
+  if is_settled { earlier.settle() }
+  found = each(drawn_tree(before), drawn_tree(now), wanted)
+  expect (earlier.unlisted_path(found, wanted) is none)
+    == (earlier.updated(found, wanted) == earlier)
+}

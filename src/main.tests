@@ -2020,3 +2020,23 @@ test "whatever is edited after a run is cut off, a start changes only what its l
     }
   })
 }
+
+test "work that's added while the server finishes a run at its start is left for a caller" {
+  with_server("a=one b=two", () => {
+    var ann = Caller { tree: "a=two b=one" }
+    kill_among_steps(ann)
+    set_disk_fault(:stalled("copy/.mirror/held/1"))
+    _ = tasks.all(
+      () => start([]),
+      () => {
+        wait(2s)
+        write_file("copy/work", "mine")
+        set_disk_fault(:ok)
+      },
+    )
+
+    wait(1s)
+    expect folder_now() == "a=two b=one work=mine"
+    expect ann.push() == "DONE 3 0\nmoved b a\nmoved a b\nremoved work\n"
+  })
+}

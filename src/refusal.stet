@@ -12,6 +12,7 @@ pub type Reason =
   | damaged    // Pieces keep failing their checksums.
   | mismatch   // The pieces of a file don't add up to what was listed.
   | unstable   // Someone else is changing the folder.
+  | unlisted   // Only a run with no caller gets this, in the log. Its list would need another line.
   | disk       // The server couldn't read or write its disk.
 
 pub data Refusal { reason: Reason, detail: Text }

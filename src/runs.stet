@@ -5,6 +5,7 @@ import server/listener
 import server/saved_state
 import server/slots
 import /share/layout
+import /share/paths
 import /share/protection { Protection }
 import /share/survey { Checksums }
 import /share/trees { Tree }
@@ -49,6 +50,7 @@ pub type Run {
   mirror: read Mirror,
   listing: Tree,
   mark: Mark?,  // that the listing came with
+  has_caller: Bool,
   approval: Approval?,
   pub checksums: Checksums = Checksums(),
   report: Report,
@@ -59,11 +61,11 @@ pub type Run {
 pub type Outcome = needs(List<Download>) | done(List<Change>)
 
 // Starts a run, or continues the journal's if that has the same listing.
-pub fn Run.new(mirror: Mirror, take listing: Tree, take mark: Mark? = none) -> Run {
+pub fn Run.new(mirror: Mirror, take listing: Tree, take mark: Mark?, has_caller: Bool) -> Run {
   earlier = journal.recall(listing)
   is_resumed = earlier is not none
   EarlierTry { report, approval } = (earlier else EarlierTry {})
-  Run { mirror, listing, mark, approval, report, is_resumed }
+  Run { mirror, listing, mark, has_caller, approval, report, is_resumed }
 }
 
 // Goes on until the run needs content from the caller, or a scan finds the wanted tree.
@@ -88,6 +90,15 @@ spec fn has_checked_losses(run: Run) -> Bool {
     and any losses.check(from, to, _, limit) returned _ {
       identical(from, found.tree) and identical(to, wanted) and limit == run.mirror.max_loss
     }
+}
+
+// Whether the run has a caller to tell, or its list already has all that the latest scan found to
+// do.
+spec fn may_go_on(run: Run) -> Bool {
+  run.has_caller
+    or (last survey.scan returned found
+      and last targets.wanted_tree returned wanted
+      and changes.accounts_for(run.report, found.tree, wanted))
 }
 
 // Whether `approval` is what a preview of these trees would offer, and has the caller's mark.
@@ -142,6 +153,17 @@ fn Run.play_round(edit self) -> Outcome? {
     saved_state.Store,
   ]
 
+  // **No new lines without a caller.** A round then changes nothing unless its list names each path
+  // that has to change, and the list stays as it is.
+  claim before executor.apply(_, _, _) { may_go_on(old self) }
+  claim before inbox.keep_held(_, _, _) { may_go_on(old self) }
+  claim before inbox.start_downloads(_, _) { may_go_on(old self) }
+  claim before inbox.sample_new_file(_) { may_go_on(old self) }
+  claim before saved_state.Database.change { may_go_on(old self) }
+  claim before journal.record(_, report, _, _) {
+    (old self).has_caller or report == (old self).report
+  }
+
   // **Approval.** A run only gets a new one from its caller's mark.
   claim before losses.check(found, wanted, approval, _) {
     identical(approval, (old self).approval) or is_fresh(approval, old self, found, wanted)
@@ -177,6 +199,8 @@ fn Run.play_round(edit self) -> Outcome? {
 
   cores.compute(() => losses.check(found.tree, wanted, @approval, @mirror.max_loss))
     else fail stopping()
+
+  if not @has_caller { refuse_new_lines(@report, found.tree, wanted) }
 
   var details = modes.read_details(root, found.tree, wanted)
 
@@ -216,12 +240,26 @@ fn Run.play_round(edit self) -> Outcome? {
   }
 
   plan = make_plan(stock, wanted, protection, known_modes)
-  @report = cores.compute(() => @report.updated(copy found.tree, copy wanted)) else fail stopping()
+  if @has_caller {
+    @report =
+      cores.compute(() => @report.updated(copy found.tree, copy wanted)) else fail stopping()
+  }
+
   journal.record(@listing, @report, @approval, plan.final_modes)
   executor.apply(root, plan, edit @checksums)
   journal.mark_finished()
   @report.settle()
   none
+}
+
+// Nobody may ever be told of a line that's added with no caller there.
+fn refuse_new_lines(report: Report, found: Tree, wanted: Tree) {
+  claim if succeeds { changes.accounts_for(report, found, wanted) }
+
+  unlisted = cores.compute(() => report.unlisted_path(found, wanted)) else fail stopping()
+  if unlisted is some(path) {
+    fail Refusal { reason: :unlisted, detail: "{paths.to_wire(path)} would be added to its list" }
+  }
 }
 
 fn start_missing(root: io.Folder, stock: Tree, wanted: Tree) -> List<Download> {
@@ -247,17 +285,19 @@ fn sync_earlier_steps(root: io.Folder, stock: Tree) {
   root.sync_all(changed + ["", layout.held])
 }
 
-// Finishes the steps that a crash or a shutdown cut off, so that the folder isn't left half
-// reorganized until the caller comes back.
+// Finishes steps that were cut off, so that the folder isn't left half reorganized until the caller
+// comes back.
 pub fn finish_interrupted(mirror: Mirror) {
   // There's no caller here, so the only listing that it may act on is the journal's.
   claim never uses files except [Run.advance, saved_state.Store]
   claim before Run.advance(run) {
-    last journal.unfinished_listing returned some(listing) and identical(run.listing, listing)
+    last journal.unfinished_listing returned some(listing)
+      and identical(run.listing, listing)
+      and not run.has_caller
   }
 
   take_turn(forever, () => {
-    var run = Run(mirror, journal.unfinished_listing() else return)
+    var run = Run(mirror, journal.unfinished_listing() else return, none, has_caller: false)
     outcome = run.advance() catch Refusal(refusal) {
       Log.line("an interrupted run is waiting, after {refusal.line().trim_end()}")
       return
