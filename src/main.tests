@@ -2040,3 +2040,53 @@ test "work that's added while the server finishes a run at its start is left for
     expect ann.push() == "DONE 3 0\nmoved b a\nmoved a b\nremoved work\n"
   })
 }
+
+// ## Files that look alike
+
+fn with_folder(act: fn(io.Folder) fails io.Error) {
+  main_host().run_function(() => act(io.Folder.open_to_edit("copy")) catch e { panic("{e}") })
+}
+
+// Writes a file in place, and gives it the time that an archive would.
+fn restore(root: io.Folder, path: Str, bytes: Str) {
+  root.open_to_write(path).write_at(0, bytes)
+  file_details.set_metadata(root, path, modified: system.FileTime.from_seconds(1_577_836_800))
+}
+
+// The simulated disk doesn't reuse inode numbers. To a scan, this is just like deleting `from` and
+// restoring a file at `to` that gets its number.
+fn reuse_inode(root: io.Folder, from: Str, to: Str, bytes: Str) {
+  root.rename_new(from, to)
+  restore(root, to, bytes)
+}
+
+test "files that are restored with each other's inode numbers during a run are left alone" {
+  with_limit(0, "", () => {
+    with_folder(root => {
+      restore(root, "a", "one")
+      restore(root, "b", "two")
+    })
+
+    var ann = Caller { tree: "a=one b=two n=new" }
+    need = ann.begin()
+    with_folder(root => {
+      root.rename_new("a", "gone")
+      reuse_inode(root, "b", "a", "one")
+      reuse_inode(root, "gone", "b", "two")
+    })
+
+    expect ann.answer(need) == "DONE 1 3\nadded n\n"
+    expect folder_now() == ann.tree
+  })
+}
+
+test "a new file with a deleted one's inode number, size and time counts as a loss" {
+  with_limit(0, "", () => {
+    with_folder(root => restore(root, "a", "one"))
+    var ann = Caller { tree: "n=new x=one" }
+    need = ann.begin()
+    with_folder(root => reuse_inode(root, "a", "mine", "MY!"))
+    expect ann.answer(need) == "ERR loss 1 0\n"
+    expect folder_now() == "mine=MY!"
+  })
+}
