@@ -57,3 +57,51 @@ test "a file that's edited while it's read has no checksum" {
     ..,
   }
 }
+
+type Name = a | b | c | d
+type Filling = one | two | six  // all of one size
+
+// To a scan, `reuse` is like deleting a file and restoring another that gets its inode number.
+type Edit = restore(Name, Filling) | reuse(Name, Name, Filling) | link(Name, Name) | remove(Name)
+
+fn Edit.make(self, root: io.Folder) {
+  match self {
+    :restore(name, filling) => {
+      root.remove(name.name)
+      write_with_old_time(root, name, filling)
+    }
+    :reuse(from, to, filling) => {
+      metadata = file_details.metadata_in(root, from.name) else return
+      root.rename(from.name, to.name)
+      if metadata.links == 1 { write_with_old_time(root, to, filling) }
+    }
+    :link(from, to) => if root.exists(from.name) and not root.exists(to.name) {
+      file_details.make_hard_link("top/{from.name}", "top/{to.name}")
+    }
+    :remove(name) => root.remove(name.name)
+  }
+}
+
+fn write_with_old_time(root: io.Folder, name: Name, filling: Filling) {
+  root.open_to_write(name.name).write_at(0, filling.name)
+  file_details.set_metadata(root, name.name, modified: FileTime.from_seconds(0))
+}
+
+test "however alike files look, a scan is right at each path that doesn't look as it did" (
+  rounds: [[Edit; 4]; 4],
+) {
+  root = io.Folder.open_or_create("top")
+  for name in Name.all { write_with_old_time(root, name, :one) }
+  var checksums = Checksums(), earlier = List<io.Entry>()
+  for edits in rounds {
+    for change in edits { change.make(root) }
+    tree = scan(root, Protection {}, edit checksums).tree
+    entries = root.list()
+    for entry in entries {
+      if earlier.has(entry) { continue }  // An edit that keeps the size and time can be missed.
+      expect tree[entry.name] == file_of(root.read_text(entry.name))
+    }
+
+    earlier = entries
+  }
+}
