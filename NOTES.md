@@ -26,7 +26,7 @@ None.
 - The operator names the protected paths, and a caller can't add to them or lift them. A caller needs a token.
 - A match means names, contents and folders, and not modes, owners or times. A caller's links and top-level `.mirror` are left out.
 - Protecting a link keeps the link alone, since one such as `latest` often points at something that callers should update.
-- Within a run, a file whose size and time are unchanged needn't be read again.
+- Within a run, a file whose size and time are unchanged needn't be read again, but only at a path where the run has itself read or put that file. A scan reads a file once for all of its hard links.
 - A full disk may refuse any run, even one that only removes files, until the operator frees some room.
 - An empty listing is valid, and empties the folder if the limit or an approval allows that.
 - A listed path that's protected, or in `.mirror`, is ignored without a word. Protected content is never the source of a copy, so the same content has to be sent if it's wanted elsewhere.

@@ -32,6 +32,7 @@ test "a second scan reads only the files that have changed" {
   _ = scan(root, Protection {}, edit checksums)
 
   root.rename("a", "moved")
+  checksums.follow("a", "moved")
   root.open_to_write("b").add("2")
   file_details.chmod("top/moved", 0)
   expect scan(root, Protection {}, edit checksums).tree

@@ -118,9 +118,18 @@ fn perform(root: io.Folder, step: Step, edit checksums: Checksums) {
 
   match step {
     :duplicate(route) => duplicate(root, route, edit checksums)
-    :move(route) => root.rename_new(route.from, route.to, durable: false)
-    :replace(route) => root.rename(route.from, route.to, durable: false)
-    :remove(path) => root.remove(path, durable: false)
+    :move(route) => {
+      root.rename_new(route.from, route.to, durable: false)
+      checksums.follow(route.from, route.to)
+    }
+    :replace(route) => {
+      root.rename(route.from, route.to, durable: false)
+      checksums.follow(route.from, route.to)
+    }
+    :remove(path) => {
+      root.remove(path, durable: false)
+      checksums.forget(path)
+    }
     :make_folder(path) => root.make_folders(path, durable: false)
     :set_mode(path, permissions) => set_mode(root, path, permissions)
     :sync => {}
@@ -139,6 +148,6 @@ fn duplicate(root: io.Folder, route: Route, edit checksums: Checksums) {
   target = root.create_new(route.to, none)
   content = survey.read_through(source, chunk => target.add(chunk))
   if content != route.content { fail source.error(:changed) }
-  checksums.remember(target, content)
+  checksums.remember(route.to, target, content)
   target.close()
 }

@@ -146,6 +146,7 @@ pub fn confirm(root: io.Folder, batch: [Download], edit checksums: Checksums) {
   )
   for name in verified {
     root.rename("{layout.incoming}/{name}", "{layout.held}/{name}", durable: false)
+    checksums.follow("{layout.incoming}/{name}", "{layout.held}/{name}")
   }
 
   if not verified.is_empty() { root.sync_all([layout.held, layout.incoming]) }
@@ -162,7 +163,7 @@ fn read_back(root: io.Folder, path: Str, edit checksums: Checksums) -> Content {
     last survey.read_through returned content and content == result
   }
 
-  checksums.measure(root.open_to_write(path, durable: false))
+  checksums.measure(path, root.open_to_write(path, durable: false))
 }
 
 fn record_progress(batch: [Download]) {

@@ -26,6 +26,10 @@ class Server:
         self.process.kill()
         self.process.wait()
 
+    def megabytes_read(self):
+        with open(f"/proc/{self.process.pid}/io") as counts:
+            return next(int(line.split()[1]) for line in counts if "rchar" in line) >> 20
+
     def peak_megabytes(self):
         with open(f"/proc/{self.process.pid}/status") as status:
             return next(int(line.split()[1]) for line in status if "VmHWM" in line) // 1024

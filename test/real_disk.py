@@ -172,6 +172,25 @@ def killed_in_an_approved_loss():
     assert lines == sorted(f"removed {i}" for i in range(count))
 
 
+def each_file_is_read_once():
+    a, b, linked, new = (os.urandom(1 << 20) * 8 for _ in range(4))
+    for name, content in {"a": a, "b": b, "link0": linked}.items():
+        write(f"copy/{name}", content)
+    for name, content in {"a": b, "b": a, "c": a, "link0": linked, "moved": linked}.items():
+        write(f"work/{name}", content)
+    for name in ["link1", "link2"]:
+        os.link("copy/link0", f"copy/{name}")
+    write("work/new", new)
+
+    with Server() as server:
+        before = server.megabytes_read()
+        push("a swap, a copy, hard links and a new file")
+
+        # Three files are scanned, one is copied, and the new one is read back.
+        assert server.megabytes_read() - before == 5 * 8
+    assert tree("copy") == tree("work")
+
+
 for case in [
     odd_names_and_links,
     a_path_longer_than_a_caller_can_list,
@@ -181,6 +200,7 @@ for case in [
     permissions_under_a_strict_umask,
     killed_in_a_ring_of_modes,
     killed_in_an_approved_loss,
+    each_file_is_read_once,
 ]:
     case()
     shutil.rmtree("copy")

@@ -20,7 +20,9 @@ pub fn read(root: io.Folder) -> Tree {
   var checksums = Checksums(), tree = Tree(), is_in_doubt = false
   for entry in outline.entries {
     tree[entry.name] = checksums.node_of(root, entry) catch e { fail_to_read(e) }
-    if entry.stat.kind is :file and not checksums.knows(entry.stat) { is_in_doubt = true }
+    if entry.stat.kind is :file and not checksums.knows(entry.name, entry.stat) {
+      is_in_doubt = true
+    }
   }
 
   // Another file may have taken a name since. But it may just have been edited, and some disks
