@@ -2090,3 +2090,35 @@ test "a new file with a deleted one's inode number, size and time counts as a lo
     expect folder_now() == "mine=MY!"
   })
 }
+
+// ## The caller's own protected paths
+
+test "a retry keeps its list and permissions, though the caller's protected file has grown" {
+  with_modes("secret=one", "secret=600", () => {
+    make_locked_folder()
+    var ann = Caller { tree: "secret.old=one secret=two z/n=new keep/log=1" }
+    expect ann.push().starts_with("ERR disk denied ")
+    close("ann")
+    set_modes("z=755")
+
+    ann.tree += "2"
+    expect ann.push() == "DONE 3 0\nmoved secret secret.old\nadded secret\nadded z/n\n"
+    expect modes_now() == "secret=600 secret.old=600 z/n=644"
+  })
+}
+
+test "a retry keeps its approval, though the caller's protected file has changed or gone" {
+  with_limit(0, "a=one b=two junk=junk", () => {
+    var ann = approving("a=two b=one keep/log=1")
+    if each(true, false) {
+      kill_among_steps(ann)
+      start([])
+    } else {
+      expect ann.push_without_thanks().starts_with("DONE ")
+      close("ann")
+    }
+
+    ann.tree = each("a=two b=one keep/log=2", "a=two b=one")
+    expect ann.push() == "DONE 3 0\nremoved junk\nmoved b a\nmoved a b\n"
+  })
+}
