@@ -1941,19 +1941,27 @@ test "at its start, the server leaves a killed swap waiting if someone has added
 // How many more syncs a run's steps are given, once the journal has them.
 type Syncs = Int where 0 <= it <= 5
 
-// Leaves the server stopped, unless the caller only hangs up.
-fn cut_off(edit caller: Caller, syncs: Syncs, interruption: Interruption) {
+// Leaves the server stopped.
+fn cut_off(edit caller: Caller, syncs: Syncs, is_power_loss: Bool) {
   set_disk_fault(:slow(1s), optional: true)
   _ = tasks.all(
     () => caller.push_without_thanks(),
     () => {
       _ = becomes_true(20s, () => not stored_rows("changes").is_empty())
       wait(1s * syncs)
-      interrupt(interruption)
+      if is_power_loss { power_loss() } else { kill() }
     },
   )
   set_disk_fault(:ok)
   close(caller.name)
+}
+
+// A file that the list doesn't name keeps a run waiting for its caller.
+fn start_without_finishing() {
+  write_file("copy/stray", "")
+  start([])
+  wait(1s)
+  remove_file("copy/stray")
 }
 
 // Writes or removes a file on the server, unless something is in the way.
@@ -1966,6 +1974,13 @@ fn edit_on_server(path: Str, bytes: Text?) {
       root.save(path, text)
     } catch _ {}
   })
+}
+
+fn previewed_changes(tree: Str) -> List<Text> {
+  preview(tree).reply
+    .lines()[1..]
+    .map(line => Text(line))
+    .filter(line => not line.starts_with("lost "))
 }
 
 // The paths that these lines move from, write or remove.
@@ -1993,15 +2008,10 @@ test "whatever is edited after a run is cut off, a start changes only what its l
   set_time_limit(120s)
   with_server(spelled(unprotected_files(before)), piece_size: 5, () => {
     tree = spelled(unprotected_files(after))
-    named = paths_named(
-      preview(tree).reply
-        .lines()[1..]
-        .filter(line => not line.starts_with("lost "))
-        .map(line => Text(line))
-    )
+    named = paths_named(previewed_changes(tree))
     unnamed = entries_apart_from(named, folder_now())
     var ann = if is_approved { approving(tree) } else { Caller { tree } }
-    cut_off(edit ann, syncs, if is_power_loss { :power_loss } else { :kill })
+    cut_off(edit ann, syncs, is_power_loss)
     for (sketch, is_removal) in edits {
       for (path, bytes) in unprotected_files([sketch]) {
         edit_on_server(path, if is_removal { none } else { bytes })
@@ -2120,5 +2130,47 @@ test "a retry keeps its approval, though the caller's protected file has changed
 
     ann.tree = each("a=two b=one keep/log=2", "a=two b=one")
     expect ann.push() == "DONE 3 0\nremoved junk\nmoved b a\nmoved a b\n"
+  })
+}
+
+// What a caller may have that the server ignores.
+table Extra  | listed: Str {
+  log        | "keep/log=one"
+  grown_log  | "keep/log=longer"
+  deep       | "keep/a/b=two keep/c/"
+  as_file    | "keep=one"
+  as_folder  | "keep/"
+  nested     | "docs/private=one"
+  nested_log | "docs/private/log=two"
+  own        | ".mirror/held/1=one"
+}
+
+// The folder above docs/private isn't protected itself, so these always have it.
+fn files_beside_docs(sketches: [Sketch]) -> List<(Text, Text)> {
+  unprotected_files(sketches).filter(file => file.0 != "docs") + [("docs/kept", "0")]
+}
+
+test "whatever the caller has at protected paths, a retry has the run's list, modes and approval" (
+  before: [Sketch],
+  after: [Sketch],
+  extras: [Extra?; 2],
+  syncs: Syncs,
+  is_power_loss: Bool,
+) {
+  set_time_limit(120s)
+  (old_files, listed) = (files_beside_docs(before), files_beside_docs(after))
+  trees = extras.map(extra => "{spelled(listed)} {extra?.listed else ""}")
+  with_limit(0, spelled(old_files), () => {
+    set_modes(spelled(old_files.map(file => (file.0, Text("600")))))
+    list = previewed_changes(spelled(listed))
+    var ann = approving(trees[0])
+    cut_off(edit ann, syncs, is_power_loss)
+    if each(true, false) { start([]) } else { start_without_finishing() }
+
+    ann.tree = trees[1]
+    expect changes_in(ann.push()) == list
+    for (path, _) in listed {
+      if old_files.any(file => file.0 == path) { expect mode_now(path) == "600" }
+    }
   })
 }
