@@ -1,7 +1,7 @@
 # Notes
 
 ## Open questions
-None.
+- Should rule 18 reach further than the server's runs? `push` isn't told what's protected, so it still reads those paths, and fails if one is unreadable, is edited while it's read or is renamed. They also count toward a listing's limits. That's taken to be right, since none of it changes the server or its remembered run.
 
 ## Rules that must always hold
 1. Reorganizing never destroys my content: no step overwrites or removes content that a later step still needs.
@@ -21,6 +21,7 @@ None.
 15. An interruption alone never changes the permissions that a run ends with.
 16. Within the limit that README.md gives, a file that I only rename during a push stays on the server. A folder that nobody is changing is never refused for that.
 17. With no caller there, the server never adds a change to a run's list.
+18. What I have at a protected path makes no difference to a run, or to its retry.
 
 ## Other rules that a user would notice
 - The operator names the protected paths, and a caller can't add to them or lift them. A caller needs a token.
@@ -30,6 +31,7 @@ None.
 - A full disk may refuse any run, even one that only removes files, until the operator frees some room.
 - An empty listing is valid, and empties the folder if the limit or an approval allows that.
 - A listed path that's protected, or in `.mirror`, is ignored without a word. Protected content is never the source of a copy, so the same content has to be sent if it's wanted elsewhere.
+- Listings that differ only in such paths are the same listing, by the paths that are protected at the retry. So are two where only one has a folder above a protected path, and names that path too. A mark still covers that folder, and a run still creates it.
 - The folders above a protected path stay while that path exists. A listing that has a file in place of one is refused, and so is any run while a link is in place of one.
 - Links, pipes and devices aren't mirrored. `push` skips them with a warning, and the server removes its own without following them.
 - A path that holds a file before and after a run keeps its nine permission bits, whatever the umask, and never shows its new content with others. If its content changes, it ends with no set-user-ID, set-group-ID or sticky bit.

@@ -6,11 +6,13 @@ import tasks
 import server/rules
 import server/saved_state
 import server/store
+import /share/protection { Protection }
 import /share/trees { Node, Tree }
 import /share/wire { Mark }
 import ./changes { Change, Report }
 import ./losses { Approval }
 import ./modes { Mode }
+import ./targets
 
 // How much of an incoming file is safely on disk. The file may be longer, and the rest is junk.
 data Progress { received: Size }
@@ -46,10 +48,11 @@ pub const database = saved_state.Database<Journal>.new()
 
 pub data EarlierTry { report: Report = Report {}, approval: Approval? = none }
 
-// Returns none unless the remembered run has this listing.
-pub fn recall(listing: Tree) -> EarlierTry? {
+// Returns none unless the remembered run has this listing, apart from what the server ignores.
+pub fn recall(listing: Tree, protection: Protection) -> EarlierTry? {
   journal = database.state()
-  if not journal.has_run() or tree_in(journal.listing) != listing { return none }
+  if not journal.has_run() { return none }
+  if not targets.is_same_listing(tree_in(journal.listing), listing, protection) { return none }
   changes = journal.changes.all().values().flat_map(page => page.changes)
   settled = if journal.is_unfinished { journal.settled } else { changes.size }
   EarlierTry {

@@ -62,7 +62,7 @@ pub type Outcome = needs(List<Download>) | done(List<Change>)
 
 // Starts a run, or continues the journal's if that has the same listing.
 pub fn Run.new(mirror: Mirror, take listing: Tree, take mark: Mark?, has_caller: Bool) -> Run {
-  earlier = journal.recall(listing)
+  earlier = journal.recall(listing, mirror.protection)
   is_resumed = earlier is not none
   EarlierTry { report, approval } = (earlier else EarlierTry {})
   Run { mirror, listing, mark, has_caller, approval, report, is_resumed }

@@ -74,6 +74,36 @@ pub fn wanted_tree(listing: Tree, protection: Protection, present: [Text]) -> Tr
   wanted
 }
 
+// Whether two listings are for the same run.
+pub fn is_same_listing(first: Tree, second: Tree, protection: Protection) -> Bool {
+  // **What's ignored makes no difference.**
+  claim result or any path: Text {
+    is_mirrored(path, protection) and first.get(path) != second.get(path)
+  }
+
+  // Anything else does, apart from whether there's a folder above a protected path.
+  claim if result {
+    every path: Text {
+      first.get(path) == second.get(path)
+        or not is_mirrored(path, protection)
+        or (first.has(path) != second.has(path) and protection.has_any_below(path))
+    }
+  }
+
+  adds_nothing_to(first, second, protection) and adds_nothing_to(second, first, protection)
+}
+
+// Naming a protected path brings the folders above it into a listing, so those don't count either.
+fn adds_nothing_to(listing: Tree, other: Tree, protection: Protection) -> Bool {
+  listed = Protection { tops: protection.tops.filter(top => listing.has(top)) }
+  listing.all((path, node) => {
+    other.get(path) == node
+      or protection.covers(path)
+      or layout.is_own(path)
+      or (not other.has(path) and listed.has_any_below(path))
+  })
+}
+
 pub spec fn has_link_above(found: Tree, protection: Protection) -> Bool {
   any path, node in found { node is :special and leads_to_any(path, protection.tops) }
 }

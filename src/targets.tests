@@ -21,3 +21,13 @@ test "a link above a protected path stops the run" {
     ..,
   }
 }
+
+fn is_same(first: Str, second: Str) -> Bool {
+  is_same_listing(tree_of(first), tree_of(second), Protection { tops: ["a/b/keep"] })
+}
+
+test "a folder above a protected path only tells listings apart if it's listed for its own sake" {
+  expect is_same("c=1 a/b/keep/x=1", each("c=1", "c=1 a/", "c=1 a/b/", "c=1 a/b/keep=2"))
+  expect not is_same("c=1 a/b/keep/x=1", each("c=2", "c=1 a=1", "c=1 a/b=1", "c=1 a/b/keeper/"))
+  expect not is_same("c=1 a/b/", "c=1")
+}
