@@ -2174,3 +2174,50 @@ test "whatever the caller has at protected paths, a retry has the run's list, mo
     }
   })
 }
+
+// ## Which file moves
+
+fn give(path: Str, user: Int, mode: Int) {
+  with_folder(root => {
+    file_details.set_metadata(root, path, mode: some(mode), user: user)
+    root.sync(path)
+  })
+}
+
+fn access_now(path: Str) -> (Int, Int)? {
+  metadata_now(path).map(found => (found.user, found.mode))
+}
+
+test "a renamed file keeps its mode and owner, though an abandoned run fetched its content" {
+  with_server("", () => {
+    var ann = Caller { tree: "a=secret z={long_text}" }
+    expect ann.answer(ann.begin()).starts_with("NEED ")
+    close("ann")
+    write_file("copy/a", "secret")
+    give("a", 1001, 0o600)
+
+    expect Caller { tree: "b=secret" }.begin() == "DONE 1 0\nmoved a b\n"
+    expect access_now("b") == (1001, 0o600) and work_files().is_empty()
+  })
+}
+
+test "a renamed file keeps its mode, though cut-off steps left a copy of it waiting" {
+  with_modes("key=one z/b=two", "key=600 z=555", () => {
+    make_hard_link("copy/key", "twin")
+    expect Caller { tree: "z/b=one" }.begin().starts_with("ERR disk denied ")
+    expect Caller { name: "bo", tree: "key2=one z/b=two" }.begin() == "DONE 1 0\nmoved key key2\n"
+    expect mode_now("key2") == "600"
+  })
+}
+
+test "files with the same content keep their own owners, though one was set aside before a kill" {
+  with_server("a=one b=one", () => {
+    give("a", 1001, 0o600)
+    give("b", 1002, 0o600)
+    var ann = Caller { tree: "a2=one b/c=one" }
+    kill_among_steps(ann)
+    start([])
+    expect ann.push() == "DONE 3 0\nadded b/\nmoved a a2\nmoved b b/c\n"
+    expect access_now("a2") == (1001, 0o600) and access_now("b/c") == (1002, 0o600)
+  })
+}
