@@ -2221,3 +2221,54 @@ test "files with the same content keep their own owners, though one was set asid
     expect access_now("a2") == (1001, 0o600) and access_now("b/c") == (1002, 0o600)
   })
 }
+
+// What each of four names is. With just two contents, there's often a choice of files to move.
+type Slot = nothing | one | two | one_inside | two_inside
+type Layout = [Slot; 4]
+
+fn laid_out(layout: Layout) -> List<(Text, Text)> {
+  List.filled_by(4, i => i).filter_map(i => match layout[i] {
+    :nothing => none
+    :one | :two => ("{i}", Text(layout[i].name))
+    :one_inside | :two_inside => ("{i}/f", Text(layout[i].name.trim_suffix("_inside")))
+  })
+}
+
+// Gives each of the server's files its own owner, and returns what it gave.
+fn give_each_away(first_user: Int) -> Map<Text, (Int, Int)> {
+  var given = Map<Text, (Int, Int)>()
+  for i, (path, _) in callers.files_of(folder_now()) {
+    (user, mode) = (first_user + i, [0o600, 0o600, 0o4750][i % 3])
+    give(path, user, mode)
+    given[path] = (user, mode)
+  }
+
+  given
+}
+
+test "whatever earlier tries left waiting, a file that's listed as moved keeps its mode and owner" (
+  before: Layout,
+  first: Layout,
+  replacement: (Layout, Layout)?,
+  cuts: [Syncs; 2],
+  is_power_loss: Bool,
+) {
+  set_time_limit(120s)
+  with_server(spelled(laid_out(before)), piece_size: 3, () => {
+    var given = give_each_away(1000), ann = Caller { tree: spelled(laid_out(first)) }
+    cut_off(edit ann, cuts[0], is_power_loss)
+    start_without_finishing()
+    if replacement is some((written, second)) {
+      for (path, bytes) in laid_out(written) { edit_on_server(path, bytes) }
+      given = give_each_away(2000)
+      ann.tree = "{spelled(laid_out(second))} other/"
+    }
+
+    cut_off(edit ann, cuts[1], is_power_loss)
+    if replacement is none { start([]) } else { start_without_finishing() }
+    for line in changes_in(ann.push()) {
+      ["moved", from, to] = line.words().list() else continue
+      if not given.has(to) { expect access_now(to) == given[from] }
+    }
+  })
+}
