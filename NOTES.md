@@ -37,6 +37,7 @@
 - A path that holds a file before and after a run keeps its nine permission bits, whatever the umask, and never shows its new content with others. If its content changes, it ends with no set-user-ID, set-group-ID or sticky bit.
 - The permissions that count are those at the last scan before the steps begin. A later edit is put right with those at the scan that found it.
 - At any other path, a moved file keeps its mode, and a new or copied one gets the server's defaults. So does one that moves away from a path above a protected one, since it's copied and not renamed.
+- A file that's listed as moved is the one that moves, whatever content an earlier run left waiting, and however the steps are cut off.
 - A file that's renamed keeps its owner, group and times. Permissions don't affect a list, the bytes sent, a loss or a mark.
 - The tree doesn't change until all new content has arrived and all copies are made, so the disk needs room for those beside the old files. While the steps run, a reader can see a mix of the two trees, but never part of a file. A moving file can be at neither of its paths for a while.
 - A file that a move or a copy overwrites is also listed as removed. Among files with the same content, a move keeps its name if it can.

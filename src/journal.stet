@@ -12,6 +12,7 @@ import /share/wire { Mark }
 import ./changes { Change, Report }
 import ./losses { Approval }
 import ./modes { Mode }
+import ./origins { Origins }
 import ./targets
 
 // How much of an incoming file is safely on disk. The file may be longer, and the rest is junk.
@@ -22,6 +23,7 @@ const page_size = 1000
 data ListingPage { entries: List<(Text, Node)> }
 data ChangePage { changes: List<Change> }
 data ModePage { modes: List<(Text, Mode)> }
+data OriginPage { origins: List<(Text, Text)> }
 
 pub type Journal {
   // A run is recorded before its first step, and kept until its caller has the list of changes.
@@ -32,6 +34,7 @@ pub type Journal {
   approved_mark: Mark? = none,
   approved_losses: store.Table<Int, ListingPage> = store.Table(),
   promised_modes: store.Table<Int, ModePage> = store.Table(),  // only while it's unfinished
+  origins: store.Table<Int, OriginPage> = store.Table(),       // likewise
 
   progress: store.Table<Text, Progress> = store.Table(),  // by the incoming file's name
 }
@@ -75,6 +78,11 @@ pub fn promised_modes() -> Map<Text, Mode> {
   Map.of_pairs(database.state().promised_modes.all().values().flat_map(page => page.modes))
 }
 
+// Where the files that those steps set aside came from.
+pub fn held_origins() -> Origins {
+  Map.of_pairs(database.state().origins.all().values().flat_map(page => page.origins))
+}
+
 // A run with an empty listing is only recorded if it has something to remove.
 fn Journal.has_run(self) -> Bool { @listing.size() > 0 or @changes.size() > 0 }
 
@@ -107,11 +115,26 @@ fn Journal.put_modes(edit self, final_modes: Map<Text, Mode>) {
   }
 }
 
-pub fn record(listing: Tree, report: Report, approval: Approval?, final_modes: Map<Text, Mode>) {
+fn Journal.put_origins(edit self, set_aside: Origins) {
+  @origins.clear()
+  entries = set_aside.map((name, origin) => (Text(name), Text(origin)))
+  for page in entries.chunks(page_size) {
+    @origins.insert(@origins.size(), OriginPage { origins: page })
+  }
+}
+
+pub fn record(
+  listing: Tree,
+  report: Report,
+  approval: Approval?,
+  final_modes: Map<Text, Mode>,
+  set_aside: Origins,
+) {
   database.change(rules.no_caller(), (journal, _) => {
     put_tree(edit journal.listing, listing)
     journal.put_approval(approval)
     journal.put_modes(final_modes)
+    journal.put_origins(set_aside)
     journal.changes.clear()
     for page in report.changes.chunks(page_size) {
       journal.changes.insert(journal.changes.size(), ChangePage { changes: page })
@@ -136,6 +159,7 @@ pub fn mark_finished() {
   tasks.uncanceled(forever, () => {
     database.change(rules.no_caller(), (journal, _) => {
       journal.promised_modes.clear()
+      journal.origins.clear()
       journal.is_unfinished = false
     })
   })
@@ -147,6 +171,7 @@ pub fn forget() {
     journal.changes.clear()
     journal.put_approval(none)
     journal.promised_modes.clear()
+    journal.origins.clear()
     journal.settled = 0
     journal.is_unfinished = false
   })

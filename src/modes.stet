@@ -59,13 +59,14 @@ pub fn Modes.allows(self, path: Str, mode: Mode?) -> Bool {
   mode == required or mode == permissions_in(required)
 }
 
-// Matches each path that was promised a special bit with a file that has it already. One above a
-// protected path won't do, since it moves by a copy.
+// Matches each path that was promised a special bit with a file that has it already, apart from
+// those that `listed` has matched. One above a protected path won't do, since it moves by a copy.
 pub fn Modes.reserved_moves(
   self,
   found: Tree,
   wanted: Tree,
   protection: Protection,
+  listed: [Route],
 ) -> List<Route> {
   var arriving = Map<Mode, Tree>(), leaving = Map<Mode, Tree>()
   for path, mode in @promised {
@@ -76,6 +77,16 @@ pub fn Modes.reserved_moves(
   for path, file in @found {
     if not arriving.has(file.mode) or protection.has_any_below(path) { continue }
     leaving.get_or_insert(file.mode, Tree())[path] = found[path]
+  }
+
+  for route in listed {
+    if @promised.get(route.to) is some(mode) and edit arriving.get(mode) is some(files) {
+      files.swap_remove(route.to)
+    }
+
+    if @found.get(route.from) is some(file) and edit leaving.get(file.mode) is some(files) {
+      files.swap_remove(route.from)
+    }
   }
 
   leaving.keys().flat_map(mode => matching.match_files(leaving[mode], arriving[mode]).moves)

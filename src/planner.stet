@@ -7,9 +7,17 @@ import ./matching { Route }
 import ./modes { Modes, Permissions, noted_mode }
 import ./steps { Step }
 
-// `found` has to hold every content that's wanted, in the tree or among the held files.
-pub fn propose(found: Tree, wanted: Tree, protection: Protection, modes: Modes) -> List<Step> {
-  files = matching.match_files(found, wanted, modes.reserved_moves(found, wanted, protection))
+// `found` has to hold every content that's wanted, in the tree or among the held files. Each of the
+// `listed` moves is made with just that file.
+pub fn propose(
+  found: Tree,
+  wanted: Tree,
+  protection: Protection,
+  modes: Modes,
+  listed: [Route] = [],
+) -> List<Step> {
+  reserved = listed + modes.reserved_moves(found, wanted, protection, listed)
+  files = matching.match_files(found, wanted, reserved)
   if not files.new.is_empty() {
     panic("new content has to be fetched before the steps are planned")
   }

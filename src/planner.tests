@@ -1,6 +1,7 @@
 import /share/trees { Node }
 import ./changes
 import ./modes { Mode }
+import ./origins { Origins }
 import ./plans
 import ./samples {
   Access, Sketch, drawn_modes, modes_of, each_protection, drawn_listing, drawn_tree, tree_of,
@@ -269,4 +270,58 @@ test "a special bit that was promised comes from a file that can be renamed" {
   promised = plans.make(found, wanted, protection, known).final_modes
   expect promised == Map.of_pairs([("x", 0o644), ("y", 0o4755)])
   expect plans.make(found, wanted, protection, Modes { ..known, promised }).final_modes == promised
+}
+
+// Notes where each of the tree's first files is once a step has been taken.
+fn track(edit first_paths: Map<Text, Text>, step: Step) {
+  match step {
+    :move(route) | :replace(route) => if first_paths.swap_remove(route.from) is some(first) {
+      first_paths[route.to] = first
+    } else {
+      first_paths.swap_remove(route.to)
+    }
+    :remove(path) => first_paths.swap_remove(path)
+    :duplicate(_) | :make_folder(_) | :set_mode(_, _) | :sync => {}
+  }
+}
+
+test "whatever is held, and wherever plans are cut off, each listed move is made with its own file" (
+  before: [Sketch],
+  after: [Sketch],
+  waiting: [Sketch],
+  accesses: [Access; 8],
+  cuts: [u8; 3],
+) {
+  (old_tree, wanted, protection) = (drawn_tree(before), drawn_listing(after), each_protection())
+  report = changes.Report { changes: changes.between(old_tree, wanted) }
+  var stock = with_new_content_held(old_tree, wanted)
+  for i, node in drawn_listing(waiting).values() {
+    if node is :file(_) { stock["{layout.held}/left-{i}"] = node }
+  }
+
+  var known = drawn_modes(stock, wanted, accesses), set_aside = Origins()
+  var first_paths = Map.of(old_tree.keys(), path => (path, path)), promised = Map<Text, Mode>()
+  for round in 0..=cuts.size {
+    listed = origins.listed_moves(report, set_aside, stock, wanted)
+    plan = plans.make(stock, wanted, protection, known, listed)
+    if round == 0 { promised = copy plan.final_modes }
+    for path, mode in plan.final_modes { expect mode == promised[path] }
+
+    set_aside = origins.extended(set_aside, stock, plan.steps)
+    count = if cuts.get(round) is some(cut) {
+      Int(cut) % (plan.steps.size + 1)
+    } else {
+      plan.steps.size
+    }
+
+    for step in plan.steps[..count] { track(edit first_paths, step) }
+    (stock, known) = cut_off(stock, wanted, known, plan, count)
+  }
+
+  expect stock == wanted
+  for change in report.changes {
+    :moved(from, to) = change else continue
+    if old_tree.get(to) is some(:file(_)) or protection.has_any_below(from) { continue }
+    expect first_paths.get(to) == from
+  }
 }

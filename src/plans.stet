@@ -3,6 +3,7 @@
 import /share/layout
 import /share/protection { Protection }
 import /share/trees { Content, Tree }
+import ./matching { Route }
 import ./modes { Mode, Modes }
 import ./planner
 import ./steps { Step, mode_after, node_after, survives }
@@ -17,7 +18,13 @@ pub type Plan {
   claim every step in @steps { not step.writes_in_tree() }
 
 // `found` has to hold every content that's wanted, and neither tree may have a protected path.
-pub fn make(found: Tree, wanted: Tree, protection: Protection, modes: Modes) -> Plan {
+pub fn make(
+  found: Tree,
+  wanted: Tree,
+  protection: Protection,
+  modes: Modes,
+  listed: [Route] = [],
+) -> Plan {
   claim result.protection == protection
 
   // **Exact match.** The steps end at the wanted tree, with no temporary name left over.
@@ -48,7 +55,7 @@ pub fn make(found: Tree, wanted: Tree, protection: Protection, modes: Modes) -> 
 
   claim every i in 0..result.steps.size { brings_its_mode(modes, result.steps, i) }
 
-  proposal = planner.propose(found, wanted, protection, modes)
+  proposal = planner.propose(found, wanted, protection, modes, listed)
   if not proposal.all(step => step.avoids(protection)) {
     panic("a step could reach a protected path")
   }

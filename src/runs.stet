@@ -17,6 +17,7 @@ import ./inbox
 import ./journal { EarlierTry }
 import ./losses { Approval }
 import ./modes { Modes }
+import ./origins { Origins }
 import ./plans { Plan }
 import ./refusal { Refusal, stale, stopping }
 import ./targets
@@ -127,13 +128,13 @@ fn Run.play_round(edit self) -> Outcome? {
 
   // No steps are taken until a plan has been rehearsed, and that's for the wanted tree.
   claim before executor.apply(_, _, _) { plans.make returned _ }
-  claim before plans.make(_, goal, _, _) {
+  claim before plans.make(_, goal, _, _, _) {
     any targets.wanted_tree returned tree { identical(goal, tree) }
   }
 
   // **The journal comes first.** It has the listing before any step is taken.
   claim before executor.apply(_, _, _) {
-    last journal.record(listing, _, _, _) returned _ and identical(listing, (old self).listing)
+    last journal.record(listing, _, _, _, _) returned _ and identical(listing, (old self).listing)
   }
 
   // **Losses are checked first.** Until then, a round changes neither a file nor the journal.
@@ -160,7 +161,7 @@ fn Run.play_round(edit self) -> Outcome? {
   claim before inbox.start_downloads(_, _) { may_go_on(old self) }
   claim before inbox.sample_new_file(_) { may_go_on(old self) }
   claim before saved_state.Database.change { may_go_on(old self) }
-  claim before journal.record(_, report, _, _) {
+  claim before journal.record(_, report, _, _, _) {
     (old self).has_caller or report == (old self).report
   }
 
@@ -171,13 +172,13 @@ fn Run.play_round(edit self) -> Outcome? {
 
   // The journal has that approval before any step is taken.
   claim before executor.apply(_, _, _) {
-    last journal.record(_, _, recorded, _) returned _
+    last journal.record(_, _, recorded, _, _) returned _
       and any losses.check(_, _, approval, _) returned _ { identical(recorded, approval) }
   }
 
   // It also has the modes that those steps end with.
   claim before executor.apply(_, plan, _) {
-    last journal.record(_, _, _, promised) returned _ and identical(promised, plan.final_modes)
+    last journal.record(_, _, _, promised, _) returned _ and identical(promised, plan.final_modes)
   }
 
   // **Finished steps.** The journal is told as soon as they're all carried out, so that a later
@@ -239,13 +240,13 @@ fn Run.play_round(edit self) -> Outcome? {
     promised: journal.promised_modes(),
   }
 
-  plan = make_plan(stock, wanted, protection, known_modes)
   if @has_caller {
     @report =
       cores.compute(() => @report.updated(copy found.tree, copy wanted)) else fail stopping()
   }
 
-  journal.record(@listing, @report, @approval, plan.final_modes)
+  (plan, set_aside) = make_plan(stock, wanted, protection, known_modes, @report)
+  journal.record(@listing, @report, @approval, plan.final_modes, set_aside)
   executor.apply(root, plan, edit @checksums)
   journal.mark_finished()
   @report.settle()
@@ -272,10 +273,22 @@ fn start_missing(root: io.Folder, stock: Tree, wanted: Tree) -> List<Download> {
 }
 
 // This is a function of its own to keep a plan's other claims out of a round's proofs.
-fn make_plan(stock: Tree, wanted: Tree, protection: Protection, known_modes: Modes) -> Plan {
-  claim if succeeds { identical(result.protection, protection) }
+fn make_plan(
+  stock: Tree,
+  wanted: Tree,
+  protection: Protection,
+  known_modes: Modes,
+  report: Report,
+) -> (Plan, Origins) {
+  claim if succeeds { identical(result.0.protection, protection) }
 
-  cores.compute(() => plans.make(stock, wanted, protection, known_modes)) else fail stopping()
+  earlier = journal.held_origins()
+  listed =
+    cores.compute(() => origins.listed_moves(report, earlier, stock, wanted)) else fail stopping()
+  plan = cores.compute(() => plans.make(stock, wanted, protection, known_modes, listed))
+    else fail stopping()
+  set_aside = cores.compute(() => origins.extended(earlier, stock, plan.steps)) else fail stopping()
+  (plan, set_aside)
 }
 
 // The last steps of a run that was killed can be visible without being on the disk yet.
