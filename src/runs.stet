@@ -165,6 +165,10 @@ fn Run.play_round(edit self) -> Outcome? {
     (old self).has_caller or report == (old self).report
   }
 
+  // That goes for the next round too.
+  claim @has_caller == old @has_caller
+  claim @has_caller or @report.changes == old @report.changes
+
   // **Approval.** A run only gets a new one from its caller's mark.
   claim before losses.check(found, wanted, approval, _) {
     identical(approval, (old self).approval) or is_fresh(approval, old self, found, wanted)
