@@ -2023,7 +2023,9 @@ test "whatever is edited after a run is cut off, a start changes only what its l
     wait(1s)
     expect entries_apart_from(named, folder_now()) == entries_apart_from(named, edited)
     expect stored_rows("changes") == list
-    if entries_apart_from(named, edited) != unnamed {
+
+    // A power failure can come before the journal has synced the run, and so before any step.
+    if list.is_empty() or entries_apart_from(named, edited) != unnamed {
       expect folder_now() == edited and work_files() == waiting
     } else if edits.is_empty() {
       expect callers.files_of(folder_now()).sorted() == unprotected_files(after).sorted()
