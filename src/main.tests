@@ -1788,6 +1788,9 @@ fn push_with_pauses(tree: Str, pauses: [Pause], options: Str = "") -> (CommandRe
   process = start_push(options)
   for pause in pauses {
     if not stall_desk_at("work/{pause.at}") { continue }
+
+    // No time passes until the next pause, so push stays where it is.
+    _ = host("desk").edit_disk(disk => disk.stall(none))
     for (from, to) in pause.renames {
       rename_on_desk(from, to)
       states.push_unique(callers_files())
