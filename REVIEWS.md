@@ -1,4 +1,5 @@
 # Reviews
+Since these reviews, the first one's bugs 1 and 2 have been fixed, and so have the second's three bugs and its first gap. The rest still stand.
 
 ## 2027-01-07, at 801279d
 Four bugs, all about modes or owners. None loses content. The server ran as root with umask 022, and where it says so, with fewer capabilities. It wasn't run as another user.
