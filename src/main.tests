@@ -2,18 +2,20 @@
 import file_details
 import io
 import json
-import sim
 import system
 import tasks
-import unix
 import server/scenarios {
-  CommandResult, becomes_true, checkpoint, count_writes_containing, host, close, kill, main_host,
-  power_loss, read_file, remove_file, send_sigterm, set_disk_fault, start, write_file, wait,
-  run_command, start_command, stored_rows, write_bytes,
+  CommandResult, becomes_true, checkpoint, close, count_writes_containing, host, kill, main_host,
+  power_loss, read_file, remove_file, run_command, send_sigterm, set_disk_fault, start,
+  start_command, stored_rows, wait, write_bytes, write_file,
 }
-import ./push/main as push
-import ./callers {
-  Caller, checksum_of, folder_now, piece, preview, listing_of, send, token, work_files,
+import /src/push/main as push
+import ./scenes/support/callers {
+  Caller, checksum_of, files_of, listing_of, piece, preview, send, spelled, token,
+}
+import ./scenes/support/disk {
+  edit_on_server, folder_now, held_modes, make_hard_link, make_link, make_locked_folder,
+  metadata_now, mode_now, modes_now, on_server, replace_folder, set_modes, with_folder, work_files,
 }
 
 with scenarios
@@ -26,7 +28,7 @@ fn arguments(options: Str) -> List<Text> {
 // Starts the server on a folder that holds `tree`, written as in "a=1 b/c=2".
 fn with_server(tree: Str, piece_size: Int = 2, options: Str = "", scene: fn()) {
   settings = arguments("--piece-size {piece_size} {options} TOKENS=ann:{token}")
-  files = callers.files_of(tree).map(((path, bytes)) => ("copy/{path}", bytes))
+  files = files_of(tree).map(((path, bytes)) => ("copy/{path}", bytes))
   scenarios.run(
     main,
     settings: settings.map(word => word[..]),
@@ -34,14 +36,6 @@ fn with_server(tree: Str, piece_size: Int = 2, options: Str = "", scene: fn()) {
     files: files.map(file => (file.0[..], file.1.bytes)),
     scene,
   )
-}
-
-fn make_link(path: Path, target: Path) {
-  main_host().run_function(() => file_details.make_symlink(target, path) catch e { panic("{e}") })
-}
-
-fn read_through_links(path: Path) -> Text {
-  main_host().run_function(() => io.read_text(path) catch e { panic("{e}") })
 }
 
 test "files are moved, swapped, copied and removed, and protected ones are left alone" {
@@ -163,7 +157,8 @@ test "a link above a protected path stops a run, even if it appears halfway" {
     }
 
     expect reply == "ERR protected docs is a link above a protected path\n"
-    expect read_through_links("copy/docs/private") == "secret" and read_file("copy/a") == "1"
+    expect on_server(() => io.read_text("copy/docs/private")) == "secret"
+    expect read_file("copy/a") == "1"
   })
 }
 
@@ -183,7 +178,7 @@ test "a token that could never sign in stops the server before it creates anythi
     server = start_command("--listen 0.0.0.0:8090 --folder copy")
     wait(1s)
     expect server.exit_code() == 2
-    expect not main_host().run_function(() => io.exists("copy") catch e { panic("{e}") })
+    expect not on_server(() => io.exists("copy"))
 
     printed = server.stdout() + server.stderr()
     expect printed.contains("at most 1,017 bytes") and printed.contains("no spaces")
@@ -315,15 +310,14 @@ fn reply_when_spoiled(folder: Str, own: Str, check: fn(Str, scenarios.Checkpoint
   settings: [Str] = ["TOKENS=ann:{token}", "--listen", "0.0.0.0:8090", "--folder", folder]
   scenarios.run(main, settings: settings, () => {
     since = checkpoint()
-    main_host().run_function(() => spoil(folder, own) catch e { panic("{e}") })
+    on_server(() => {
+      root = io.Folder.open_to_edit(if folder == "." { "." } else { "srv/copy" })
+      root.remove_tree(own)
+      root.save(own, "")
+    })
+
     check(Caller { tree: "new=1" }.begin(), since)
   })
-}
-
-fn spoil(folder: Str, own: Str) {
-  root = io.Folder.open_to_edit(if folder == "." { "." } else { "srv/copy" })
-  root.remove_tree(own)
-  root.save(own, "")
 }
 
 test "ERR disk gives a path from the top of the folder, and the log has it in full" {
@@ -720,7 +714,7 @@ test "whatever fails while an edit is put right, no step is listed twice and no 
     expect ann.push_without_thanks() == "DONE 1 0\nmoved a x\n"
     close("ann")
 
-    replace_folder(callers.files_of("b=3 c=2 x=1"))
+    replace_folder(files_of("b=3 c=2 x=1"))
     _ = simulate(() => ann.push_without_thanks())
     close("ann")
     wait(1s)
@@ -800,7 +794,7 @@ test "steps that end during a shutdown count as carried out" {
 
 // Runs the real caller, on a machine of its own whose folder holds `tree`.
 fn run_push(tree: Str, given_token: Str, options: Str = "") -> CommandResult {
-  for (path, bytes) in callers.files_of(tree) { host("desk").write_file("work/{path}", bytes) }
+  for (path, bytes) in files_of(tree) { host("desk").write_file("work/{path}", bytes) }
   host("desk").run_command(
     "TOKEN={given_token} --server server:8090 --folder work {options}",
     program: "push",
@@ -850,8 +844,6 @@ fn drawn_files(sketches: [Sketch]) -> List<(Text, Text)> {
 
 fn is_protected(path: Str) -> Bool { path is "keep" | "docs/private" or path.starts_with("keep/") }
 
-fn spelled(files: [(Text, Text)]) -> Text { files.map(file => "{file.0}={file.1}").join(" ") }
-
 test "any run leaves the caller's files and the protected ones, and asks only for what's new" (
   before: [Sketch],
   after: [Sketch],
@@ -861,7 +853,7 @@ test "any run leaves the caller's files and the protected ones, and asks only fo
   with_server(spelled(old_files), () => {
     var ann = Caller { tree: spelled(listed) }
     reply = ann.push()
-    files_now = callers.files_of(folder_now()).sorted()
+    files_now = files_of(folder_now()).sorted()
     if listed.any(file => file.0 == "docs") and old_files.any(file => file.0 == "docs/private") {
       expect reply.starts_with("ERR protected ") and files_now == old_files.sorted()
       return
@@ -872,23 +864,6 @@ test "any run leaves the caller's files and the protected ones, and asks only fo
     new_contents = Set.of(wanted.map(file => file.1)).difference(Set.of(reusable))
     expect reply.lines()[0].ends_with(" {new_contents.keys().sum(bytes => bytes.size)}")
   })
-}
-
-// Puts these files in place of all that the server's folder holds, apart from its own.
-fn replace_folder(files: [(Text, Text)]) {
-  main_host().run_function(() => refill("copy", files) catch e { panic("{e}") })
-}
-
-fn refill(folder: Path, files: [(Text, Text)]) {
-  root = io.Folder.open_to_edit(folder)
-  for name in root.list_names() {
-    if name != ".mirror" { root.remove_tree(name) }
-  }
-
-  for (path, bytes) in files {
-    if path.cut('/') is (above, some(_)) { root.make_folders(above) }
-    root.save(path, bytes)
-  }
 }
 
 fn changes_in(reply: Str) -> List<Text> {
@@ -960,10 +935,8 @@ test "whatever is swapped in after a scan, nothing outside is harmed and the nex
   with_server("a=1 c=2", () => {
     write_file("elsewhere/private", "secret")
     var ann = Caller { tree: after }
-    _ = begin_with_meddling(ann, () => main_host().run_function(() => {
-      for i, name in ["a", "b", "c"] {
-        swap_in(intruders[i] else continue, "copy/{name}") catch e { panic("{e}") }
-      }
+    _ = begin_with_meddling(ann, () => on_server(() => {
+      for i, name in ["a", "b", "c"] { swap_in(intruders[i] else continue, "copy/{name}") }
     }))
 
     close("ann")
@@ -1181,7 +1154,7 @@ test "any preview changes nothing, and a run then gives its list, its bytes and 
     expect (folder_now(), stored_rows()) == state
 
     done = ann.push()
-    lost = lost_between(drawn_files(before), callers.files_of(folder_now()))
+    lost = lost_between(drawn_files(before), files_of(folder_now()))
     totals = "{done.lines()[0].replace("DONE", "PLAN")} {lost.size} M"
     lines = [totals] + changes_in(done) + lost.map(file => "lost {file.0}")
     expect plan.reply == "{lines.join("\n")}\n"
@@ -1410,7 +1383,7 @@ test "whatever is edited, a run loses only what its preview showed or the limit 
     }
 
     while reply.starts_with("NEED ") { reply = ann.answer(reply) }
-    files_now = callers.files_of(folder_now()).sorted()
+    files_now = files_of(folder_now()).sorted()
     is_allowed = if is_approved { lost.all(file => shown.has(file)) } else { lost.size <= 1 }
     if is_allowed {
       expect reply.starts_with("DONE ") and files_now == listed.sorted()
@@ -1467,32 +1440,6 @@ test "push exits with 2 for a malformed mark, or a mark with --preview" {
 }
 
 // ## Permissions
-
-// Sets modes that are written as in "a=600 b/c=4755", and makes them outlast a power failure.
-fn set_modes(modes: Str) {
-  main_host().run_function(() => chmod_all(modes) catch e { panic("{e}") })
-}
-
-fn chmod_all(modes: Str) {
-  root = io.Folder.open_to_edit("copy")
-  for (path, digits) in callers.files_of(modes) {
-    file_details.set_metadata(root, path, mode: digits.parse_digits(8) else panic("not a mode"))
-    root.sync(path)
-  }
-}
-
-fn metadata_now(path: Str) -> unix.Metadata? {
-  main_host().run_function(() => {
-    file_details.metadata_in(io.Folder.open_to_read("copy"), path) catch e { panic("{e}") }
-  })
-}
-
-fn mode_now(path: Str) -> Text? { metadata_now(path).map(found => found.mode.to_radix(8, 3)) }
-
-// The mode of each file in the server's folder, written as `set_modes` takes them.
-fn modes_now() -> Text {
-  spelled(callers.files_of(folder_now()).map(((path, _)) => (path, mode_now(path) else "gone")))
-}
 
 fn with_modes(tree: Str, modes: Str, options: Str = "", scene: fn()) {
   with_server(tree, piece_size: 3, options: options, () => {
@@ -1594,10 +1541,6 @@ test "a later edit is put right with the permissions at the scan that found it" 
   })
 }
 
-fn make_hard_link(from: Path, at: Path) {
-  main_host().run_function(() => file_details.make_hard_link(from, at) catch e { panic("{e}") })
-}
-
 test "a moving file's other hard links keep their permissions" {
   with_modes("a=one b=two keep/k=0", "a=600 b=755", () => {
     write_file("elsewhere/e", "0")
@@ -1608,8 +1551,7 @@ test "a moving file's other hard links keep their permissions" {
     expect Caller { tree: "a=two b=one {listed}" }.begin() == "DONE 2 0\nmoved b a\nmoved a b\n"
     expect modes_now().starts_with("a=600 b=755 ")
 
-    twin =
-      main_host().run_function(() => file_details.metadata(other, false) catch e { panic("{e}") })
+    twin = on_server(() => file_details.metadata(other, false))
     expect twin?.mode == 0o600 and work_files().is_empty()
   })
 }
@@ -1627,8 +1569,7 @@ test "a hard link that's made after the scan stops the run, and keeps its permis
 }
 
 // Gives the server's folder to the user that it runs as, apart from the files a and b.
-fn hand_over(user: Int) {
-  root = io.Folder.open_to_edit("copy")
+fn hand_over(root: io.Folder, user: Int) {
   file_details.set_metadata(root, user: user)
   for entry in root.walk(enter: _ => true) {
     file_details.set_metadata(
@@ -1643,7 +1584,7 @@ test "someone else's file is only copied if the server can't give it its permiss
   with_modes("a=one b=two c=six", "a=664 b=755 c=644", () => {
     (user, owner_after) = each((0, 7), (1000, 1000))
     kill()
-    main_host().run_function(() => hand_over(user) catch e { panic("{e}") })
+    with_folder(root => hand_over(root, user))
     main_host().edit_disk(disk => { disk.user = user })
     start([])
 
@@ -1666,9 +1607,9 @@ test "a swap that's killed among its steps ends with each path's own permissions
 
 // Each file that's in the folder has the mode from before the run or after it, as its content says.
 fn expect_no_other_modes(before: (Str, Str), after: (Str, Str)) {
-  for file in callers.files_of(folder_now()) {
-    modes = if callers.files_of(after.0).has(file) { after.1 } else { before.1 }
-    expect callers.files_of(modes).has((file.0, mode_now(file.0) else "gone"))
+  for file in files_of(folder_now()) {
+    modes = if files_of(after.0).has(file) { after.1 } else { before.1 }
+    expect files_of(modes).has((file.0, mode_now(file.0) else "gone"))
   }
 }
 
@@ -1719,12 +1660,6 @@ test "a mode that a killed run had set but not synced outlasts a power failure" 
     start([])
     expect modes_now() == "a=600"
   })
-}
-
-fn held_modes() -> List<Text> {
-  names =
-    main_host().run_function(() => io.list_names("copy/.mirror/held") catch e { panic("{e}") })
-  names.filter_map(name => mode_now(".mirror/held/{name}")).sorted()
 }
 
 test "after cut-off steps, a path that has a file goes by the new scan" {
@@ -1783,7 +1718,7 @@ fn rename_on_desk(from: Str, to: Str) {
 
 // Runs the real caller on a folder that holds `tree`. Also returns each set of files that it held.
 fn push_with_pauses(tree: Str, pauses: [Pause], options: Str = "") -> (CommandResult, List<Text>) {
-  for (path, bytes) in callers.files_of(tree) { host("desk").write_file("work/{path}", bytes) }
+  for (path, bytes) in files_of(tree) { host("desk").write_file("work/{path}", bytes) }
   var states: List<Text> = [callers_files()]
   process = start_push(options)
   for pause in pauses {
@@ -1858,7 +1793,7 @@ test "whatever is renamed during a push, it lists a tree that the caller had, or
     passes = List.filled_by(each(0, 2, 4), i => Pause { at: if i % 2 == 0 { "a" } else { "z" } })
     (result, states) = push_with_pauses(desk_files, passes + sketches.map(drawn_pause))
     if result.exit_code == 0 {
-      expect states.has(spelled(callers.files_of(folder_now()).sorted()))
+      expect states.has(spelled(files_of(folder_now()).sorted()))
     } else {
       expect says_folder_changed(result) and folder_now() == before
       expect states.size > 1
@@ -1895,12 +1830,6 @@ test "push says that the folder changed if a file is renamed before its content 
 }
 
 // ## Finishing a run without its caller
-
-// Gives the server an empty folder z that it may not write, so that adding z/n cuts a run off.
-fn make_locked_folder() {
-  main_host().run_function(() => io.make_folders("copy/z") catch e { panic("{e}") })
-  set_modes("z=555")
-}
 
 test "at its start, the server finishes a run that got ERR disk, unless someone has added work" {
   with_server("", piece_size: 3, () => {
@@ -1967,18 +1896,6 @@ fn start_without_finishing() {
   remove_file("copy/stray")
 }
 
-// Writes or removes a file on the server, unless something is in the way.
-fn edit_on_server(path: Str, bytes: Text?) {
-  main_host().run_function(() => {
-    {
-      root = io.Folder.open_to_edit("copy")
-      text = bytes else return root.remove(path)
-      if path.cut('/') is (above, some(_)) { root.make_folders(above) }
-      root.save(path, text)
-    } catch _ {}
-  })
-}
-
 fn previewed_changes(tree: Str) -> List<Text> {
   preview(tree).reply
     .lines()[1..]
@@ -2031,7 +1948,7 @@ test "whatever is edited after a run is cut off, a start changes only what its l
     if list.is_empty() or entries_apart_from(named, edited) != unnamed {
       expect folder_now() == edited and work_files() == waiting
     } else if edits.is_empty() {
-      expect callers.files_of(folder_now()).sorted() == unprotected_files(after).sorted()
+      expect files_of(folder_now()).sorted() == unprotected_files(after).sorted()
     }
   })
 }
@@ -2057,10 +1974,6 @@ test "work that's added while the server finishes a run at its start is left for
 }
 
 // ## Files that look alike
-
-fn with_folder(act: fn(io.Folder) fails io.Error) {
-  main_host().run_function(() => act(io.Folder.open_to_edit("copy")) catch e { panic("{e}") })
-}
 
 // Writes a file in place, and gives it the time that an archive would.
 fn restore(root: io.Folder, path: Str, bytes: Str) {
@@ -2182,16 +2095,7 @@ test "whatever the caller has at protected paths, a retry has the run's list, mo
 
 // ## Which file moves
 
-fn give(path: Str, user: Int, mode: Int) {
-  with_folder(root => {
-    file_details.set_metadata(root, path, mode: some(mode), user: user)
-    root.sync(path)
-  })
-}
-
-fn access_now(path: Str) -> (Int, Int)? {
-  metadata_now(path).map(found => (found.user, found.mode))
-}
+fn access_now(path: Str) -> (Int, Int)? { metadata_now(path).map(file => (file.user, file.mode)) }
 
 test "a renamed file keeps its mode and owner, though an abandoned run fetched its content" {
   with_server("", () => {
@@ -2199,7 +2103,7 @@ test "a renamed file keeps its mode and owner, though an abandoned run fetched i
     expect ann.answer(ann.begin()).starts_with("NEED ")
     close("ann")
     write_file("copy/a", "secret")
-    give("a", 1001, 0o600)
+    set_modes("a=600", owner: 1001)
 
     expect Caller { tree: "b=secret" }.begin() == "DONE 1 0\nmoved a b\n"
     expect access_now("b") == (1001, 0o600) and work_files().is_empty()
@@ -2217,8 +2121,8 @@ test "a renamed file keeps its mode, though cut-off steps left a copy of it wait
 
 test "files with the same content keep their own owners, though one was set aside before a kill" {
   with_server("a=one b=one", () => {
-    give("a", 1001, 0o600)
-    give("b", 1002, 0o600)
+    set_modes("a=600", owner: 1001)
+    set_modes("b=600", owner: 1002)
     var ann = Caller { tree: "a2=one b/c=one" }
     kill_among_steps(ann)
     start([])
@@ -2242,9 +2146,9 @@ fn laid_out(layout: Layout) -> List<(Text, Text)> {
 // Gives each of the server's files its own owner, and returns what it gave.
 fn give_each_away(first_user: Int) -> Map<Text, (Int, Int)> {
   var given = Map<Text, (Int, Int)>()
-  for i, (path, _) in callers.files_of(folder_now()) {
+  for i, (path, _) in files_of(folder_now()) {
     (user, mode) = (first_user + i, [0o600, 0o600, 0o4750][i % 3])
-    give(path, user, mode)
+    set_modes("{path}={mode.to_radix(8, 3)}", owner: user)
     given[path] = (user, mode)
   }
 

@@ -1,8 +1,7 @@
 // Plays a caller in a scene. It spells the protocol out, and shares no code with the server.
 import codec
-import io
 import sha256
-import server/scenarios { main_host, write_bytes }
+import server/scenarios { write_bytes }
 
 pub const token = "0123456789abcdef"
 
@@ -18,6 +17,8 @@ pub fn files_of(tree: Str) -> List<(Text, Text)> {
     (Text(path), Text(try bytes))
   })
 }
+
+pub fn spelled(files: [(Text, Text)]) -> Text { files.map(file => "{file.0}={file.1}").join(" ") }
 
 pub fn checksum_of(bytes: Str) -> Text { codec.hex(sha256.sha256(bytes)) }
 
@@ -88,27 +89,4 @@ pub fn preview(tree: Str) -> Plan {
   ["PLAN", _, _, _, mark] = reply.lines()[0].split(' ').list() else panic("no plan in {reply}")
   expect answer.is_closed()
   Plan { reply: reply.replace(mark, "M"), mark }
-}
-
-// The server's folder, written as in "a=1 b/ b/c=2".
-pub fn folder_now() -> Text {
-  entries_below("copy").filter(entry => not entry.starts_with(".mirror/")).join(" ")
-}
-
-pub fn work_files() -> List<Text> {
-  entries_below("copy/.mirror/held") + entries_below("copy/.mirror/incoming")
-}
-
-fn entries_below(top: Path) -> List<Text> {
-  main_host().run_function(() => {
-    io.walk(top, enter: path => path != ".mirror").map(entry => {
-      if entry.stat.kind is :folder {
-        "{entry.name}/"
-      } else {
-        "{entry.name}={io.read(entry.path).utf8_lossy()}"
-      }
-    }) catch e {
-      panic("can't read the server's folder: {e}")
-    }
-  })
 }
