@@ -50,7 +50,7 @@ claim before saved_state.Database.change inside runs.take_turn { true }
 claim never uses executor.apply except [runs.Run.play_round]
 claim never uses inbox.append except [transfer.receive]
 
-fn main() {
+pub fn main() {
   // The server is given every path that the operator protects.
   claim before serve(_, _, mirror) {
     any cli.read<Options>(_, _, _, _, _) returned options {

@@ -9,34 +9,20 @@ import server/scenarios {
   power_loss, read_file, remove_file, run_command, send_sigterm, set_disk_fault, start,
   start_command, stored_rows, wait, write_bytes, write_file,
 }
-import /src/push/main as push
+import /src/main as mirror
 import ./scenes/support/callers {
   Caller, checksum_of, files_of, listing_of, piece, preview, send, spelled, token,
 }
 import ./scenes/support/disk {
-  edit_on_server, folder_now, held_modes, make_hard_link, make_link, make_locked_folder,
-  metadata_now, mode_now, modes_now, on_server, replace_folder, set_modes, with_folder, work_files,
+  edit_on_server, folder_now, make_hard_link, make_link, make_locked_folder, metadata_now, mode_now,
+  modes_now, on_server, replace_folder, set_modes, with_folder, work_files,
+}
+import ./scenes/support/server {
+  Crash, Interruption, Syncs, arguments, begin_with_meddling, cut_off, interrupt,
+  start_without_finishing, with_limit, with_modes, with_server,
 }
 
 with scenarios
-
-fn arguments(options: Str) -> List<Text> {
-  line = "--listen 0.0.0.0:8090 --folder copy --protect keep --protect docs/private/ {options}"
-  line.words().map(word => Text(word))
-}
-
-// Starts the server on a folder that holds `tree`, written as in "a=1 b/c=2".
-fn with_server(tree: Str, piece_size: Int = 2, options: Str = "", scene: fn()) {
-  settings = arguments("--piece-size {piece_size} {options} TOKENS=ann:{token}")
-  files = files_of(tree).map(((path, bytes)) => ("copy/{path}", bytes))
-  scenarios.run(
-    main,
-    settings: settings.map(word => word[..]),
-    other_programs: _ => push.main(),
-    files: files.map(file => (file.0[..], file.1.bytes)),
-    scene,
-  )
-}
 
 test "files are moved, swapped, copied and removed, and protected ones are left alone" {
   with_server("a=1 b=2 c=3 old/d=4 keep/k=5 docs/private=6 docs/e=7", () => {
@@ -163,7 +149,7 @@ test "a link above a protected path stops a run, even if it appears halfway" {
 }
 
 test "a protected path that could never match stops the server from starting" {
-  scenarios.run(main, autostart: false, () => {
+  scenarios.run(mirror.main, autostart: false, () => {
     path = each("/copy/keep", "./keep", "a//b", ".mirror/held")
     expect run_command(
       "TOKENS=ann:{token} --listen 127.0.0.1:8090 --folder copy --protect {path}"
@@ -174,7 +160,7 @@ test "a protected path that could never match stops the server from starting" {
 test "a token that could never sign in stops the server before it creates anything" {
   good = "a-long-random-token"
   bad = each("correct horse battery staple", "x".repeat(1018))
-  scenarios.run(main, autostart: false, settings: ["TOKENS=ann:{good},bob:{bad}"], () => {
+  scenarios.run(mirror.main, autostart: false, settings: ["TOKENS=ann:{good},bob:{bad}"], () => {
     server = start_command("--listen 0.0.0.0:8090 --folder copy")
     wait(1s)
     expect server.exit_code() == 2
@@ -189,7 +175,7 @@ test "a token that could never sign in stops the server before it creates anythi
 test "the longest token signs in" {
   longest = "x".repeat(1017)
   settings: [Str] = ["TOKENS=ann:{longest}", "--listen", "0.0.0.0:8090", "--folder", "copy"]
-  scenarios.run(main, settings: settings, () => {
+  scenarios.run(mirror.main, settings: settings, () => {
     expect send("ann", "MIRROR {longest}\n") == "OK\n"
   })
 }
@@ -215,7 +201,7 @@ test "the server starts just when each of its tokens can sign in" (
     "ann lee:{first},bob:{second}"
   }
 
-  scenarios.run(main, autostart: false, settings: ["TOKENS={given}"], () => {
+  scenarios.run(mirror.main, autostart: false, settings: ["TOKENS={given}"], () => {
     server = start_command("--listen 0.0.0.0:8090 --folder copy")
     if server.wait_for_exit(1s) is some(code) {
       expect code == 2 and [first, second].any(drawn => drawn.has(' ') or drawn.size > 1017)
@@ -308,7 +294,7 @@ test "callers who come at once take turns" {
 // Starts the server on `folder`, puts a file in place of one of its own folders, and begins a run.
 fn reply_when_spoiled(folder: Str, own: Str, check: fn(Str, scenarios.Checkpoint)) {
   settings: [Str] = ["TOKENS=ann:{token}", "--listen", "0.0.0.0:8090", "--folder", folder]
-  scenarios.run(main, settings: settings, () => {
+  scenarios.run(mirror.main, settings: settings, () => {
     since = checkpoint()
     on_server(() => {
       root = io.Folder.open_to_edit(if folder == "." { "." } else { "srv/copy" })
@@ -359,17 +345,6 @@ fn send_part_of_long_file() {
   var ann = Caller { tree: "a={long_text}" }
   expect ann.answer(ann.begin()) == "NEED 2\na 16 2\na 18 1\n"
   expect send("ann", piece("XY")) == ""
-}
-
-type Interruption = hang_up | shutdown | kill | power_loss
-
-fn interrupt(interruption: Interruption) {
-  match interruption {
-    :hang_up => close("ann")
-    :shutdown => send_sigterm()
-    :kill => kill()
-    :power_loss => power_loss()
-  }
 }
 
 test "an interrupted file goes on from its last confirmed piece, even under a new name" {
@@ -561,20 +536,6 @@ test "what someone else edits during a run is put right, and is listed" {
     expect send("ann", piece("1")) == "DONE 4 2\nremoved a\nremoved stray\nadded c\nadded d\n"
     expect folder_now() == ann.tree
   })
-}
-
-// Begins a run, and calls `meddle` between its first scan and its first step.
-fn begin_with_meddling(caller: Caller, meddle: fn()) -> Text {
-  set_disk_fault(:stalled("copy/.mirror/held"))  // A run looks there just after its scan.
-  (reply, _) = tasks.all(
-    () => caller.begin(),
-    () => {
-      wait(2s)
-      meddle()
-      set_disk_fault(:ok)
-    },
-  )
-  reply
 }
 
 test "a copy whose source is edited after the scan never reaches the folder" {
@@ -954,12 +915,8 @@ const five_files = "a=one b=two c=three d=one e="
 const two_files = "b=four x=one"  // From five_files, this loses b and c.
 const five_changes = "removed c\nremoved d\nremoved e\nmoved a x\nchanged b\n"
 
-fn with_limit(limit: Int, tree: Str = five_files, scene: fn()) {
-  with_server(tree, piece_size: 4, options: "--max-loss {limit}", scene)
-}
-
 test "a run that would lose more files than the limit is refused before it's asked for anything" {
-  with_limit(1, () => {
+  with_limit(1, five_files, () => {
     expect Caller { tree: two_files }.begin() == "ERR loss 2 1\n"
     expect Caller { name: "bo", tree: "" }.begin() == "ERR loss 4 1\n"
     expect folder_now() == five_files
@@ -974,7 +931,7 @@ test "a run may lose as many files as the limit, or any number without one" {
 }
 
 test "a limit that isn't a whole number from 0 stops the server from starting" {
-  scenarios.run(main, autostart: false, () => {
+  scenarios.run(mirror.main, autostart: false, () => {
     limit = each("-1", "1.5", "many")
     expect run_command(
       "TOKENS=ann:{token} --listen 127.0.0.1:8090 --folder copy --max-loss {limit}"
@@ -983,7 +940,7 @@ test "a limit that isn't a whole number from 0 stops the server from starting" {
 }
 
 test "losses are counted again once content has arrived, which then stays" {
-  with_limit(2, () => {
+  with_limit(2, five_files, () => {
     var ann = Caller { tree: two_files }
     need = ann.begin()
     write_file("copy/n", "mine")
@@ -1022,24 +979,10 @@ test "a listing that's refused at once doesn't replace the remembered run" {
   })
 }
 
-// Kills the server once a swap has set a file aside.
-fn kill_among_steps(caller: Caller) {
-  set_disk_fault(:slow(1s))
-  _ = tasks.all(
-    () => caller.begin(),
-    () => {
-      expect becomes_true(1m, () => not work_files().is_empty())
-      kill()
-    },
-  )
-  set_disk_fault(:ok)
-  close(caller.name)
-}
-
 test "at its start, the server leaves a run waiting if it's over the limit, and goes on serving" {
   with_limit(1, "a=1 b=2 c=3", () => {
     var ann = Caller { tree: "a=2 b=1" }
-    kill_among_steps(ann)
+    cut_off(edit ann, :set_aside)
     (half_done, since) = (folder_now(), checkpoint())
     start(arguments("--max-loss 0"))
     expect becomes_true(1s, () => since.was_logged("ERR loss 1 0"))
@@ -1055,7 +998,7 @@ test "at its start, the server leaves a run waiting if it's over the limit, and 
 // ## Previews
 
 test "a preview shows a run's changes and losses, in any order of listing and after a restart" {
-  with_limit(1, () => {
+  with_limit(1, five_files, () => {
     plan = preview(two_files)
     expect plan.reply == "PLAN 5 4 2 M\n{five_changes}lost b\nlost c\n"
     expect folder_now() == five_files
@@ -1107,7 +1050,8 @@ test "a preview leaves out confirmed pieces, and neither it nor a refusal drops 
 
 test "a preview leaves out set-aside content, and leaves a waiting run alone" {
   with_limit(1, "a=1 b=2 c=3", () => {
-    kill_among_steps(Caller { tree: "a=2 b=1" })
+    var ann = Caller { tree: "a=2 b=1" }
+    cut_off(edit ann, :set_aside)
     start(arguments("--max-loss 0"))
     state = (folder_now(), work_files(), stored_rows())
     expect preview("").reply.starts_with("PLAN 2 0 2 M\n")
@@ -1169,7 +1113,7 @@ const stale = "ERR stale preview again\n"
 fn approving(tree: Str) -> Caller { Caller { tree, ending: "END {preview(tree).mark}" } }
 
 test "a preview's mark approves its run, whatever the limit" {
-  with_limit(each(0, 1), () => {
+  with_limit(each(0, 1), five_files, () => {
     expect approving(two_files).begin() == "NEED 1\nb 0 4\n"
     expect send("ann", piece("four")) == "DONE 5 4\n{five_changes}"
     expect folder_now() == two_files
@@ -1192,7 +1136,7 @@ test "a mark is stale once either tree has changed, even without a limit" {
 }
 
 test "an approved run stops at a new file to lose, and keeps the content that it was sent" {
-  with_limit(1, () => {
+  with_limit(1, five_files, () => {
     var ann = approving(two_files)
     need = ann.begin()
     write_file("copy/n", "mine")
@@ -1208,7 +1152,7 @@ test "an approved run stops at a new file to lose, and keeps the content that it
 }
 
 test "an approval is for each lost file's path and content together, even within the limit" {
-  with_limit(9, () => {
+  with_limit(9, five_files, () => {
     var ann = approving(two_files)
     need = ann.begin()
     (path, bytes) = each(("c", "other"), ("c", "two"), ("n", "three"))
@@ -1219,7 +1163,7 @@ test "an approval is for each lost file's path and content together, even within
 }
 
 test "an approved run goes on past edits that lose nothing more" {
-  with_limit(0, () => {
+  with_limit(0, five_files, () => {
     var ann = approving(two_files)
     need = ann.begin()
     remove_file("copy/c")
@@ -1256,7 +1200,7 @@ test "of two approvals that come at once, the later one is stale" {
 }
 
 test "an approval is remembered with its run until THANKS, whatever is previewed or refused" {
-  with_limit(1, () => {
+  with_limit(1, five_files, () => {
     var ann = approving(two_files)
     expect ann.push_without_thanks() == "DONE 5 4\n{five_changes}"
     close("ann")
@@ -1279,7 +1223,7 @@ test "an approval is remembered with its run until THANKS, whatever is previewed
 test "at its start, the server finishes an approved run, whatever the limit" {
   with_limit(1, "a=1 b=2 c=3 d=4", () => {
     var ann = approving("a=2 b=1")
-    kill_among_steps(ann)
+    cut_off(edit ann, :set_aside)
     start(arguments("--max-loss 0"))
     expect becomes_true(1s, () => folder_now() == ann.tree)
     expect ann.push() == "DONE 4 0\nremoved c\nremoved d\nmoved b a\nmoved a b\n"
@@ -1288,8 +1232,8 @@ test "at its start, the server finishes an approved run, whatever the limit" {
 
 test "at its start, the server leaves an approved run waiting if there's more to lose" {
   with_server("a=1 b=2 c=3", () => {
-    ann = approving("a=2 b=1")
-    kill_among_steps(ann)
+    var ann = approving("a=2 b=1")
+    cut_off(edit ann, :set_aside)
     write_file("copy/c", "edited")
     (half_done, since) = (folder_now(), checkpoint())
     start([])
@@ -1320,7 +1264,7 @@ test "a fresh mark replaces a remembered approval at once, and keeps the list" {
 }
 
 test "an approval isn't remembered before its steps begin, and its mark is still good" {
-  with_limit(1, () => {
+  with_limit(1, five_files, () => {
     var ann = approving(two_files)
     expect ann.begin() == "NEED 1\nb 0 4\n"
     close("ann")
@@ -1341,7 +1285,7 @@ test "an empty listing's approval is remembered just if it had steps" {
 
 test "whatever fails, an approved run never has to be approved again" {
   set_time_limit(120s)
-  with_limit(0, () => {
+  with_limit(0, five_files, () => {
     var ann = approving(two_files)
     _ = simulate(() => ann.push_without_thanks())
     close("ann")
@@ -1395,7 +1339,7 @@ test "whatever is edited, a run loses only what its preview showed or the limit 
 }
 
 test "push previews a run, suggests that when it's refused, and runs it with the mark" {
-  with_limit(1, () => {
+  with_limit(1, five_files, () => {
     mark = preview(two_files).mark
     expect run_push(two_files, token, "--preview") == CommandResult {
       stdout: """
@@ -1440,13 +1384,6 @@ test "push exits with 2 for a malformed mark, or a mark with --preview" {
 }
 
 // ## Permissions
-
-fn with_modes(tree: Str, modes: Str, options: Str = "", scene: fn()) {
-  with_server(tree, piece_size: 3, options: options, () => {
-    set_modes(modes)
-    scene()
-  })
-}
 
 const three_files = "run.sh=one secret=two team=six"
 const three_modes = "run.sh=755 secret=600 team=666"
@@ -1597,7 +1534,7 @@ test "someone else's file is only copied if the server can't give it its permiss
 test "a swap that's killed among its steps ends with each path's own permissions" {
   with_modes("a=one b=two", "a=600 b=755", () => {
     var ann = Caller { tree: "a=two b=one" }
-    kill_among_steps(ann)
+    cut_off(edit ann, :set_aside)
     start([])
     expect becomes_true(1s, () => folder_now() == ann.tree)
     expect ann.push() == "DONE 2 0\nmoved b a\nmoved a b\n"
@@ -1637,23 +1574,10 @@ test "whatever fails, a run ends with the same modes, and no path shows another 
   })
 }
 
-// Kills the server once its held files have these modes, before it has synced them.
-fn kill_with_modes_set(edit caller: Caller, modes: [Text]) {
-  set_disk_fault(:slow(1s))
-  _ = tasks.all(
-    () => caller.push_without_thanks(),
-    () => {
-      expect becomes_true(1m, () => held_modes() == modes)
-      kill()
-    },
-  )
-  set_disk_fault(:ok)
-}
-
 test "a mode that a killed run had set but not synced outlasts a power failure" {
   with_modes("a=one", "a=600", () => {
     var ann = Caller { tree: "a=two" }
-    kill_with_modes_set(edit ann, ["600"])
+    cut_off(edit ann, :modes_set(["600"]))
     start([])
     expect becomes_true(1s, () => folder_now() == "a=two")
     power_loss()
@@ -1665,7 +1589,7 @@ test "a mode that a killed run had set but not synced outlasts a power failure" 
 test "after cut-off steps, a path that has a file goes by the new scan" {
   with_modes("a=one b=two", "a=600 b=755", () => {
     var ann = Caller { tree: "a=two b=one" }
-    kill_among_steps(ann)
+    cut_off(edit ann, :set_aside)
     write_file("copy/a", "mine")
     set_modes("a=640")
     start([])
@@ -1677,7 +1601,7 @@ test "after cut-off steps, a path that has a file goes by the new scan" {
 test "a different listing doesn't get the modes that cut-off steps had set or promised" {
   with_modes("a=one b=two c=six", "a=600 b=755 c=666", () => {
     var ann = Caller { tree: "b=one c=new d=six" }
-    kill_with_modes_set(edit ann, ["666", "755"])
+    cut_off(edit ann, :modes_set(["666", "755"]))
     start(arguments("--max-loss 0"))  // The run waits, since it would lose b.
 
     var bo = Caller { name: "bo", tree: "b=two c=six d=new e=one" }
@@ -1858,7 +1782,7 @@ test "at its start, the server finishes a run that got ERR disk, unless someone 
 test "at its start, the server leaves a killed swap waiting if someone has added work" {
   with_server("a=one b=two", () => {
     var ann = Caller { tree: "a=two b=one" }
-    kill_among_steps(ann)
+    cut_off(edit ann, :set_aside)
     write_file("copy/week/work", "mine")
     half_done = (folder_now(), work_files())
     since = checkpoint()
@@ -1868,32 +1792,6 @@ test "at its start, the server leaves a killed swap waiting if someone has added
     expect since.was_logged("an interrupted run is waiting")
     expect ann.push() == "DONE 4 0\nmoved b a\nmoved a b\nremoved week/\nremoved week/work\n"
   })
-}
-
-// How many more syncs a run's steps are given, once the journal has them.
-type Syncs = Int where 0 <= it <= 5
-
-// Leaves the server stopped.
-fn cut_off(edit caller: Caller, syncs: Syncs, is_power_loss: Bool) {
-  set_disk_fault(:slow(1s), optional: true)
-  _ = tasks.all(
-    () => caller.push_without_thanks(),
-    () => {
-      _ = becomes_true(20s, () => not stored_rows("changes").is_empty())
-      wait(1s * syncs)
-      if is_power_loss { power_loss() } else { kill() }
-    },
-  )
-  set_disk_fault(:ok)
-  close(caller.name)
-}
-
-// A file that the list doesn't name keeps a run waiting for its caller.
-fn start_without_finishing() {
-  write_file("copy/stray", "")
-  start([])
-  wait(1s)
-  remove_file("copy/stray")
 }
 
 fn previewed_changes(tree: Str) -> List<Text> {
@@ -1922,7 +1820,7 @@ test "whatever is edited after a run is cut off, a start changes only what its l
   after: [Sketch],
   edits: [(Sketch, Bool)],
   syncs: Syncs,
-  is_power_loss: Bool,
+  crash: Crash,
   is_approved: Bool,
 ) {
   set_time_limit(120s)
@@ -1931,7 +1829,7 @@ test "whatever is edited after a run is cut off, a start changes only what its l
     named = paths_named(previewed_changes(tree))
     unnamed = entries_apart_from(named, folder_now())
     var ann = if is_approved { approving(tree) } else { Caller { tree } }
-    cut_off(edit ann, syncs, is_power_loss)
+    cut_off(edit ann, :synced(syncs), crash)
     for (sketch, is_removal) in edits {
       for (path, bytes) in unprotected_files([sketch]) {
         edit_on_server(path, if is_removal { none } else { bytes })
@@ -1956,7 +1854,7 @@ test "whatever is edited after a run is cut off, a start changes only what its l
 test "work that's added while the server finishes a run at its start is left for a caller" {
   with_server("a=one b=two", () => {
     var ann = Caller { tree: "a=two b=one" }
-    kill_among_steps(ann)
+    cut_off(edit ann, :set_aside)
     set_disk_fault(:stalled("copy/.mirror/held/1"))
     _ = tasks.all(
       () => start([]),
@@ -2039,7 +1937,7 @@ test "a retry keeps its approval, though the caller's protected file has changed
   with_limit(0, "a=one b=two junk=junk", () => {
     var ann = approving("a=two b=one keep/log=1")
     if each(true, false) {
-      kill_among_steps(ann)
+      cut_off(edit ann, :set_aside)
       start([])
     } else {
       expect ann.push_without_thanks().starts_with("DONE ")
@@ -2073,7 +1971,7 @@ test "whatever the caller has at protected paths, a retry has the run's list, mo
   after: [Sketch],
   extras: [Extra?; 2],
   syncs: Syncs,
-  is_power_loss: Bool,
+  crash: Crash,
 ) {
   set_time_limit(120s)
   (old_files, listed) = (files_beside_docs(before), files_beside_docs(after))
@@ -2082,7 +1980,7 @@ test "whatever the caller has at protected paths, a retry has the run's list, mo
     set_modes(spelled(old_files.map(file => (file.0, Text("600")))))
     list = previewed_changes(spelled(listed))
     var ann = approving(trees[0])
-    cut_off(edit ann, syncs, is_power_loss)
+    cut_off(edit ann, :synced(syncs), crash)
     if each(true, false) { start([]) } else { start_without_finishing() }
 
     ann.tree = trees[1]
@@ -2124,7 +2022,7 @@ test "files with the same content keep their own owners, though one was set asid
     set_modes("a=600", owner: 1001)
     set_modes("b=600", owner: 1002)
     var ann = Caller { tree: "a2=one b/c=one" }
-    kill_among_steps(ann)
+    cut_off(edit ann, :set_aside)
     start([])
     expect ann.push() == "DONE 3 0\nadded b/\nmoved a a2\nmoved b b/c\n"
     expect access_now("a2") == (1001, 0o600) and access_now("b/c") == (1002, 0o600)
@@ -2160,12 +2058,12 @@ test "whatever earlier tries left waiting, a file that's listed as moved keeps i
   first: Layout,
   replacement: (Layout, Layout)?,
   cuts: [Syncs; 2],
-  is_power_loss: Bool,
+  crash: Crash,
 ) {
   set_time_limit(120s)
   with_server(spelled(laid_out(before)), piece_size: 3, () => {
     var given = give_each_away(1000), ann = Caller { tree: spelled(laid_out(first)) }
-    cut_off(edit ann, cuts[0], is_power_loss)
+    cut_off(edit ann, :synced(cuts[0]), crash)
     start_without_finishing()
     if replacement is some((written, second)) {
       for (path, bytes) in laid_out(written) { edit_on_server(path, bytes) }
@@ -2173,7 +2071,7 @@ test "whatever earlier tries left waiting, a file that's listed as moved keeps i
       ann.tree = "{spelled(laid_out(second))} other/"
     }
 
-    cut_off(edit ann, cuts[1], is_power_loss)
+    cut_off(edit ann, :synced(cuts[1]), crash)
     if replacement is none { start([]) } else { start_without_finishing() }
     for line in changes_in(ann.push()) {
       ["moved", from, to] = line.words().list() else continue
