@@ -11,11 +11,16 @@ import server/scenarios {
 }
 import /src/main as mirror
 import ./scenes/support/callers {
-  Caller, checksum_of, files_of, listing_of, piece, preview, send, spelled, token,
+  Caller, approving, changes_in, checksum_of, files_of, listing_of, move_without_thanks, piece,
+  preview, previewed_changes, send, spelled, token,
 }
 import ./scenes/support/disk {
   edit_on_server, folder_now, make_hard_link, make_link, make_locked_folder, metadata_now, mode_now,
   modes_now, on_server, replace_folder, set_modes, with_folder, work_files,
+}
+import ./scenes/support/examples {
+  DrawnFile, drawn_files, five_changes, five_files, is_protected, long_text, lost_between,
+  two_files, unprotected_files,
 }
 import ./scenes/support/server {
   Crash, Interruption, Syncs, arguments, begin_with_meddling, cut_off, interrupt,
@@ -337,9 +342,6 @@ test "a caller isn't given the changes of someone else's unthanked run" {
   })
 }
 
-// With pieces of 2 bytes, its first batch is 16 bytes.
-const long_text = "0123456789abcdefXYZ"
-
 // Sends the first batch of a long file, and part of the second.
 fn send_part_of_long_file() {
   var ann = Caller { tree: "a={long_text}" }
@@ -429,14 +431,6 @@ test "nothing but THANKS makes the server forget the list" {
     ann.name = "again"
     expect ann.push() == "DONE 1 0\nmoved a b\n"
   })
-}
-
-// Moves the server's a=one to x, and hangs up without thanks.
-fn move_without_thanks() -> Caller {
-  var ann = Caller { tree: "x=one" }
-  expect ann.push_without_thanks() == "DONE 1 0\nmoved a x\n"
-  close("ann")
-  ann
 }
 
 test "a repeat lists an edit that it overwrites, at a path that it has already named" {
@@ -781,33 +775,9 @@ test "push says why it was refused" {
   })
 }
 
-// Generated trees have few names, two of which lead to protected paths, and few contents.
-type Name = docs | private | keep | a
-type Filling = one | two | three
-data Sketch { top: Name, below: Name?, filling: Filling }
-
-// Leaves out each file that's in the way of an earlier one.
-fn drawn_files(sketches: [Sketch]) -> List<(Text, Text)> {
-  var files = List<(Text, Text)>()
-  for sketch in sketches {
-    path: Text = if sketch.below is some(below) {
-      "{sketch.top.name}/{below.name}"
-    } else {
-      sketch.top.name
-    }
-
-    clashes = files.any(file => "{file.0}/".starts_with("{path}/") or path.starts_with("{file.0}/"))
-    if not clashes { files.push((path, sketch.filling.name)) }
-  }
-
-  files
-}
-
-fn is_protected(path: Str) -> Bool { path is "keep" | "docs/private" or path.starts_with("keep/") }
-
 test "any run leaves the caller's files and the protected ones, and asks only for what's new" (
-  before: [Sketch],
-  after: [Sketch],
+  before: [DrawnFile],
+  after: [DrawnFile],
 ) {
   (old_files, listed) = (drawn_files(before), drawn_files(after))
   wanted = listed.filter(file => not is_protected(file.0))
@@ -827,21 +797,12 @@ test "any run leaves the caller's files and the protected ones, and asks only fo
   })
 }
 
-fn changes_in(reply: Str) -> List<Text> {
-  expect reply.starts_with("DONE ")
-  reply.lines()[1..].map(line => Text(line))
-}
-
-fn unprotected_files(sketches: [Sketch]) -> List<(Text, Text)> {
-  drawn_files(sketches).filter(file => not is_protected(file.0))
-}
-
 // What happens between two tries at a listing. If `edited` is none, the folder is left alone.
-data Gap { interruption: Interruption, edited: List<Sketch>? }
+data Gap { interruption: Interruption, edited: List<DrawnFile>? }
 
 test "each repeat keeps the earlier lines, and adds those that a fresh run would give" (
-  before: [Sketch],
-  after: [Sketch],
+  before: [DrawnFile],
+  after: [DrawnFile],
   gaps: [Gap; 3],
 ) {
   set_time_limit(120s)
@@ -910,10 +871,6 @@ test "whatever is swapped in after a scan, nothing outside is harmed and the nex
 }
 
 // ## The limit on losses
-
-const five_files = "a=one b=two c=three d=one e="
-const two_files = "b=four x=one"  // From five_files, this loses b and c.
-const five_changes = "removed c\nremoved d\nremoved e\nmoved a x\nchanged b\n"
 
 test "a run that would lose more files than the limit is refused before it's asked for anything" {
   with_limit(1, five_files, () => {
@@ -1077,19 +1034,13 @@ test "a mark doesn't depend on whether a protected path exists" {
 }
 
 // Leaves out a file that could be in the way of a protected path.
-fn acceptable_files(sketches: [Sketch]) -> List<(Text, Text)> {
-  drawn_files(sketches).filter(file => file.0 != "docs")
-}
-
-// The unprotected files whose content no unprotected file has afterward.
-fn lost_between(before: [(Text, Text)], after: [(Text, Text)]) -> List<(Text, Text)> {
-  kept = after.filter(file => not is_protected(file.0)).map(file => file.1)
-  before.filter(file => not is_protected(file.0) and file.1 != "" and not kept.has(file.1)).sorted()
+fn acceptable_files(drawn: [DrawnFile]) -> List<(Text, Text)> {
+  drawn_files(drawn).filter(file => file.0 != "docs")
 }
 
 test "any preview changes nothing, and a run then gives its list, its bytes and its losses" (
-  before: [Sketch],
-  after: [Sketch],
+  before: [DrawnFile],
+  after: [DrawnFile],
 ) {
   with_server(spelled(drawn_files(before)), () => {
     var ann = Caller { tree: spelled(acceptable_files(after)) }
@@ -1108,9 +1059,6 @@ test "any preview changes nothing, and a run then gives its list, its bytes and 
 // ## Approval
 
 const stale = "ERR stale preview again\n"
-
-// A caller who has previewed `tree`, and sends that mark.
-fn approving(tree: Str) -> Caller { Caller { tree, ending: "END {preview(tree).mark}" } }
 
 test "a preview's mark approves its run, whatever the limit" {
   with_limit(each(0, 1), five_files, () => {
@@ -1297,9 +1245,9 @@ test "whatever fails, an approved run never has to be approved again" {
 }
 
 test "whatever is edited, a run loses only what its preview showed or the limit allows" (
-  before: List<Sketch>,
-  after: [Sketch],
-  edits: List<Sketch>,
+  before: List<DrawnFile>,
+  after: [DrawnFile],
+  edits: List<DrawnFile>,
   is_approved: Bool,
   is_repeat: Bool,
 ) {
@@ -1794,13 +1742,6 @@ test "at its start, the server leaves a killed swap waiting if someone has added
   })
 }
 
-fn previewed_changes(tree: Str) -> List<Text> {
-  preview(tree).reply
-    .lines()[1..]
-    .map(line => Text(line))
-    .filter(line => not line.starts_with("lost "))
-}
-
 // The paths that these lines move from, write or remove.
 fn paths_named(lines: [Text]) -> List<Text> {
   lines.flat_map(line => {
@@ -1816,9 +1757,9 @@ fn entries_apart_from(named: [Text], tree: Str) -> List<Text> {
 }
 
 test "whatever is edited after a run is cut off, a start changes only what its list already names" (
-  before: [Sketch],
-  after: [Sketch],
-  edits: [(Sketch, Bool)],
+  before: [DrawnFile],
+  after: [DrawnFile],
+  edits: [(DrawnFile, Bool)],
   syncs: Syncs,
   crash: Crash,
   is_approved: Bool,
@@ -1830,8 +1771,8 @@ test "whatever is edited after a run is cut off, a start changes only what its l
     unnamed = entries_apart_from(named, folder_now())
     var ann = if is_approved { approving(tree) } else { Caller { tree } }
     cut_off(edit ann, :synced(syncs), crash)
-    for (sketch, is_removal) in edits {
-      for (path, bytes) in unprotected_files([sketch]) {
+    for (file, is_removal) in edits {
+      for (path, bytes) in unprotected_files([file]) {
         edit_on_server(path, if is_removal { none } else { bytes })
       }
     }
@@ -1962,13 +1903,13 @@ table Extra  | listed: Str {
 }
 
 // The folder above docs/private isn't protected itself, so these always have it.
-fn files_beside_docs(sketches: [Sketch]) -> List<(Text, Text)> {
-  unprotected_files(sketches).filter(file => file.0 != "docs") + [("docs/kept", "0")]
+fn files_beside_docs(drawn: [DrawnFile]) -> List<(Text, Text)> {
+  unprotected_files(drawn).filter(file => file.0 != "docs") + [("docs/kept", "0")]
 }
 
 test "whatever the caller has at protected paths, a retry has the run's list, modes and approval" (
-  before: [Sketch],
-  after: [Sketch],
+  before: [DrawnFile],
+  after: [DrawnFile],
   extras: [Extra?; 2],
   syncs: Syncs,
   crash: Crash,

@@ -1,7 +1,7 @@
 // Plays a caller in a scene. It spells the protocol out, and shares no code with the server.
 import codec
 import sha256
-import server/scenarios { write_bytes }
+import server/scenarios { close, write_bytes }
 
 pub const token = "0123456789abcdef"
 
@@ -80,13 +80,36 @@ pub fn Caller.push_without_thanks(edit self) -> Text {
 }
 
 // `reply` has M in place of the mark.
-pub data Plan { reply: Text, mark: Text }
+pub data ShownPlan { reply: Text, mark: Text }
 
-pub fn preview(tree: Str) -> Plan {
+pub fn preview(tree: Str) -> ShownPlan {
   expect send("viewer", "MIRROR {token}\n") == "OK\n"
   answer = write_bytes("viewer", listing_of(tree, "PREVIEW"), 10s)
   reply = answer.bytes().utf8_lossy()
   ["PLAN", _, _, _, mark] = reply.lines()[0].split(' ').list() else panic("no plan in {reply}")
   expect answer.is_closed()
-  Plan { reply: reply.replace(mark, "M"), mark }
+  ShownPlan { reply: reply.replace(mark, "M"), mark }
+}
+
+// A caller who has previewed `tree`, and sends that mark.
+pub fn approving(tree: Str) -> Caller { Caller { tree, ending: "END {preview(tree).mark}" } }
+
+pub fn changes_in(reply: Str) -> List<Text> {
+  expect reply.starts_with("DONE ")
+  reply.lines()[1..].map(line => Text(line))
+}
+
+pub fn previewed_changes(tree: Str) -> List<Text> {
+  preview(tree).reply
+    .lines()[1..]
+    .map(line => Text(line))
+    .filter(line => not line.starts_with("lost "))
+}
+
+// Moves the server's a=one to x, and hangs up without thanks.
+pub fn move_without_thanks() -> Caller {
+  var ann = Caller { tree: "x=one" }
+  expect ann.push_without_thanks() == "DONE 1 0\nmoved a x\n"
+  close("ann")
+  ann
 }
