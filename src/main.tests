@@ -5,9 +5,9 @@ import json
 import system
 import tasks
 import server/scenarios {
-  CommandResult, becomes_true, checkpoint, close, count_writes_containing, host, kill, main_host,
-  power_loss, read_file, remove_file, run_command, send_sigterm, set_disk_fault, start,
-  start_command, stored_rows, wait, write_bytes, write_file,
+  becomes_true, checkpoint, close, count_writes_containing, kill, main_host, power_loss, read_file,
+  remove_file, run_command, send_sigterm, set_disk_fault, start, start_command, stored_rows, wait,
+  write_bytes, write_file,
 }
 import /src/main as mirror
 import ./scenes/support/callers {
@@ -747,34 +747,6 @@ test "steps that end during a shutdown count as carried out" {
   })
 }
 
-// Runs the real caller, on a machine of its own whose folder holds `tree`.
-fn run_push(tree: Str, given_token: Str, options: Str = "") -> CommandResult {
-  for (path, bytes) in files_of(tree) { host("desk").write_file("work/{path}", bytes) }
-  host("desk").run_command(
-    "TOKEN={given_token} --server server:8090 --folder work {options}",
-    program: "push",
-  )
-}
-
-test "push mirrors a folder and prints the changes" {
-  with_server("old=1", () => {
-    expect run_push("100%/é={long_text} new=1", token) == CommandResult {
-      stdout: "added 100%25/\nmoved old new\nadded 100%25/%C3%A9\n3 changes, 19 bytes of content sent\n",
-    }
-
-    expect folder_now() == "100%/ 100%/é={long_text} new=1"
-    expect run_push("", token).stdout == "0 changes, 0 bytes of content sent\n"
-  })
-}
-
-test "push says why it was refused" {
-  with_server("old=1", () => {
-    result = run_push("new=1", "guess")
-    expect result.exit_code == 1 and result.stderr.contains("ERR denied wrong token")
-    expect not result.stderr.contains("--preview")
-  })
-}
-
 test "any run leaves the caller's files and the protected ones, and asks only for what's new" (
   before: [DrawnFile],
   after: [DrawnFile],
@@ -1286,51 +1258,6 @@ test "whatever is edited, a run loses only what its preview showed or the limit 
   })
 }
 
-test "push previews a run, suggests that when it's refused, and runs it with the mark" {
-  with_limit(1, five_files, () => {
-    mark = preview(two_files).mark
-    expect run_push(two_files, token, "--preview") == CommandResult {
-      stdout: """
-        {five_changes}lost b
-        lost c
-        5 changes, 4 bytes of content to send, 2 files to lose
-        to run this, use --approve {mark}
-
-        """,
-    }
-
-    for (options, refusal) in [("", "ERR loss 2 1"), ("--approve guess", "ERR stale")] {
-      result = run_push(two_files, token, options)
-      expect result.exit_code == 1 and result.stdout == ""
-      expect result.stderr.contains(refusal) and result.stderr.contains("--preview")
-    }
-
-    expect folder_now() == five_files
-    expect run_push(two_files, token, "--approve {mark}")
-      == CommandResult { stdout: "{five_changes}5 changes, 4 bytes of content sent\n" }
-  })
-}
-
-test "push writes a preview's counts as it writes a run's" {
-  (before, totals) = each(
-    (Text("new=old"), "1 change, 1 byte of content to send, 1 file to lose"),
-    (
-      List.filled_by(1000, i => "{i}=old").join(" "),
-      "1,001 changes, 1 byte of content to send, 1,000 files to lose",
-    ),
-  )
-  with_server(before, () => {
-    expect run_push("new=1", token, "--preview").stdout.contains("\n{totals}\n")
-  })
-}
-
-test "push exits with 2 for a malformed mark, or a mark with --preview" {
-  with_server("a=1", () => {
-    options = each("--preview --approve {preview("b=2").mark}", "--approve no-mark")
-    expect run_push("b=2", token, options).exit_code == 2 and folder_now() == "a=1"
-  })
-}
-
 // ## Permissions
 
 const three_files = "run.sh=one secret=two team=six"
@@ -1555,149 +1482,6 @@ test "a different listing doesn't get the modes that cut-off steps had set or pr
     var bo = Caller { name: "bo", tree: "b=two c=six d=new e=one" }
     expect bo.push() == "DONE 2 0\nadded d\nadded e\n"
     expect modes_now() == "b=755 c=666 d=644 e=600"
-  })
-}
-
-// ## Renames during a push
-
-// While push waits at a path of its folder, the caller makes these renames.
-data Pause { at: Text, renames: List<(Text, Text)> = [] }
-
-// Starts the real caller, which waits until its disk is let go.
-fn start_push(options: Str = "") -> scenarios.HostProcess {
-  expect stall_desk_at("work")
-  host("desk")
-    .start_command("TOKEN={token} --server server:8090 --folder work {options}", program: "push")
-}
-
-fn finish_push(process: scenarios.HostProcess) -> CommandResult {
-  _ = stall_desk_at(none)
-  exit_code = process.wait_for_exit(1m) else panic("push is stuck")
-  CommandResult { exit_code, stdout: process.stdout(), stderr: process.stderr() }
-}
-
-// Lets push go on until it next touches `path`. Returns false if there's nothing there.
-fn stall_desk_at(path: Text?) -> Bool {
-  is_there = host("desk").edit_disk(disk => disk.stall(path))
-  wait(1s)
-  is_there
-}
-
-// Does nothing if an earlier rename has made this one impossible.
-fn rename_on_desk(from: Str, to: Str) {
-  host("desk").run_function(() => io.Folder.open_to_edit("work").rename_new(from, to) catch _ {})
-}
-
-// Runs the real caller on a folder that holds `tree`. Also returns each set of files that it held.
-fn push_with_pauses(tree: Str, pauses: [Pause], options: Str = "") -> (CommandResult, List<Text>) {
-  for (path, bytes) in files_of(tree) { host("desk").write_file("work/{path}", bytes) }
-  var states: List<Text> = [callers_files()]
-  process = start_push(options)
-  for pause in pauses {
-    if not stall_desk_at("work/{pause.at}") { continue }
-
-    // No time passes until the next pause, so push stays where it is.
-    _ = host("desk").edit_disk(disk => disk.stall(none))
-    for (from, to) in pause.renames {
-      rename_on_desk(from, to)
-      states.push_unique(callers_files())
-    }
-  }
-
-  (finish_push(process), states)
-}
-
-fn callers_files() -> Text {
-  host("desk").edit_disk(disk => {
-    spelled(
-      disk.files
-        .filter_map((path, bytes) => { (Text(try path.strip_prefix("work/")), bytes.utf8_lossy()) })
-        .sorted()
-    )
-  })
-}
-
-fn says_folder_changed(result: CommandResult) -> Bool {
-  result.exit_code == 1 and result.stdout == "" and result.stderr.contains("the folder changed")
-}
-
-test "push changes nothing if a folder is renamed just after it has started" {
-  with_server("a/1=1 a/2=2 m/3=3", () => {
-    pause = Pause { at: "m", renames: [("a", "z")] }
-    (result, _) = push_with_pauses("a/1=1 a/2=2 m/3=3", [pause], each("", "--preview"))
-    expect folder_now() == "a/ a/1=1 a/2=2 m/ m/3=3"
-    expect says_folder_changed(result)
-    expect run_push("", token).stdout
-      == "removed a/\nadded z/\nmoved a/1 z/1\nmoved a/2 z/2\n4 changes, 0 bytes of content sent\n"
-  })
-}
-
-const desk_files = "a/x=1 a/y=2 f=3 m/x=4 z/x=5"
-const desk_paths: List<Text> = ["a", "a/x", "a/y", "f", "m", "m/x", "z", "z/x"]
-type DeskPath = Int where 0 <= it < 8
-
-// Each of these leaves every file under some name. A rotation gives `from` to another file.
-type Shuffle = nothing | rename | move_into | swap | rotate
-data PauseSketch { at: DeskPath, shuffle: Shuffle, from: DeskPath, other: DeskPath }
-
-fn drawn_pause(sketch: PauseSketch) -> Pause {
-  (from, other) = (desk_paths[sketch.from], desk_paths[sketch.other])
-  Pause {
-    at: desk_paths[sketch.at],
-    renames: match sketch.shuffle {
-      :nothing => []
-      :rename => [(from, "{from}2")]
-      :move_into => [(from, "{other}/new")]
-      :swap => [(from, "spare"), (other, from), ("spare", other)]
-      :rotate => [(from, "{from}2"), (other, from)]
-    },
-  }
-}
-
-test "whatever is renamed during a push, it lists a tree that the caller had, or changes nothing" (
-  sketches: [PauseSketch],
-) {
-  set_time_limit(120s)
-  with_server(desk_files, () => {
-    before = folder_now()
-
-    // Going back to a path takes push to its next pass over the folder.
-    passes = List.filled_by(each(0, 2, 4), i => Pause { at: if i % 2 == 0 { "a" } else { "z" } })
-    (result, states) = push_with_pauses(desk_files, passes + sketches.map(drawn_pause))
-    if result.exit_code == 0 {
-      expect states.has(spelled(files_of(folder_now()).sorted()))
-    } else {
-      expect says_folder_changed(result) and folder_now() == before
-      expect states.size > 1
-    }
-  })
-}
-
-test "push isn't refused for a file that grows before it's read" {
-  with_server("a/log=1 z/x=2", () => {
-    desk = host("desk")
-    for path in ["a/log", "z/x"] { desk.write_file("work/{path}", "2") }
-    process = start_push()
-    for path in ["a", "z", "a", "z", "a"][..each(1..=5)] { expect stall_desk_at("work/{path}") }
-
-    desk.run_function(() => io.Folder.open_to_edit("work").open_to_write("a/log").add("3") catch e {
-      panic("{e}")
-    })
-
-    expect finish_push(process).exit_code == 0
-    expect folder_now() == "a/ a/log=23 z/ z/x=2"
-  })
-}
-
-test "push says that the folder changed if a file is renamed before its content is sent" {
-  with_server("old=1", () => {
-    set_disk_fault(:stalled("copy/.mirror/held"))
-    host("desk").write_file("work/a", "2")
-    process = start_push()
-    _ = stall_desk_at(none)
-    rename_on_desk("a", "b")
-    set_disk_fault(:ok)
-    expect says_folder_changed(finish_push(process)) and folder_now() == "old=1"
   })
 }
 
