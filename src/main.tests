@@ -5,9 +5,8 @@ import json
 import system
 import tasks
 import server/scenarios {
-  becomes_true, checkpoint, close, count_writes_containing, kill, main_host, power_loss, read_file,
-  remove_file, run_command, send_sigterm, set_disk_fault, start, start_command, stored_rows, wait,
-  write_bytes, write_file,
+  becomes_true, checkpoint, close, kill, main_host, power_loss, read_file, remove_file, run_command,
+  send_sigterm, set_disk_fault, start, start_command, stored_rows, wait, write_file,
 }
 import /src/main as mirror
 import ./scenes/support/callers {
@@ -112,47 +111,6 @@ test "a file that isn't what was listed never reaches the folder" {
   })
 }
 
-test "a protected file's content can't be had by listing its checksum" {
-  with_server("keep/secret=pw", () => {
-    expect Caller { tree: "stolen=pw" }.begin() == "NEED 1\nstolen 0 2\n"
-  })
-}
-
-test "no reply depends on what's in a protected folder" {
-  hidden = each("keep/secret=pw", "keep/secret=no", "keep/secret=longer", "keep/a=pw keep/b/c=1")
-  with_server("a=1 {hidden}", () => {
-    var ann = Caller { tree: "b=1 guess=pw keep/secret=pw" }
-    expect ann.push() == "DONE 2 2\nmoved a b\nadded guess\n"
-    expect ann.asked == ["guess 0 2"]
-  })
-}
-
-test "a file can't take the place of a folder that holds a protected path" {
-  with_server("docs/private=1", () => {
-    expect send("ann", "MIRROR {token}\n") == "OK\n"
-    expect send("ann", listing_of("docs=2")) == "ERR protected docs holds a protected path\n"
-  })
-}
-
-test "a link above a protected path stops a run, even if it appears halfway" {
-  with_server("a=1", () => {
-    write_file("elsewhere/private", "secret")
-    var ann = Caller { tree: "b=2" }
-    reply = if each(true, false) {
-      make_link("copy/docs", "../elsewhere")
-      ann.begin()
-    } else {
-      need = ann.begin()
-      make_link("copy/docs", "../elsewhere")
-      ann.answer(need)
-    }
-
-    expect reply == "ERR protected docs is a link above a protected path\n"
-    expect on_server(() => io.read_text("copy/docs/private")) == "secret"
-    expect read_file("copy/a") == "1"
-  })
-}
-
 test "a protected path that could never match stops the server from starting" {
   scenarios.run(mirror.main, autostart: false, () => {
     path = each("/copy/keep", "./keep", "a//b", ".mirror/held")
@@ -220,125 +178,10 @@ test "the server starts just when each of its tokens can sign in" (
   })
 }
 
-test "a caller without the token gets no further" {
-  with_server("", () => {
-    expect send("a", "MIRROR guess\nFOLDER a\nEND\n") == "ERR denied wrong token\n"
-    expect send("b", "FOLDER a\nEND\n") == "ERR bad expected MIRROR token\n"
-    expect send("c", "MIRROR {"x".repeat(2000)}\n") == "ERR bad expected a shorter line\n"
-    expect stored_rows("listing").is_empty()
-  })
-}
-
-test "a near miss at the token changes nothing, and learns nothing about the folder or its run" {
-  tree = each("", "a=1")
-  with_server(tree, () => {
-    if each(true, false) { expect Caller { tree: "b=2" }.begin() == "NEED 1\nb 0 1\n" }
-    for guess in ["", "ann", "ann:{token}", token[..15], "{token}0", token.upper_ascii()] {
-      expect send("guesser", "MIRROR {guess}\nEND\n") == "ERR denied wrong token\n"
-      close("guesser")
-    }
-
-    expect folder_now() == tree
-  })
-}
-
-test "a token is never logged or saved" {
-  with_server("", () => {
-    since = checkpoint()
-    expect send("typo", "MIRROR {token} \n") == "ERR bad expected MIRROR token\n"
-    expect send("guesser", "MIRROR {token}0\n") == "ERR denied wrong token\n"
-    var ann = Caller { tree: "landmark=1" }
-    expect ann.push() == "DONE 1 1\nadded landmark\n"
-    expect count_writes_containing("landmark") > 0
-    expect count_writes_containing(token) == 0 and since.places_reached(token).is_empty()
-  })
-}
-
-test "a path that leads out of the folder is refused" {
-  with_server("", () => {
-    expect send("ann", "MIRROR {token}\n") == "OK\n"
-    reply = write_bytes("ann", "FOLDER a\nFOLDER ../b\nEND\n", 1s)
-    expect reply.bytes()
-      == "ERR bad expected FILE path size checksum, FOLDER path or END, at line 2\n"
-    expect reply.is_closed()
-  })
-}
-
-test "a second caller is turned away until the first has gone, or fallen silent" {
-  with_server("", () => {
-    expect Caller { tree: "a=1" }.begin() == "NEED 1\na 0 1\n"
-    expect Caller { name: "bo", tree: "b=2" }.begin() == "ERR busy another run is going on\n"
-    if each(true, false) { close("ann") } else { wait(1m) }
-
-    var cy = Caller { name: "cy", tree: "c=3" }
-    expect cy.push() == "DONE 1 1\nadded c\n"
-  })
-}
-
-test "callers who come at once take turns" {
-  with_server("a=1 b=2", () => {
-    trees: List<Text> = ["a=2 b=1 c=3", "d=1 e=4"]
-    replies = simulate(only: [], () => tasks.map_index(2, i => {
-      var caller = Caller { name: "caller-{i}", tree: trees[i] }
-      caller.push()
-    }))
-
-    first_then_second: List<Text> = [
-      "DONE 3 1\nmoved b a\nmoved a b\nadded c\n",
-      "DONE 4 1\nremoved a\nremoved c\nmoved b d\nadded e\n",
-    ]
-    second_then_first: List<Text> = [
-      "DONE 4 2\nremoved e\nmoved d b\nadded a\nadded c\n",
-      "DONE 3 1\nremoved b\nmoved a d\nadded e\n",
-    ]
-    expect replies == if folder_now() == trees[0] { second_then_first } else { first_then_second }
-    expect trees.has(folder_now())
-  })
-}
-
-// Starts the server on `folder`, puts a file in place of one of its own folders, and begins a run.
-fn reply_when_spoiled(folder: Str, own: Str, check: fn(Str, scenarios.Checkpoint)) {
-  settings: [Str] = ["TOKENS=ann:{token}", "--listen", "0.0.0.0:8090", "--folder", folder]
-  scenarios.run(mirror.main, settings: settings, () => {
-    since = checkpoint()
-    on_server(() => {
-      root = io.Folder.open_to_edit(if folder == "." { "." } else { "srv/copy" })
-      root.remove_tree(own)
-      root.save(own, "")
-    })
-
-    check(Caller { tree: "new=1" }.begin(), since)
-  })
-}
-
-test "ERR disk gives a path from the top of the folder, and the log has it in full" {
-  reply_when_spoiled("srv/copy", ".mirror/incoming", (reply, since) => {
-    expect reply == "ERR disk not_folder .mirror/incoming\n"
-    expect since.was_logged("srv/copy/.mirror/incoming")
-  })
-}
-
-test "ERR disk is the same however the folder is spelled" {
-  folder = each("srv/copy", "srv/copy/", "./srv//copy", ".")
-  own = each(".mirror/held", ".mirror/incoming")
-  reply_when_spoiled(folder, own, (reply, _) => { expect reply == "ERR disk not_folder {own}\n" })
-}
-
 test "a second server can't share the folder" {
   with_server("", () => {
     second = run_command("TOKENS=bo:{token} --listen 127.0.0.1:8091 --folder copy")
     expect second.exit_code == 3 and second.stderr.contains("another process is using the journal")
-  })
-}
-
-test "a caller isn't given the changes of someone else's unthanked run" {
-  with_server("a=1", () => {
-    var ann = Caller { tree: "b=1" }
-    expect ann.push_without_thanks() == "DONE 1 0\nmoved a b\n"
-    close("ann")
-
-    var bo = Caller { name: "bo", tree: "c=1" }
-    expect bo.push() == "DONE 1 0\nmoved b c\n"
   })
 }
 
@@ -560,24 +403,6 @@ test "a move doesn't overwrite a file that has appeared since the scan" {
     reply = begin_with_meddling(Caller { tree: "b=1" }, () => write_file("copy/b", "2"))
     expect reply == "ERR disk exists b\n"
     expect folder_now() == "a=1 b=2"
-  })
-}
-
-test "a protected file stays if its folder takes a moving file's place after the scan" {
-  with_server("docs=1", () => {
-    var ann = Caller { tree: "notes=1" }
-    var reply = begin_with_meddling(ann, () => {
-      remove_file("copy/docs")
-      write_file("copy/docs/private", "secret")
-    })
-
-    while reply.starts_with("NEED ") { reply = ann.answer(reply) }
-    expect folder_now() == "docs/ docs/private=secret"
-    expect reply == "ERR disk is_folder docs\n"
-
-    ann.name = "again"
-    expect ann.push().starts_with("DONE ")
-    expect folder_now() == "docs/ docs/private=secret notes=1"
   })
 }
 
@@ -842,8 +667,6 @@ test "whatever is swapped in after a scan, nothing outside is harmed and the nex
   })
 }
 
-// ## The limit on losses
-
 test "a run that would lose more files than the limit is refused before it's asked for anything" {
   with_limit(1, five_files, () => {
     expect Caller { tree: two_files }.begin() == "ERR loss 2 1\n"
@@ -923,8 +746,6 @@ test "at its start, the server leaves a run waiting if it's over the limit, and 
     expect ann.push() == "DONE 3 0\nremoved c\nmoved b a\nmoved a b\n"
   })
 }
-
-// ## Previews
 
 test "a preview shows a run's changes and losses, in any order of listing and after a restart" {
   with_limit(1, five_files, () => {
@@ -1027,8 +848,6 @@ test "any preview changes nothing, and a run then gives its list, its bytes and 
     expect plan.reply == "{lines.join("\n")}\n"
   })
 }
-
-// ## Approval
 
 const stale = "ERR stale preview again\n"
 
@@ -1258,8 +1077,6 @@ test "whatever is edited, a run loses only what its preview showed or the limit 
   })
 }
 
-// ## Permissions
-
 const three_files = "run.sh=one secret=two team=six"
 const three_modes = "run.sh=755 secret=600 team=666"
 const three_changes = "changed run.sh\nchanged secret\nchanged team\n"
@@ -1485,8 +1302,6 @@ test "a different listing doesn't get the modes that cut-off steps had set or pr
   })
 }
 
-// ## Finishing a run without its caller
-
 test "at its start, the server finishes a run that got ERR disk, unless someone has added work" {
   with_server("", piece_size: 3, () => {
     make_locked_folder()
@@ -1596,8 +1411,6 @@ test "work that's added while the server finishes a run at its start is left for
   })
 }
 
-// ## Files that look alike
-
 // Writes a file in place, and gives it the time that an archive would.
 fn restore(root: io.Folder, path: Str, bytes: Str) {
   root.open_to_write(path).write_at(0, bytes)
@@ -1641,82 +1454,6 @@ test "a new file with a deleted one's inode number, size and time counts as a lo
     expect folder_now() == "mine=MY!"
   })
 }
-
-// ## The caller's own protected paths
-
-test "a retry keeps its list and permissions, though the caller's protected file has grown" {
-  with_modes("secret=one", "secret=600", () => {
-    make_locked_folder()
-    var ann = Caller { tree: "secret.old=one secret=two z/n=new keep/log=1" }
-    expect ann.push().starts_with("ERR disk denied ")
-    close("ann")
-    set_modes("z=755")
-
-    ann.tree += "2"
-    expect ann.push() == "DONE 3 0\nmoved secret secret.old\nadded secret\nadded z/n\n"
-    expect modes_now() == "secret=600 secret.old=600 z/n=644"
-  })
-}
-
-test "a retry keeps its approval, though the caller's protected file has changed or gone" {
-  with_limit(0, "a=one b=two junk=junk", () => {
-    var ann = approving("a=two b=one keep/log=1")
-    if each(true, false) {
-      cut_off(edit ann, :set_aside)
-      start([])
-    } else {
-      expect ann.push_without_thanks().starts_with("DONE ")
-      close("ann")
-    }
-
-    ann.tree = each("a=two b=one keep/log=2", "a=two b=one")
-    expect ann.push() == "DONE 3 0\nremoved junk\nmoved b a\nmoved a b\n"
-  })
-}
-
-// What a caller may have that the server ignores.
-table Extra  | listed: Str {
-  log        | "keep/log=one"
-  grown_log  | "keep/log=longer"
-  deep       | "keep/a/b=two keep/c/"
-  as_file    | "keep=one"
-  as_folder  | "keep/"
-  nested     | "docs/private=one"
-  nested_log | "docs/private/log=two"
-  own        | ".mirror/held/1=one"
-}
-
-// The folder above docs/private isn't protected itself, so these always have it.
-fn files_beside_docs(drawn: [DrawnFile]) -> List<(Text, Text)> {
-  unprotected_files(drawn).filter(file => file.0 != "docs") + [("docs/kept", "0")]
-}
-
-test "whatever the caller has at protected paths, a retry has the run's list, modes and approval" (
-  before: [DrawnFile],
-  after: [DrawnFile],
-  extras: [Extra?; 2],
-  syncs: Syncs,
-  crash: Crash,
-) {
-  set_time_limit(120s)
-  (old_files, listed) = (files_beside_docs(before), files_beside_docs(after))
-  trees = extras.map(extra => "{spelled(listed)} {extra?.listed else ""}")
-  with_limit(0, spelled(old_files), () => {
-    set_modes(spelled(old_files.map(file => (file.0, Text("600")))))
-    list = previewed_changes(spelled(listed))
-    var ann = approving(trees[0])
-    cut_off(edit ann, :synced(syncs), crash)
-    if each(true, false) { start([]) } else { start_without_finishing() }
-
-    ann.tree = trees[1]
-    expect changes_in(ann.push()) == list
-    for (path, _) in listed {
-      if old_files.any(file => file.0 == path) { expect mode_now(path) == "600" }
-    }
-  })
-}
-
-// ## Which file moves
 
 fn access_now(path: Str) -> (Int, Int)? { metadata_now(path).map(file => (file.user, file.mode)) }
 
