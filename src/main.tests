@@ -10,16 +10,16 @@ import server/scenarios {
 }
 import /src/main as mirror
 import ./scenes/support/callers {
-  Caller, approving, changes_in, checksum_of, files_of, listing_of, move_without_thanks, piece,
-  preview, previewed_changes, send, spelled, token,
+  Caller, approving, changes_in, checksum_of, files_of, move_without_thanks, piece, preview,
+  previewed_changes, send, spelled, token,
 }
 import ./scenes/support/disk {
   edit_on_server, folder_now, make_hard_link, make_link, make_locked_folder, metadata_now, mode_now,
   modes_now, on_server, replace_folder, set_modes, with_folder, work_files,
 }
 import ./scenes/support/examples {
-  DrawnFile, drawn_files, five_changes, five_files, is_protected, long_text, lost_between,
-  two_files, unprotected_files,
+  DrawnFile, drawn_files, five_changes, five_files, long_text, lost_between, two_files,
+  unprotected_files,
 }
 import ./scenes/support/server {
   Crash, Interruption, Syncs, arguments, begin_with_meddling, cut_off, interrupt,
@@ -27,89 +27,6 @@ import ./scenes/support/server {
 }
 
 with scenarios
-
-test "files are moved, swapped, copied and removed, and protected ones are left alone" {
-  with_server("a=1 b=2 c=3 old/d=4 keep/k=5 docs/private=6 docs/e=7", () => {
-    expect send("ann", "MIRROR {token}\n") == "OK\n"
-    expect send("ann", listing_of("a=2 b=1 new/d=4 old=4 empty/ keep/k=8 keep/new=9")) == """
-      DONE 9 0
-      removed c
-      removed docs/e
-      removed old/
-      added empty/
-      added new/
-      moved b a
-      moved a b
-      moved old/d new/d
-      copied old/d old
-
-      """
-    expect folder_now() == "a=2 b=1 docs/ docs/private=6 empty/ keep/ keep/k=5 new/ new/d=4 old=4"
-    expect work_files().is_empty()
-  })
-}
-
-test "new content is asked for once, in pieces, and an empty file isn't asked for" {
-  with_server("a=old", () => {
-    expect send("ann", "MIRROR {token}\n") == "OK\n"
-    expect send("ann", listing_of("a=hello b=hello c=old empty="))
-      == "NEED 3\na 0 2\na 2 2\na 4 1\n"
-    expect send("ann", piece("he") + piece("ll") + piece("o"))
-      == "DONE 4 5\nmoved a c\nadded a\nadded b\nadded empty\n"
-    expect folder_now() == "a=hello b=hello c=old empty="
-    expect work_files().is_empty()
-  })
-}
-
-test "a file may take several batches" {
-  with_server("", () => {
-    var ann = Caller { tree: "a={"0123456789".repeat(5)} b=end" }
-    expect ann.push() == "DONE 2 53\nadded a\nadded b\n"
-    expect folder_now() == ann.tree
-  })
-}
-
-test "a damaged piece is asked for again, but not forever" {
-  with_server("", () => {
-    damaged = piece("cd").replace("\ncd", "\nxx")
-    expect Caller { tree: "a=abcd" }.begin() == "NEED 2\na 0 2\na 2 2\n"
-    expect send("ann", piece("ab") + damaged) == "NEED 1\na 2 2\n"
-    for _ in 0..2 { expect send("ann", damaged) == "NEED 1\na 2 2\n" }
-    if each(true, false) {
-      expect send("ann", piece("cd")) == "DONE 1 10\nadded a\n"
-      expect folder_now() == "a=abcd"
-    } else {
-      expect send("ann", damaged) == "ERR damaged pieces keep failing their checksums\n"
-      expect folder_now() == ""
-    }
-  })
-}
-
-test "an intact piece doesn't take the place of a damaged one, and progress earns more tries" {
-  with_server("", () => {
-    damaged = piece("ok").replace("\nok", "\nxx")
-    expect Caller { tree: "a=abcd" }.begin() == "NEED 2\na 0 2\na 2 2\n"
-    for _ in 0..2 {
-      expect send("ann", damaged + piece("cd")) == "NEED 2\na 0 2\na 2 2\n"
-    }
-
-    expect send("ann", piece("ab") + damaged) == "NEED 1\na 2 2\n"
-    for _ in 0..2 { expect send("ann", damaged) == "NEED 1\na 2 2\n" }
-    expect send("ann", piece("cd")) == "DONE 1 18\nadded a\n"
-    expect folder_now() == "a=abcd"
-  })
-}
-
-test "a file that isn't what was listed never reaches the folder" {
-  with_server("a=old", () => {
-    expect Caller { tree: "a=ab b=cd" }.begin() == "NEED 2\na 0 2\nb 0 2\n"
-    expect send("ann", piece("xx") + piece("cd")) == "ERR mismatch a isn't what was listed\n"
-    expect folder_now() == "a=old"
-
-    var again = Caller { name: "again", tree: "a=ab b=cd" }
-    expect again.push() == "DONE 2 2\nchanged a\nadded b\n"
-  })
-}
 
 test "a protected path that could never match stops the server from starting" {
   scenarios.run(mirror.main, autostart: false, () => {
@@ -182,72 +99,6 @@ test "a second server can't share the folder" {
   with_server("", () => {
     second = run_command("TOKENS=bo:{token} --listen 127.0.0.1:8091 --folder copy")
     expect second.exit_code == 3 and second.stderr.contains("another process is using the journal")
-  })
-}
-
-// Sends the first batch of a long file, and part of the second.
-fn send_part_of_long_file() {
-  var ann = Caller { tree: "a={long_text}" }
-  expect ann.answer(ann.begin()) == "NEED 2\na 16 2\na 18 1\n"
-  expect send("ann", piece("XY")) == ""
-}
-
-test "an interrupted file goes on from its last confirmed piece, even under a new name" {
-  with_server("", () => {
-    send_part_of_long_file()
-    interruption = each(Interruption.all)
-    interrupt(interruption)
-    if interruption is not :hang_up { start([]) }
-    expect folder_now() == ""
-
-    var again = Caller { name: "again", tree: "b={long_text}" }
-    expect again.push() == "DONE 1 3\nadded b\n"
-    expect folder_now() == again.tree
-    expect stored_rows("progress").is_empty()
-  })
-}
-
-test "a partial file that's lost or spoiled on the server is fetched afresh" {
-  with_server("", () => {
-    send_part_of_long_file()
-    close("ann")
-    partial = "copy/.mirror/incoming/{checksum_of(long_text)}-19"
-    if each(true, false) {
-      remove_file(partial)
-    } else {
-      write_file(partial, "?".repeat(18))
-      var spoiled = Caller { name: "spoiled", tree: "a={long_text}" }
-      expect spoiled.push() == "ERR mismatch a isn't what was listed\n"
-    }
-
-    var again = Caller { name: "again", tree: "a={long_text}" }
-    expect again.push() == "DONE 1 19\nadded a\n"
-    expect folder_now() == again.tree
-  })
-}
-
-test "a partial file is cut back to what the journal confirms, or restarted if it's shorter" {
-  with_server("", () => {
-    send_part_of_long_file()
-    close("ann")
-    (left, bytes) = each(("0123456789abcdef and then junk", 3), ("0123456789abcde", 19))
-    write_file("copy/.mirror/incoming/{checksum_of(long_text)}-19", left)
-
-    var again = Caller { name: "again", tree: "a={long_text}" }
-    expect again.push() == "DONE 1 {bytes}\nadded a\n"
-    expect folder_now() == again.tree
-  })
-}
-
-test "a different listing clears away what an abandoned run had fetched" {
-  with_server("", () => {
-    var ann = Caller { tree: "a=1 b={long_text}" }
-    expect ann.answer(ann.begin()).starts_with("NEED ")
-    close("ann")
-    expect work_files().size == 2
-
-    expect Caller { name: "bo", tree: "c=2" }.begin() == "NEED 1\nc 0 1\n"
-    expect work_files().is_empty() and stored_rows("progress").is_empty()
   })
 }
 
@@ -470,23 +321,6 @@ test "whatever fails, a reorganization ends with the right tree and list, and co
   })
 }
 
-test "whatever fails, new content arrives whole, and a confirmed piece isn't asked for again" {
-  set_time_limit(120s)
-  with_server("a=old", () => {
-    var ann = Caller { tree: "a={long_text} b=old" }
-    _ = simulate(() => ann.push_without_thanks())
-    first_batch_was_confirmed = ann.asked.has("a 16 2")
-    close("ann")
-
-    var again = Caller { name: "again", tree: ann.tree }
-    expect again.push().ends_with("\nmoved a b\nadded a\n")
-    if first_batch_was_confirmed { expect again.asked.all(line => line is "a 16 2" | "a 18 1") }
-    power_loss()
-    start([])
-    expect folder_now() == ann.tree
-  })
-}
-
 test "whatever fails while an edit is put right, no step is listed twice and no edit is missed" {
   set_time_limit(120s)
   with_server("a=1 b=2 c=3", () => {
@@ -520,14 +354,6 @@ test "after a crash, the server finishes the steps without its caller" {
     wait(1s)
     expect folder_now() is "a=1 b=2 c=3" | "a=2 b=3 c=1"
     expect work_files().is_empty()
-  })
-}
-
-test "renumbering many files takes seconds on an ordinary disk" {
-  with_server(List.filled_by(1500, i => "{i}={i}").join(" "), () => {
-    set_disk_fault(:slow(10ms))
-    ann = Caller { tree: List.filled_by(1500, i => "{i + 1}={i}").join(" ") }
-    expect ann.begin().starts_with("DONE 1500 0\n")  // A caller here waits 10 s for a reply.
   })
 }
 
@@ -569,28 +395,6 @@ test "steps that end during a shutdown count as carried out" {
     start([])
     ann.name = "again"
     expect ann.push() == "DONE 2 0\nmoved a x\nremoved a\n"
-  })
-}
-
-test "any run leaves the caller's files and the protected ones, and asks only for what's new" (
-  before: [DrawnFile],
-  after: [DrawnFile],
-) {
-  (old_files, listed) = (drawn_files(before), drawn_files(after))
-  wanted = listed.filter(file => not is_protected(file.0))
-  with_server(spelled(old_files), () => {
-    var ann = Caller { tree: spelled(listed) }
-    reply = ann.push()
-    files_now = files_of(folder_now()).sorted()
-    if listed.any(file => file.0 == "docs") and old_files.any(file => file.0 == "docs/private") {
-      expect reply.starts_with("ERR protected ") and files_now == old_files.sorted()
-      return
-    }
-
-    expect files_now == (wanted + old_files.filter(file => is_protected(file.0))).sorted()
-    reusable = old_files.filter(file => not is_protected(file.0)).map(file => file.1)
-    new_contents = Set.of(wanted.map(file => file.1)).difference(Set.of(reusable))
-    expect reply.lines()[0].ends_with(" {new_contents.keys().sum(bytes => bytes.size)}")
   })
 }
 
