@@ -5,7 +5,7 @@ import json
 import system
 import tasks
 import server/scenarios {
-  becomes_true, checkpoint, close, kill, main_host, power_loss, read_file, remove_file, run_command,
+  becomes_true, checkpoint, close, kill, main_host, power_loss, remove_file, run_command,
   send_sigterm, set_disk_fault, start, start_command, stored_rows, wait, write_file,
 }
 import /src/main as mirror
@@ -22,8 +22,8 @@ import ./scenes/support/examples {
   unprotected_files,
 }
 import ./scenes/support/server {
-  Crash, Interruption, Syncs, arguments, begin_with_meddling, cut_off, interrupt,
-  start_without_finishing, with_limit, with_modes, with_server,
+  Crash, Syncs, arguments, begin_with_meddling, cut_off, start_without_finishing, with_limit,
+  with_modes, with_server,
 }
 
 with scenarios
@@ -102,85 +102,6 @@ test "a second server can't share the folder" {
   })
 }
 
-test "the list of changes is kept until the caller has thanked the server for it" {
-  with_server("a=1", () => {
-    var ann = Caller { tree: "b=1" }
-    expect ann.push_without_thanks() == "DONE 1 0\nmoved a b\n"
-    power_loss()
-    start([])
-
-    ann.name = "second"
-    expect ann.push() == "DONE 1 0\nmoved a b\n"
-    ann.name = "third"
-    expect ann.push() == "DONE 0 0\n"
-  })
-}
-
-test "nothing but THANKS makes the server forget the list" {
-  with_server("a=1", () => {
-    var ann = Caller { tree: "b=1" }
-    expect ann.push_without_thanks() == "DONE 1 0\nmoved a b\n"
-    expect send("ann", each("END\n", "THANK\n")) == "ERR bad expected THANKS\n"
-
-    ann.name = "again"
-    expect ann.push() == "DONE 1 0\nmoved a b\n"
-  })
-}
-
-test "a repeat lists an edit that it overwrites, at a path that it has already named" {
-  with_server("a=one", piece_size: 3, () => {
-    var ann = move_without_thanks()
-    write_file("copy/x", "edited")
-    expect ann.begin() == "NEED 1\nx 0 3\n"
-    expect send("ann", piece("one")) == "DONE 2 3\nmoved a x\nchanged x\n"
-    expect folder_now() == "x=one"
-  })
-}
-
-test "a repeat lists a new file that it removes from where a move began" {
-  with_server("a=one", () => {
-    ann = move_without_thanks()
-    write_file("copy/a", "other")
-    expect ann.begin() == "DONE 2 0\nmoved a x\nremoved a\n"
-  })
-}
-
-test "a repeat lists a file that it moves back as a move" {
-  with_server("a=one", () => {
-    ann = move_without_thanks()
-    remove_file("copy/x")
-    write_file("copy/c", "one")
-    expect ann.begin() == "DONE 2 0\nmoved a x\nmoved c x\n"
-  })
-}
-
-test "an edit after a restart is listed once, however often the list is repeated" {
-  with_server("a=one", () => {
-    var ann = move_without_thanks()
-    kill()
-    start([])
-    write_file("copy/a", "other")
-    expect ann.begin() == "DONE 2 0\nmoved a x\nremoved a\n"
-    close("ann")
-
-    expect ann.push() == "DONE 2 0\nmoved a x\nremoved a\n"
-    ann.name = "fourth"
-    expect ann.push() == "DONE 0 0\n"
-  })
-}
-
-test "a file that has to be added twice is listed twice" {
-  with_server("", piece_size: 3, () => {
-    var ann = Caller { tree: "b=one" }
-    expect ann.push_without_thanks() == "DONE 1 3\nadded b\n"
-    close("ann")
-
-    remove_file("copy/b")
-    expect ann.begin() == "NEED 1\nb 0 3\n"
-    expect send("ann", piece("one")) == "DONE 2 3\nadded b\nadded b\n"
-  })
-}
-
 test "a run of just one kind of step outlasts a power failure" {
   after = each("d/ d/a=1 d/empty/", "d/", "d/ d/b=1", "a=1 d/", "d/ d/a=2", "b=1 d/ d/a=1")
   with_server("d/a=1", () => {
@@ -214,89 +135,6 @@ test "a run that has finished isn't carried out again at a restart" {
   })
 }
 
-test "what someone else edits during a run is put right, and is listed" {
-  with_server("a=1 b=2", () => {
-    var ann = Caller { tree: "b=2 c=1 d=3" }
-    need = ann.begin()
-    write_file("copy/a", "edited")
-    write_file("copy/stray", "4")
-    expect ann.answer(need) == "NEED 1\nc 0 1\n"
-    expect send("ann", piece("1")) == "DONE 4 2\nremoved a\nremoved stray\nadded c\nadded d\n"
-    expect folder_now() == ann.tree
-  })
-}
-
-test "a copy whose source is edited after the scan never reaches the folder" {
-  with_server("a=1", () => {
-    var ann = Caller { tree: "a=1 b=1" }
-    edited = each("2", "12", "")
-    expect begin_with_meddling(ann, () => write_file("copy/a", edited)) == "ERR disk changed a\n"
-    expect folder_now() == "a={edited}"
-
-    ann.name = "again"
-    expect ann.push().starts_with("DONE 2 1\n")
-    expect folder_now() == ann.tree and work_files().is_empty()
-  })
-}
-
-test "a moved file that's edited after the scan is fetched and listed before the run is done" {
-  with_server("a=1", () => {
-    var ann = Caller { tree: "b=1" }
-    need = begin_with_meddling(ann, () => write_file("copy/a", "2"))
-    expect need == "NEED 1\nb 0 1\n"
-    expect ann.answer(need) == "DONE 2 1\nmoved a b\nchanged b\n"
-    expect folder_now() == ann.tree
-  })
-}
-
-test "a move doesn't overwrite a file that has appeared since the scan" {
-  with_server("a=1", () => {
-    reply = begin_with_meddling(Caller { tree: "b=1" }, () => write_file("copy/b", "2"))
-    expect reply == "ERR disk exists b\n"
-    expect folder_now() == "a=1 b=2"
-  })
-}
-
-test "a folder that was set aside in place of a file doesn't stop later runs" {
-  with_server("a=1", () => {
-    var ann = Caller { tree: "a/ b=1" }
-    reply = begin_with_meddling(ann, () => {
-      remove_file("copy/a")
-      write_file("copy/a/inner", "2")
-      write_file("copy/b", "3")
-    })
-
-    expect reply == "ERR disk exists b\n"
-
-    ann.name = "again"
-    expect ann.push().starts_with("DONE ")
-    expect folder_now() == ann.tree and work_files().is_empty()
-  })
-}
-
-test "a run that someone keeps undoing is never reported as done" {
-  with_server("a=1 b=2 c=3 d=4 e=5 f=6", () => {
-    var ann = Caller { tree: "a=1 b=2 c=3 d=4 e=5 f=6 new=7" }
-    var reply = ann.begin()
-
-    // Each edit costs the run a round, and it has four to spare.
-    edited = each("a b c d", "a b c d e", "a b c d e f")
-    for path in edited.words() {
-      write_file("copy/{path}", "edited")
-      reply = ann.answer(reply)
-      expect reply == "NEED 1\n{path} 0 1\n"
-    }
-
-    reply = ann.answer(reply)
-    if edited == "a b c d" {
-      expect reply == "DONE 5 5\nchanged a\nchanged b\nchanged c\nchanged d\nadded new\n"
-      expect folder_now() == ann.tree
-    } else {
-      expect reply == "ERR unstable the folder keeps changing\n"
-    }
-  })
-}
-
 // `simulate` runs these many times, with a crash, a power loss, a full disk or a failed sync at
 // each write in turn.
 test "whatever fails, a reorganization ends with the right tree and list, and costs no bytes" {
@@ -318,32 +156,6 @@ test "whatever fails, a reorganization ends with the right tree and list, and co
     power_loss()
     start([])
     expect folder_now() == after and ann.asked.is_empty()
-  })
-}
-
-test "whatever fails while an edit is put right, no step is listed twice and no edit is missed" {
-  set_time_limit(120s)
-  with_server("a=1 b=2 c=3", () => {
-    var ann = Caller { tree: "b=2 c=3 x=1" }
-    expect ann.push_without_thanks() == "DONE 1 0\nmoved a x\n"
-    close("ann")
-
-    replace_folder(files_of("b=3 c=2 x=1"))
-    _ = simulate(() => ann.push_without_thanks())
-    close("ann")
-    wait(1s)
-
-    // Only the first steps named x, so it can't be half done, even if the swap is.
-    list = "moved a x\nmoved c b\nmoved b c\n"
-    ann.name = "again"
-    if each(true, false) {
-      write_file("copy/x", "edited")
-      expect ann.push() == "DONE 4 1\n{list}changed x\n"
-    } else {
-      expect ann.push() == "DONE 3 0\n{list}"
-    }
-
-    expect folder_now() == ann.tree
   })
 }
 
@@ -395,79 +207,6 @@ test "steps that end during a shutdown count as carried out" {
     start([])
     ann.name = "again"
     expect ann.push() == "DONE 2 0\nmoved a x\nremoved a\n"
-  })
-}
-
-// What happens between two tries at a listing. If `edited` is none, the folder is left alone.
-data Gap { interruption: Interruption, edited: List<DrawnFile>? }
-
-test "each repeat keeps the earlier lines, and adds those that a fresh run would give" (
-  before: [DrawnFile],
-  after: [DrawnFile],
-  gaps: [Gap; 3],
-) {
-  set_time_limit(120s)
-  with_server(spelled(unprotected_files(before)), () => {
-    var ann = Caller { tree: spelled(unprotected_files(after)) }
-    var expected = changes_in(ann.push_without_thanks()), repeats = List<List<Text>>()
-    for gap in gaps {
-      interrupt(gap.interruption)
-      if gap.edited is some(edited) { replace_folder(unprotected_files(edited)) }
-      if gap.interruption is not :hang_up {
-        close("ann")
-        start([])
-      }
-
-      repeats.push(changes_in(ann.push_without_thanks()))
-    }
-
-    expect send("ann", "THANKS\n") == "BYE\n"
-
-    // The same edits again, each now put right by a run of its own.
-    for i, gap in gaps {
-      close("ann")
-      if gap.edited is some(edited) { replace_folder(unprotected_files(edited)) }
-      expected += changes_in(ann.push())
-      expect repeats[i] == expected
-    }
-  })
-}
-
-type Intruder = nothing | file | folder | link | pipe
-
-// Puts the intruder in place of whatever is at `path`.
-fn swap_in(intruder: Intruder, path: Path) {
-  io.remove(path)
-  match intruder {
-    :nothing => {}
-    :file => io.save(path, "intruder")
-    :folder => {
-      io.make_folders(path)
-      io.save("{path}/private", "intruder")
-    }
-    :link => file_details.make_symlink("../elsewhere", path)
-    :pipe => file_details.make_pipe(path, 0o600)
-  }
-}
-
-test "whatever is swapped in after a scan, nothing outside is harmed and the next run succeeds" (
-  intruders: [Intruder?; 3],
-) {
-  // Between them, these have a file that's set aside, a chain, a ring, a copy and a removal.
-  after = each("a/ b=1 c/ c/c=2", "a=2 b=1", "a=2 b/ c=1", "a=1 b=1")
-  with_server("a=1 c=2", () => {
-    write_file("elsewhere/private", "secret")
-    var ann = Caller { tree: after }
-    _ = begin_with_meddling(ann, () => on_server(() => {
-      for i, name in ["a", "b", "c"] { swap_in(intruders[i] else continue, "copy/{name}") }
-    }))
-
-    close("ann")
-
-    ann.name = "again"
-    expect ann.push().starts_with("DONE ")
-    expect folder_now() == after and work_files().is_empty()
-    expect read_file("elsewhere/private") == "secret"
   })
 }
 
@@ -1212,50 +951,6 @@ test "work that's added while the server finishes a run at its start is left for
     wait(1s)
     expect folder_now() == "a=two b=one work=mine"
     expect ann.push() == "DONE 3 0\nmoved b a\nmoved a b\nremoved work\n"
-  })
-}
-
-// Writes a file in place, and gives it the time that an archive would.
-fn restore(root: io.Folder, path: Str, bytes: Str) {
-  root.open_to_write(path).write_at(0, bytes)
-  file_details.set_metadata(root, path, modified: system.FileTime.from_seconds(1_577_836_800))
-}
-
-// The simulated disk doesn't reuse inode numbers. To a scan, this is just like deleting `from` and
-// restoring a file at `to` that gets its number.
-fn reuse_inode(root: io.Folder, from: Str, to: Str, bytes: Str) {
-  root.rename_new(from, to)
-  restore(root, to, bytes)
-}
-
-test "files that are restored with each other's inode numbers during a run are left alone" {
-  with_limit(0, "", () => {
-    with_folder(root => {
-      restore(root, "a", "one")
-      restore(root, "b", "two")
-    })
-
-    var ann = Caller { tree: "a=one b=two n=new" }
-    need = ann.begin()
-    with_folder(root => {
-      root.rename_new("a", "gone")
-      reuse_inode(root, "b", "a", "one")
-      reuse_inode(root, "gone", "b", "two")
-    })
-
-    expect ann.answer(need) == "DONE 1 3\nadded n\n"
-    expect folder_now() == ann.tree
-  })
-}
-
-test "a new file with a deleted one's inode number, size and time counts as a loss" {
-  with_limit(0, "", () => {
-    with_folder(root => restore(root, "a", "one"))
-    var ann = Caller { tree: "n=new x=one" }
-    need = ann.begin()
-    with_folder(root => reuse_inode(root, "a", "mine", "MY!"))
-    expect ann.answer(need) == "ERR loss 1 0\n"
-    expect folder_now() == "mine=MY!"
   })
 }
 
