@@ -4,6 +4,7 @@ import sha256
 import server/scenarios { close, write_bytes }
 
 pub const token = "0123456789abcdef"
+pub const stale = "ERR stale preview again\n"
 
 // Sends text on the named connection, which stays open, and returns the reply.
 pub fn send(connection: Str, text: Str) -> Text {
