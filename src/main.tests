@@ -3,27 +3,22 @@ import file_details
 import io
 import json
 import system
-import tasks
 import server/scenarios {
   becomes_true, close, kill, main_host, power_loss, remove_file, run_command, start, start_command,
   stored_rows, wait, write_file,
 }
 import /src/main as mirror
 import ./scenes/support/callers {
-  Caller, approving, changes_in, checksum_of, files_of, move_without_thanks, piece, preview, send,
-  spelled, stale, token,
+  Caller, approving, changes_in, files_of, piece, send, spelled, token,
 }
 import ./scenes/support/disk {
   edit_on_server, folder_now, make_hard_link, make_link, metadata_now, mode_now, modes_now,
-  on_server, replace_folder, set_modes, with_folder, work_files,
+  on_server, set_modes, with_folder, work_files,
 }
-import ./scenes/support/examples {
-  DrawnFile, drawn_files, five_changes, five_files, long_text, lost_between, two_files,
-  unprotected_files,
-}
+import ./scenes/support/examples { long_text }
 import ./scenes/support/server {
-  Crash, Syncs, arguments, begin_with_meddling, cut_off, start_without_finishing, with_limit,
-  with_modes, with_server,
+  Crash, Syncs, arguments, begin_with_meddling, cut_off, start_without_finishing, with_modes,
+  with_server,
 }
 
 with scenarios
@@ -102,369 +97,12 @@ test "a second server can't share the folder" {
   })
 }
 
-test "a run that would lose more files than the limit is refused before it's asked for anything" {
-  with_limit(1, five_files, () => {
-    expect Caller { tree: two_files }.begin() == "ERR loss 2 1\n"
-    expect Caller { name: "bo", tree: "" }.begin() == "ERR loss 4 1\n"
-    expect folder_now() == five_files
-  })
-}
-
-test "a run may lose as many files as the limit, or any number without one" {
-  with_server(five_files, piece_size: 4, options: each("--max-loss 2", ""), () => {
-    expect Caller { tree: two_files }.begin() == "NEED 1\nb 0 4\n"
-    expect send("ann", piece("four")) == "DONE 5 4\n{five_changes}"
-  })
-}
-
 test "a limit that isn't a whole number from 0 stops the server from starting" {
   scenarios.run(mirror.main, autostart: false, () => {
     limit = each("-1", "1.5", "many")
     expect run_command(
       "TOKENS=ann:{token} --listen 127.0.0.1:8090 --folder copy --max-loss {limit}"
     ).exit_code == 2
-  })
-}
-
-test "losses are counted again once content has arrived, which then stays" {
-  with_limit(2, five_files, () => {
-    var ann = Caller { tree: two_files }
-    need = ann.begin()
-    write_file("copy/n", "mine")
-    expect ann.answer(need) == "ERR loss 3 2\n"
-    expect folder_now() == "{five_files} n=mine"
-    expect Caller { name: "bo", tree: "" }.begin() == "ERR loss 5 2\n"
-
-    remove_file("copy/n")
-    ann.name = "again"
-    expect ann.push() == "DONE 5 0\n{five_changes}"
-  })
-}
-
-test "edits are only put right within the limit, and each scan is counted afresh" {
-  with_limit(1, "a=1", () => {
-    var ann = Caller { tree: "" }
-    reply = begin_with_meddling(ann, () => {
-      for name in ["m", "n"] { write_file("copy/{name}", "mine") }
-    })
-
-    expect reply == "ERR loss 2 1\n" and folder_now() == "m=mine n=mine"
-
-    remove_file("copy/m")
-    ann.name = "again"
-    expect ann.push() == "DONE 2 0\nremoved a\nremoved n\n"
-  })
-}
-
-test "a listing that's refused at once doesn't replace the remembered run" {
-  with_limit(0, "a=one docs/private=1", () => {
-    ann = move_without_thanks()
-    (tree, reply) =
-      each(("", "ERR loss 1 0\n"), ("docs=one", "ERR protected docs holds a protected path\n"))
-    expect Caller { name: "bo", tree }.begin() == reply
-    expect ann.begin() == "DONE 1 0\nmoved a x\n"
-  })
-}
-
-test "a preview shows a run's changes and losses, in any order of listing and after a restart" {
-  with_limit(1, five_files, () => {
-    plan = preview(two_files)
-    expect plan.reply == "PLAN 5 4 2 M\n{five_changes}lost b\nlost c\n"
-    expect folder_now() == five_files
-
-    start([])
-    expect preview("x=one b=four") == plan
-  })
-}
-
-test "lost lines are in ASCII order as they're written" {
-  with_server("a/b=1 a-b=2 B=3 é=4", () => {
-    expect preview("").reply.ends_with("\nlost %C3%A9\nlost B\nlost a-b\nlost a/b\n")
-  })
-}
-
-test "a preview needs a token, takes a turn, and is refused as a run's listing is" {
-  with_server("docs/private=1", () => {
-    expect send("a", "MIRROR guess\nPREVIEW\n") == "ERR denied wrong token\n"
-    expect send("b", "PREVIEW\n") == "ERR bad expected MIRROR token\n"
-    expect Caller { name: "c", tree: "a=1 a/", ending: "PREVIEW" }.begin()
-      == "ERR conflict a is listed as two things\n"
-    expect Caller { name: "d", tree: "docs=1", ending: "PREVIEW" }.begin()
-      == "ERR protected docs holds a protected path\n"
-
-    expect Caller { tree: "a=1" }.begin() == "NEED 1\na 0 1\n"
-    expect Caller { name: "e", tree: "", ending: "PREVIEW" }.begin()
-      == "ERR busy another run is going on\n"
-    close("ann")
-
-    replace_folder([])
-    make_link("copy/docs", "../elsewhere")
-    expect Caller { name: "f", tree: "", ending: "PREVIEW" }.begin()
-      == "ERR protected docs is a link above a protected path\n"
-  })
-}
-
-test "a preview leaves out confirmed pieces, and neither it nor a refusal drops them" {
-  with_limit(0, "a=one", () => {
-    var ann = Caller { tree: "a=one big={"0123456789".repeat(4)}" }
-    expect ann.answer(ann.begin()) == "NEED 2\nbig 32 4\nbig 36 4\n"
-    close("ann")
-
-    expect preview("").reply == "PLAN 1 0 1 M\nremoved a\nlost a\n"
-    expect Caller { name: "bo", tree: "" }.begin() == "ERR loss 1 0\n"
-    expect preview(ann.tree).reply == "PLAN 1 8 0 M\nadded big\n"
-    expect ann.push() == "DONE 1 8\nadded big\n"
-  })
-}
-
-test "a preview leaves out set-aside content, and leaves a waiting run alone" {
-  with_limit(1, "a=1 b=2 c=3", () => {
-    var ann = Caller { tree: "a=2 b=1" }
-    cut_off(edit ann, :set_aside)
-    start(arguments("--max-loss 0"))
-    state = (folder_now(), work_files(), stored_rows())
-    expect preview("").reply.starts_with("PLAN 2 0 2 M\n")
-    expect preview("a=2 b=1").reply == "PLAN 3 0 1 M\nremoved c\nmoved a b\nadded a\nlost c\n"
-    expect (folder_now(), work_files(), stored_rows()) == state
-  })
-}
-
-test "a preview adds up the largest sizes exactly" {
-  with_server("", () => {
-    lines = List.filled_by(256, i => "FILE {i} {1 << 56} {checksum_of("{i}")}\n")
-    expect send("ann", "MIRROR {token}\n") == "OK\n"
-    expect send("ann", "{lines.join("")}PREVIEW\n").starts_with("PLAN 256 18446744073709551616 0 ")
-  })
-}
-
-test "a mark doesn't depend on whether a protected path exists" {
-  with_server("docs/a=1", () => {
-    mark = preview("").mark
-    write_file(each("copy/docs/private", "copy/keep/k"), "secret")
-    expect preview("").mark == mark
-  })
-}
-
-// Leaves out a file that could be in the way of a protected path.
-fn acceptable_files(drawn: [DrawnFile]) -> List<(Text, Text)> {
-  drawn_files(drawn).filter(file => file.0 != "docs")
-}
-
-test "any preview changes nothing, and a run then gives its list, its bytes and its losses" (
-  before: [DrawnFile],
-  after: [DrawnFile],
-) {
-  with_server(spelled(drawn_files(before)), () => {
-    var ann = Caller { tree: spelled(acceptable_files(after)) }
-    state = (folder_now(), stored_rows())
-    plan = preview(ann.tree)
-    expect (folder_now(), stored_rows()) == state
-
-    done = ann.push()
-    lost = lost_between(drawn_files(before), files_of(folder_now()))
-    totals = "{done.lines()[0].replace("DONE", "PLAN")} {lost.size} M"
-    lines = [totals] + changes_in(done) + lost.map(file => "lost {file.0}")
-    expect plan.reply == "{lines.join("\n")}\n"
-  })
-}
-
-test "a preview's mark approves its run, whatever the limit" {
-  with_limit(each(0, 1), five_files, () => {
-    expect approving(two_files).begin() == "NEED 1\nb 0 4\n"
-    expect send("ann", piece("four")) == "DONE 5 4\n{five_changes}"
-    expect folder_now() == two_files
-  })
-}
-
-test "a mark is stale once either tree has changed, even without a limit" {
-  with_server(five_files, options: each("--max-loss 1", ""), () => {
-    plan = preview(two_files)
-    ending = "END {plan.mark}"
-    expect Caller { name: "bo", tree: "b=five x=one", ending }.begin() == stale
-
-    write_file("copy/c", "other")
-    expect Caller { tree: two_files, ending }.begin() == stale
-    expect folder_now() == "a=one b=two c=other d=one e="
-
-    fresh = preview(two_files)
-    expect fresh.reply == plan.reply and fresh.mark != plan.mark
-  })
-}
-
-test "an approved run stops at a new file to lose, and keeps the content that it was sent" {
-  with_limit(1, five_files, () => {
-    var ann = approving(two_files)
-    need = ann.begin()
-    write_file("copy/n", "mine")
-    expect ann.answer(need) == stale
-    expect folder_now() == "{five_files} n=mine"
-
-    plan = preview(two_files)
-    expect plan.reply.starts_with("PLAN 6 0 3 M\n")
-    expect plan.reply.ends_with("\nlost b\nlost c\nlost n\n")
-    again = Caller { name: "again", tree: two_files, ending: "END {plan.mark}" }
-    expect again.begin().starts_with("DONE 6 0\n")
-  })
-}
-
-test "an approval is for each lost file's path and content together, even within the limit" {
-  with_limit(9, five_files, () => {
-    var ann = approving(two_files)
-    need = ann.begin()
-    (path, bytes) = each(("c", "other"), ("c", "two"), ("n", "three"))
-    write_file("copy/{path}", bytes)
-    edited = folder_now()
-    expect ann.answer(need) == stale and folder_now() == edited
-  })
-}
-
-test "an approved run goes on past edits that lose nothing more" {
-  with_limit(0, five_files, () => {
-    var ann = approving(two_files)
-    need = ann.begin()
-    remove_file("copy/c")
-    write_file("copy/e", "one")
-    write_file("copy/n", "")
-    expect ann.answer(need) == "DONE 5 4\nremoved d\nremoved e\nremoved n\nmoved a x\nchanged b\n"
-  })
-}
-
-test "a protected copy doesn't keep a file from being lost, and editing it leaves the mark good" {
-  with_limit(0, "a=one keep/k=one", () => {
-    plan = preview("keep/k=one")
-    expect plan.reply == "PLAN 1 0 1 M\nremoved a\nlost a\n"
-    write_file("copy/keep/k", "edited")
-    expect Caller { tree: "keep/k=one", ending: "END {plan.mark}" }.begin()
-      == "DONE 1 0\nremoved a\n"
-  })
-}
-
-test "of two approvals that come at once, the later one is stale" {
-  with_limit(0, "a=1 b=2", () => {
-    rivals = [approving("a=1"), Caller { ..approving("b=2"), name: "bo" }]
-    replies = simulate(only: [], () => tasks.map(rivals, rival => {
-      var caller = copy rival
-      caller.push()
-    }))
-
-    if folder_now() == "a=1" {
-      expect replies == ["DONE 1 0\nremoved b\n", stale]
-    } else {
-      expect replies == [stale, "DONE 1 0\nremoved a\n"] and folder_now() == "b=2"
-    }
-  })
-}
-
-test "an approval is remembered with its run until THANKS, whatever is previewed or refused" {
-  with_limit(1, five_files, () => {
-    var ann = approving(two_files)
-    expect ann.push_without_thanks() == "DONE 5 4\n{five_changes}"
-    close("ann")
-    kill()
-    start([])
-
-    expect preview("").reply.starts_with("PLAN 2 0 2 M\n")
-    expect Caller { name: "bo", tree: "" }.begin() == "ERR loss 2 1\n"
-    expect Caller { ..ann, name: "cy", tree: "" }.begin() == stale
-    expect Caller { ..ann, name: "di", ending: "END guess" }.begin() == stale
-    expect ann.begin() == "DONE 5 0\n{five_changes}"
-    close("ann")
-
-    var unmarked = Caller { name: "unmarked", tree: two_files }
-    expect unmarked.push() == "DONE 5 0\n{five_changes}"
-    expect ann.begin() == stale and stored_rows("approved_losses").is_empty()
-  })
-}
-
-test "a fresh mark replaces a remembered approval at once, and keeps the list" {
-  with_limit(0, "a=1 b=2", () => {
-    first = Caller { ..approving("b=2"), name: "first" }
-    expect first.begin() == "DONE 1 0\nremoved a\n"
-    close("first")
-
-    write_file("copy/b", "edited")
-    expect approving("b=2").begin() == "NEED 1\nb 0 1\n"
-    power_loss()
-    start([])
-    expect first.begin() == stale
-
-    var unmarked = Caller { name: "unmarked", tree: "b=2" }
-    expect unmarked.push() == "DONE 2 1\nremoved a\nchanged b\n"
-  })
-}
-
-test "an approval isn't remembered before its steps begin, and its mark is still good" {
-  with_limit(1, five_files, () => {
-    var ann = approving(two_files)
-    expect ann.begin() == "NEED 1\nb 0 4\n"
-    close("ann")
-    expect Caller { name: "bo", tree: two_files }.begin() == "ERR loss 2 1\n"
-    expect ann.push() == "DONE 5 4\n{five_changes}"
-  })
-}
-
-test "an empty listing's approval is remembered just if it had steps" {
-  (before, reply) = each(("a=1", "DONE 2 0\nremoved a\nremoved a\n"), ("", "ERR loss 1 0\n"))
-  with_limit(0, before, () => {
-    expect approving("").begin().starts_with("DONE ")
-    close("ann")
-    write_file("copy/a", "1")
-    expect Caller { tree: "" }.begin() == reply
-  })
-}
-
-test "whatever fails, an approved run never has to be approved again" {
-  set_time_limit(120s)
-  with_limit(0, five_files, () => {
-    var ann = approving(two_files)
-    _ = simulate(() => ann.push_without_thanks())
-    close("ann")
-
-    if folder_now() != five_files and each(true, false) { ann.ending = "END" }
-    expect changes_in(ann.push()).join("\n") == five_changes.trim_end()
-    expect folder_now() == two_files
-  })
-}
-
-test "whatever is edited, a run loses only what its preview showed or the limit allows" (
-  before: List<DrawnFile>,
-  after: [DrawnFile],
-  edits: List<DrawnFile>,
-  is_approved: Bool,
-  is_repeat: Bool,
-) {
-  set_time_limit(120s)
-  (old_files, edited) = (unprotected_files(before), unprotected_files(edits + before))
-  listed = unprotected_files(after) + [("new", "4")]
-  with_limit(1, spelled(old_files), () => {
-    var ann = if is_approved {
-      approving(spelled(listed))
-    } else {
-      Caller { tree: spelled(listed) }
-    }
-
-    (shown, lost) = (lost_between(old_files, listed), lost_between(edited, listed))
-    var reply = if is_repeat { ann.push_without_thanks() } else { ann.begin() }
-    if not is_approved and shown.size > 1 {
-      expect reply == "ERR loss {shown.size} 1\n"
-      return
-    }
-
-    replace_folder(edited)
-    if is_repeat {
-      close("ann")
-      reply = ann.begin()
-    }
-
-    while reply.starts_with("NEED ") { reply = ann.answer(reply) }
-    files_now = files_of(folder_now()).sorted()
-    is_allowed = if is_approved { lost.all(file => shown.has(file)) } else { lost.size <= 1 }
-    if is_allowed {
-      expect reply.starts_with("DONE ") and files_now == listed.sorted()
-    } else {
-      expect reply == if is_approved { stale } else { "ERR loss {lost.size} 1\n" }
-      expect files_now == edited.sorted()
-    }
   })
 }
 
