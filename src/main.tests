@@ -28,6 +28,15 @@ test "a limit that isn't a whole number from 0 stops the server from starting" {
   })
 }
 
+test "a piece size of 0 or over 16 MiB stops the server from starting" {
+  scenarios.run(main, autostart: false, () => {
+    size = each(0, 16_777_217)
+    expect run_command(
+      "TOKENS=ann:{token} --listen 127.0.0.1:8090 --folder copy --piece-size {size}"
+    ).exit_code == 2
+  })
+}
+
 test "a second server can't share the folder" {
   with_server("", () => {
     second = run_command("TOKENS=bo:{token} --listen 127.0.0.1:8091 --folder copy")

@@ -4,9 +4,10 @@ import os
 import shutil
 import socket
 import sys
+from hashlib import sha256
 
 sys.dont_write_bytecode = True
-from harness import PORT, Server, mode, preview, push, start_push, tree, wait_until, write
+from harness import PORT, TOKEN, Server, mode, preview, push, start_push, tree, wait_until, write
 
 
 def odd_names_and_links():
@@ -68,6 +69,23 @@ def a_server_that_asks_for_too_much():
                 assert requests.read(1) == b"", path
             assert caller.wait() == 1
             os.remove("work/later")
+
+
+def the_largest_piece():
+    size = 16 << 20
+    content = os.urandom(size + 1)
+    with Server("--piece-size", str(size)), socket.create_connection(("127.0.0.1", PORT)) as caller:
+        replies = caller.makefile()
+        caller.sendall(f"MIRROR {TOKEN}\n".encode())
+        assert replies.readline() == "OK\n"
+        caller.sendall(f"FILE a 16777217 {sha256(content).hexdigest()}\nEND\n".encode())
+        need = [replies.readline() for _ in range(3)]
+        assert need == ["NEED 2\n", "a 0 16777216\n", "a 16777216 1\n"]
+        for piece in [content[:size], content[size:]]:
+            caller.sendall(f"PIECE {sha256(piece).hexdigest()}\n".encode() + piece)
+        assert [replies.readline() for _ in range(2)] == ["DONE 1 16777217\n", "added a\n"]
+    write("work/a", content)
+    assert tree("copy") == tree("work")
 
 
 def killed_in_a_large_file():
@@ -195,6 +213,7 @@ for case in [
     odd_names_and_links,
     a_path_longer_than_a_caller_can_list,
     a_server_that_asks_for_too_much,
+    the_largest_piece,
     killed_in_a_large_file,
     killed_in_a_long_ring,
     permissions_under_a_strict_umask,

@@ -60,6 +60,21 @@ test "a second caller is turned away until the first has gone, or fallen silent"
   })
 }
 
+test "a silent connection takes no turn, and is closed after 10 s with no reply" {
+  with_server("", () => {
+    connected = Clock.monotonic()
+    expect not write_bytes("silent", "", 100ms).is_closed()
+
+    var ann = Caller { tree: "d/" }
+    expect ann.push() == "DONE 1 0\nadded d/\n"
+    expect Clock.monotonic() - connected < 1s
+
+    reply = write_bytes("silent", "", 1m)
+    expect reply.is_closed() and reply.bytes().is_empty()
+    expect 10s <= Clock.monotonic() - connected <= 10200ms  // A read here can take 100 ms more.
+  })
+}
+
 test "callers who come at once take turns" {
   with_server("a=1 b=2", () => {
     trees: List<Text> = ["a=2 b=1 c=3", "d=1 e=4"]

@@ -28,6 +28,13 @@ test "files are moved, swapped, copied and removed, and protected ones are left 
   })
 }
 
+test "a path is the same however it's escaped, and is listed in one spelling" {
+  with_server("", () => {
+    expect Caller { tree: "%61%20b/ a%20b/ %c3%a9/" }.begin()
+      == "DONE 2 0\nadded a%20b/\nadded %C3%A9/\n"
+  })
+}
+
 test "any run leaves the caller's files and the protected ones, and asks only for what's new" (
   before: [DrawnFile],
   after: [DrawnFile],

@@ -1,4 +1,5 @@
 // The real push, on a machine of its own that's called the desk.
+import file_details
 import io
 import server/scenarios { CommandResult, host, set_disk_fault, wait }
 import ./support/callers { files_of, preview, spelled, token }
@@ -47,6 +48,32 @@ test "push mirrors a folder and prints the changes" {
 
     expect folder_now() == "100%/ 100%/é={long_text} new=1"
     expect run_push("").stdout == "0 changes, 0 bytes of content sent\n"
+  })
+}
+
+test "push skips a link, so a folder that one has replaced is removed from the server" {
+  with_server("d/a=one", () => {
+    host("desk").run_function(() => {
+      io.make_folders("work")
+      file_details.make_symlink("../elsewhere", "work/d")
+    })
+
+    result = run_push("")
+    expect result.exit_code == 0
+    expect result.stdout == "removed d/\nremoved d/a\n2 changes, 0 bytes of content sent\n"
+    expect result.stderr.contains("skipped d, which isn't a file or a folder")
+  })
+}
+
+test "push changes nothing without a token, or without its folder" {
+  with_server("a=one", () => {
+    unsigned = host("desk").run_command("--server server:8090 --folder work", program: "push")
+    expect unsigned.exit_code == 2 and unsigned.stdout == ""
+    expect unsigned.stderr.contains("TOKEN isn't set")
+
+    folderless = run_push("")
+    expect folderless.exit_code == 1 and folderless.stdout == ""
+    expect folder_now() == "a=one"
   })
 }
 

@@ -1,10 +1,12 @@
 // Crashes, power failures and shutdowns, and what the server does at its next start.
 import tasks
 import server/scenarios {
-  becomes_true, checkpoint, close, kill, power_loss, send_sigterm, set_disk_fault, start,
-  stored_rows, wait, write_file,
+  becomes_true, checkpoint, close, kill, power_loss, remove_file, send_sigterm, set_disk_fault,
+  start, stored_rows, wait, write_file,
 }
-import ./support/callers { Caller, approving, files_of, previewed_changes, spelled, stale }
+import ./support/callers {
+  Caller, approving, files_of, piece, previewed_changes, send, spelled, stale,
+}
 import ./support/disk { edit_on_server, folder_now, make_locked_folder, set_modes, work_files }
 import ./support/examples { DrawnFile, unprotected_files }
 import ./support/server { Crash, Syncs, arguments, cut_off, with_limit, with_server }
@@ -161,6 +163,44 @@ test "at its start, the server leaves a killed swap waiting if someone has added
     expect (folder_now(), work_files()) == half_done
     expect since.was_logged("an interrupted run is waiting")
     expect ann.push() == "DONE 4 0\nmoved b a\nmoved a b\nremoved week/\nremoved week/work\n"
+  })
+}
+
+test "at its start, the server leaves a killed swap waiting if it lacks some content" {
+  with_server("a=one b=two", piece_size: 3, () => {
+    var ann = Caller { tree: "a=two b=one" }
+    cut_off(edit ann, :set_aside)
+    expect folder_now() == "a=one"
+    remove_file("copy/a")
+    since = checkpoint()
+    start([])
+    wait(1s)
+    expect since.was_logged("an interrupted run is waiting for its caller's content")
+    expect folder_now() == ""
+
+    expect ann.begin() == "NEED 1\nb 0 3\n"
+    expect send("ann", piece("one")) == "DONE 2 3\nmoved b a\nmoved a b\n"
+    expect folder_now() == ann.tree
+  })
+}
+
+test "at its start, the server leaves a killed swap waiting if a path is no longer protected" {
+  with_server("a=one b=two local=mine", options: "--protect local", () => {
+    var ann = Caller { tree: "a=two b=one" }
+    cut_off(edit ann, :set_aside)
+    half_done = (folder_now(), work_files())
+    since = checkpoint()
+    start(["--listen", "0.0.0.0:8090", "--folder", "copy"])
+    wait(1s)
+    expect (folder_now(), work_files()) == half_done
+    expect since.was_logged(
+      `an interrupted run is waiting, after "ERR unlisted local would be added to its list"`
+    )
+
+    start(arguments("--protect local"))
+    expect becomes_true(1s, () => since.was_logged("finished an interrupted run"))
+    expect ann.push() == "DONE 2 0\nmoved b a\nmoved a b\n"
+    expect folder_now() == "a=two b=one local=mine"
   })
 }
 

@@ -1,5 +1,7 @@
 // Fetching new content in checked pieces.
-import server/scenarios { close, power_loss, remove_file, start, stored_rows, write_file }
+import server/scenarios {
+  close, power_loss, remove_file, start, stored_rows, write_bytes, write_file,
+}
 import ./support/callers { Caller, checksum_of, listing_of, piece, send, token }
 import ./support/disk { folder_now, work_files }
 import ./support/examples { long_text }
@@ -68,6 +70,15 @@ test "a file that isn't what was listed never reaches the folder" {
 
     var again = Caller { name: "again", tree: "a=ab b=cd" }
     expect again.push() == "DONE 2 2\nchanged a\nadded b\n"
+  })
+}
+
+test "a caller who sends something else in place of a piece is refused" {
+  with_server("a=old", piece_size: 3, () => {
+    expect Caller { tree: "a=new" }.begin() == "NEED 1\na 0 3\n"
+    reply = write_bytes("ann", "THANKS\n", 1s)
+    expect reply.bytes() == "ERR bad expected PIECE checksum\n" and reply.is_closed()
+    expect folder_now() == "a=old"
   })
 }
 
