@@ -4,6 +4,9 @@ import ./paths
 
 pub const own = ".mirror"
 
+// What the server remembers of a run. The store opens this itself, so it needs the whole path.
+pub fn journal_in(folder: Path) -> Path { "{folder}/.mirror/journal" }
+
 // Whole files that wait for their place: new content, and files under a temporary name. All of
 // them are safely on disk, so a run that was interrupted can use whatever it finds here.
 pub const held = ".mirror/held"

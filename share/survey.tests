@@ -1,6 +1,7 @@
 import file_details
-import system { FakeDisk }
-import ./trees { Node }
+import sha256
+import system { FakeDisk, FileTime }
+import ./trees { Content, Node }
 
 with Fs, Disk, FileInfo, FileControl = FakeDisk.new()
 
@@ -48,15 +49,6 @@ test "a second scan sees an edit that keeps the size, however soon it comes" {
   Fs.time += 1
   root.open_to_write("a").write_at(0, "2")
   expect scan(root, Protection {}, edit checksums).tree == Map.of_pairs([("a", file_of("2"))])
-}
-
-test "a file that's edited while it's read has no checksum" {
-  Fs.files["top/a"] = copy "1".bytes
-  root = io.Folder.open_to_edit("top")
-  expect read_through(root.open("a"), _ => root.open_to_write("a").add("2")) fails io.Error {
-    reason: :changed,
-    ..,
-  }
 }
 
 type Name = a | b | c | d

@@ -27,6 +27,10 @@ pub fn differing_paths(tree: Tree, other: Tree) -> List<Text> {
   found
 }
 
+pub spec fn holds(tree: Tree, content: Content) -> Bool {
+  any _, node in tree { node == :file(content) }
+}
+
 pub fn contents(tree: Tree) -> Set<Content> {
   claim every _, node in tree {
     if node is :file(content) { result.has(content) }

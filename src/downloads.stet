@@ -6,19 +6,15 @@ import /share/wire { Piece, PieceSize }
 const pieces_per_batch = 8  // counted by their bytes, so small files share one
 const max_files_per_batch = 1000
 
-pub spec fn holds(tree: Tree, content: Content) -> Bool {
-  any _, node in tree { node == :file(content) }
-}
-
 // One wanted file for each content that the server lacks.
 pub fn missing_files(found: Tree, wanted: Tree) -> List<File> {
   // **Renames are free.** Content that the server has, under any name, isn't asked for.
-  claim every file in result { not holds(found, file.content) }
+  claim every file in result { not trees.holds(found, file.content) }
 
   // Everything else that's wanted is.
   claim every _, node in wanted {
     if node is :file(content) {
-      holds(found, content) or result.any(file => file.content == content)
+      trees.holds(found, content) or result.any(file => file.content == content)
     }
   }
 
@@ -56,23 +52,23 @@ pub data Download { file: File, received: Size = 0 } where received <= file.cont
 pub fn Download.is_complete(self) -> Bool { @received == @file.content.size }
 
 // A download's share of a batch. An empty file has no pieces.
-pub data Turn { download: Download, pieces: List<Piece> }
+pub data Portion { download: Download, pieces: List<Piece> }
 
-// Whether a turn only asks for bytes of its own file that haven't been received.
-pub spec fn asks_for_the_rest(turn: Turn) -> Bool {
-  every piece in turn.pieces {
-    piece.path == turn.download.file.path
-      and turn.download.received <= piece.offset
-      and piece.offset + piece.size <= turn.download.file.content.size
+// Whether a portion only asks for bytes of its own file that haven't been received.
+pub spec fn asks_for_the_rest(portion: Portion) -> Bool {
+  every piece in portion.pieces {
+    piece.path == portion.download.file.path
+      and portion.download.received <= piece.offset
+      and piece.offset + piece.size <= portion.download.file.content.size
   }
 }
 
 // Takes downloads from the front of the queue until a batch is full.
-pub fn next_batch(edit queue: Deque<Download>, piece_size: PieceSize) -> List<Turn> {
-  claim result.map(turn => turn.download) + queue.items() == (old queue).items()
-  claim every turn in result { asks_for_the_rest(turn) }
+pub fn next_batch(edit queue: Deque<Download>, piece_size: PieceSize) -> List<Portion> {
+  claim result.map(portion => portion.download) + queue.items() == (old queue).items()
+  claim every portion in result { asks_for_the_rest(portion) }
 
-  var batch = List<Turn>(), room = pieces_per_batch * piece_size
+  var batch = List<Portion>(), room = pieces_per_batch * piece_size
   while room > 0 and batch.size < max_files_per_batch {
     download = queue.pop_front() else break
     var pieces = List<Piece>(), offset = download.received
@@ -83,7 +79,7 @@ pub fn next_batch(edit queue: Deque<Download>, piece_size: PieceSize) -> List<Tu
       room -= size
     }
 
-    batch.push(Turn { download, pieces })
+    batch.push(Portion { download, pieces })
   }
 
   batch

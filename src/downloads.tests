@@ -15,8 +15,8 @@ test "a batch starts where a download left off, and stays small however large th
   var queue = Deque<Download>()
   queue.push_back(download(1 << 50, 100))
   queue.push_back(download(1))
-  [turn] = next_batch(edit queue, 10) else panic("the large file fills the batch")
-  expect turn.pieces.map(piece => piece.offset) == [100, 110, 120, 130, 140, 150, 160, 170]
+  [portion] = next_batch(edit queue, 10) else panic("the large file fills the batch")
+  expect portion.pieces.map(piece => piece.offset) == [100, 110, 120, 130, 140, 150, 160, 170]
   expect queue.size == 1
 }
 

@@ -2,9 +2,9 @@
 import file_details
 import io
 import tasks
+import /share/hashing { Checksums }
 import /share/layout
 import /share/paths
-import /share/survey { Checksums }
 import ./matching { Route }
 import ./modes { Permissions }
 import ./plans { Plan }
@@ -58,7 +58,7 @@ pub fn apply(root: io.Folder, plan: Plan, edit checksums: Checksums) {
     io.File.stat,
     file_details.metadata_in,
     file_details.set_metadata,
-    survey.read_through,
+    hashing.read_through,
   ]
 
   var unsynced = Set<Text>()
@@ -113,7 +113,7 @@ fn perform(root: io.Folder, step: Step, edit checksums: Checksums) {
 
   // **Copies are checked.** A copy fails unless the bytes that it read are the planned content.
   claim if succeeds and step is :duplicate(route) {
-    last survey.read_through returned content and content == route.content
+    last hashing.read_through returned content and content == route.content
   }
 
   match step {
@@ -146,7 +146,7 @@ fn set_mode(root: io.Folder, path: Str, permissions: Permissions) {
 fn duplicate(root: io.Folder, route: Route, edit checksums: Checksums) {
   source = root.open(route.from)
   target = root.create_new(route.to, none)
-  content = survey.read_through(source, chunk => target.add(chunk))
+  content = hashing.read_through(source, chunk => target.add(chunk))
   if content != route.content { fail source.error(:changed) }
   checksums.remember(route.to, target, content)
   target.close()

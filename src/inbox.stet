@@ -2,9 +2,9 @@
 import codec
 import file_details
 import io
+import /share/hashing { Checksums }
 import /share/layout
 import /share/paths
-import /share/survey { Checksums }
 import /share/trees { Content, File, Tree }
 import ./downloads { Download }
 import ./journal
@@ -24,7 +24,7 @@ pub fn keep_held(root: io.Folder, wanted: Tree, edit checksums: Checksums) -> Tr
   claim before io.Folder.remove(_, path, _) {
     last Checksums.content_of(_, _, examined, _) returned content
       and examined == path
-      and not downloads.holds(wanted, content)
+      and not trees.holds(wanted, content)
   }
 
   claim before io.Folder.remove_tree(_, path, _) {
@@ -160,7 +160,7 @@ pub fn confirm(root: io.Folder, batch: [Download], edit checksums: Checksums) {
 // This also creates an empty file, which has had no piece.
 fn read_back(root: io.Folder, path: Str, edit checksums: Checksums) -> Content {
   claim if succeeds {
-    last survey.read_through returned content and content == result
+    last hashing.read_through returned content and content == result
   }
 
   checksums.measure(path, root.open_to_write(path, durable: false))

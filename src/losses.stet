@@ -2,7 +2,6 @@
 import /share/protection { Protection }
 import /share/trees { Node, Tree }
 import /share/wire { Mark }
-import ./downloads
 import ./marks
 import ./refusal { Refusal, stale }
 
@@ -20,7 +19,7 @@ pub fn Approval.new(found: Tree, listing: Tree, wanted: Tree, protection: Protec
 }
 
 spec fn is_lost(node: Node, wanted: Tree) -> Bool {
-  node is :file(content) and content.size > 0 and not downloads.holds(wanted, content)
+  node is :file(content) and content.size > 0 and not trees.holds(wanted, content)
 }
 
 // The files whose content would be gone. Neither tree has protected paths or the server's own.

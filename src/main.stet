@@ -8,10 +8,10 @@ import tasks
 import server/config
 import server/listener
 import server/saved_state
+import /share/hashing
 import /share/layout
 import /share/paths
 import /share/protection { Protection }
-import /share/survey
 import /share/wire { PieceSize }
 import ./executor
 import ./inbox
@@ -84,7 +84,7 @@ pub fn main() {
 
   // A listing is saved in one change, and its own quota bounds that.
   store_options = saved_state.Options { max_change_bytes: system.no_limit }
-  with saved_state.Store = database.open_in("{folder}/.mirror/journal", store_options) {
+  with saved_state.Store = database.open_in(layout.journal_in(folder), store_options) {
     database.upkeep().run(() => serve(options.listen, tokens, mirror))
   }
 }
@@ -141,7 +141,7 @@ fn serve(address: net.Address, tokens: config.Tokens, mirror: Mirror) {
     file_details.metadata_in,
     file_details.metadata_of,
     file_details.set_metadata,
-    survey.read_through,
+    hashing.read_through,
     saved_state.Store,
   ]
 

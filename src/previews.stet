@@ -1,8 +1,9 @@
 // Works out what a fresh run would do, without doing any of it.
 import cores
 import server/saved_state
+import /share/hashing { Checksums }
 import /share/paths
-import /share/survey { Checksums }
+import /share/survey
 import /share/trees { Tree }
 import ./changes { Change }
 import ./downloads

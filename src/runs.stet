@@ -4,10 +4,11 @@ import io
 import server/listener
 import server/saved_state
 import server/slots
+import /share/hashing { Checksums }
 import /share/layout
 import /share/paths
 import /share/protection { Protection }
-import /share/survey { Checksums }
+import /share/survey
 import /share/trees { Tree }
 import /share/wire { Mark, PieceSize }
 import ./changes { Change, Report }
@@ -117,7 +118,7 @@ fn Run.play_round(edit self) -> Outcome? {
   // **Renames are free.** Content is only needed if the latest scan didn't find it under any name.
   claim if succeeds and result is some(:needs(needed)) {
     last survey.scan returned found
-      and every download in needed { not downloads.holds(found.tree, download.file.content) }
+      and every download in needed { not trees.holds(found.tree, download.file.content) }
   }
 
   // **Links above protected paths.** No plan is carried out on a tree that has one.
@@ -225,7 +226,7 @@ fn Run.play_round(edit self) -> Outcome? {
   if @rounds == 1 { sync_earlier_steps(root, stock) }
 
   needed = start_missing(root, stock, wanted)
-  prove every download in needed { not downloads.holds(found.tree, download.file.content) } by {
+  prove every download in needed { not trees.holds(found.tree, download.file.content) } by {
     prove every path, node in found.tree { stock.get(path) == node }
   }
 
@@ -269,7 +270,7 @@ fn refuse_new_lines(report: Report, found: Tree, wanted: Tree) {
 
 fn start_missing(root: io.Folder, stock: Tree, wanted: Tree) -> List<Download> {
   claim if succeeds {
-    every download in result { not downloads.holds(stock, download.file.content) }
+    every download in result { not trees.holds(stock, download.file.content) }
   }
 
   missing = cores.compute(() => downloads.missing_files(stock, wanted)) else fail stopping()

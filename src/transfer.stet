@@ -1,9 +1,9 @@
 // Asks the caller for new content, a batch of checked pieces at a time.
 import sha256
 import server/listener { Connection }
-import /share/survey { Checksums }
+import /share/hashing { Checksums }
 import /share/wire { Piece }
-import ./downloads { Download, Turn }
+import ./downloads { Download, Portion }
 import ./inbox
 import ./refusal { Refusal, expected }
 import ./runs { Mirror }
@@ -25,8 +25,8 @@ pub fn fetch(
 ) -> Int {
   // Pieces are only asked for from the files that are needed, and past what had been received.
   claim before ask(_, batch) {
-    every turn in batch {
-      downloads.asks_for_the_rest(turn) and continues(turn.download, needed)
+    every portion in batch {
+      downloads.asks_for_the_rest(portion) and continues(portion.download, needed)
     }
   }
 
@@ -36,7 +36,7 @@ pub fn fetch(
   while not queue.is_empty() {
     batch = downloads.next_batch(edit queue, mirror.piece_size)
     ask(edit connection, batch)
-    progress = batch.map(turn => receive(edit connection, mirror, turn))
+    progress = batch.map(portion => receive(edit connection, mirror, portion))
     prove every download in progress { continues(download, needed) }
     inbox.confirm(mirror.root, progress, edit checksums)
     for _, download in reverse progress {
@@ -45,8 +45,8 @@ pub fn fetch(
       if not download.is_complete() { queue.push_front(download) }
     }
 
-    bytes_received += batch.sum(turn => turn.pieces.sum(piece => piece.size))
-    is_stuck = progress == batch.map(turn => turn.download)
+    bytes_received += batch.sum(portion => portion.pieces.sum(piece => piece.size))
+    is_stuck = progress == batch.map(portion => portion.download)
       and not progress.any(download => download.is_complete())
     fruitless_batches = if is_stuck { fruitless_batches + 1 } else { 0 }
     if fruitless_batches == max_fruitless_batches {
@@ -57,15 +57,15 @@ pub fn fetch(
   bytes_received
 }
 
-fn ask(edit connection: Connection, batch: [Turn]) {
-  lines = batch.flat_map(turn => turn.pieces.map(piece => piece.line()))
+fn ask(edit connection: Connection, batch: [Portion]) {
+  lines = batch.flat_map(portion => portion.pieces.map(piece => piece.line()))
   if not lines.is_empty() { connection.send("NEED {lines.size}\n{lines.join("")}") }
 }
 
 // Writes a file's pieces up to the first damaged one. The next batch asks again from there.
-fn receive(edit connection: Connection, mirror: Mirror, turn: Turn) -> Download {
+fn receive(edit connection: Connection, mirror: Mirror, portion: Portion) -> Download {
   claim if succeeds {
-    result.file == turn.download.file and result.received >= turn.download.received
+    result.file == portion.download.file and result.received >= portion.download.received
   }
 
   // **Damaged pieces.** A piece is only written if it has the checksum that came with it, and then
@@ -76,8 +76,8 @@ fn receive(edit connection: Connection, mirror: Mirror, turn: Turn) -> Download 
       and piece.offset == download.received
   }
 
-  var download = copy turn.download
-  for piece in turn.pieces {
+  var download = copy portion.download
+  for piece in portion.pieces {
     bytes = read_piece(edit connection, piece) else continue
     if piece.offset == download.received { inbox.append(mirror.root, edit download, bytes) }
   }

@@ -2,8 +2,8 @@
 // a file mustn't slip through by being renamed meanwhile.
 import io
 import system { FileTime }
+import /share/hashing { Checksums }
 import /share/layout
-import /share/survey { Checksums }
 import /share/trees { Tree }
 
 pub data FolderChanged {}
