@@ -47,3 +47,6 @@ pub fn is_within(path: Str, top: Str) -> Bool {
 
   path.starts_with(top) and (path.size == top.size or path[top.size] == '/')
 }
+
+// Whether `path` is anywhere below `folder`.
+pub fn is_above(folder: Str, path: Str) -> Bool { path != folder and is_within(path, folder) }

@@ -25,3 +25,4 @@ expect parent("a/b/c") == "a/b" and parent("a") == ""
 expect name("a/b/c") == "c" and name("a") == "a"
 expect is_within("a", "a") and is_within("a/b/c", "a")
 expect not is_within("ab", "a") and not is_within("a", "a/b") and not is_within("b/a", "a")
+expect is_above("a", "a/b/c") and not is_above("a", "a") and not is_above("a", "ab")

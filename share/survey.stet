@@ -37,14 +37,12 @@ pub fn scan(root: io.Folder, protection: Protection, edit checksums: Checksums) 
 
   checksums.begin_scan()
   var survey = Survey {}
-  for entry in root.walk(enter: path => not layout.is_own(path) and not protection.covers(path)) {
-    if layout.is_own(entry.name) { continue }
-    if protection.covers(entry.name) {
+  for entry in root.walk(enter: path => not protection.ignores(path)) {
+    if not protection.ignores(entry.name) {
+      survey.tree[entry.name] = checksums.node_of(root, entry)
+    } else if protection.covers(entry.name) {
       survey.protected.push(entry.name)
-      continue
     }
-
-    survey.tree[entry.name] = checksums.node_of(root, entry)
   }
 
   checksums.end_scan(survey.tree)

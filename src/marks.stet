@@ -1,7 +1,6 @@
 // A mark stands for a pair of trees, so that a caller can approve just the run that they previewed.
 import codec
 import sha256 { Sha256 }
-import /share/layout
 import /share/protection { Protection }
 import /share/trees { Checksum, Tree }
 import /share/wire { Mark }
@@ -14,7 +13,7 @@ pub fn of(found: Tree, listing: Tree, protection: Protection) -> Mark {
 fn digest(tree: Tree, protection: Protection) -> Checksum {
   var hash = Sha256.new()
   for path in tree.keys().sorted() {
-    if protection.covers(path) or layout.is_own(path) { continue }
+    if protection.ignores(path) { continue }
 
     // The size keeps a path from passing for several entries.
     hash.add("{path.size} {path} ")

@@ -20,6 +20,7 @@ pub spec fn is_mirror(tree: Tree, listing: Tree, protection: Protection, present
   }
 }
 
+// This doesn't call `Protection.ignores`, so that the claims check it.
 spec fn is_mirrored(path: Text, protection: Protection) -> Bool {
   not protection.covers(path) and not layout.is_own(path)
 }
@@ -49,7 +50,7 @@ pub fn wanted_tree(listing: Tree, protection: Protection, present: [Text]) -> Tr
   }
 
   var wanted = copy listing
-  wanted.retain((path, _) => not protection.covers(path) and not layout.is_own(path))
+  wanted.retain((path, _) => not protection.ignores(path))
   kept = present.flat_map(path => folders_above(path))
   prove every path: Text { kept.has(path) == leads_to_any(path, present) }
   for at, folder in kept {
@@ -95,12 +96,11 @@ pub fn is_same_listing(first: Tree, second: Tree, protection: Protection) -> Boo
 
 // Naming a protected path brings the folders above it into a listing, so those don't count either.
 fn adds_nothing_to(listing: Tree, other: Tree, protection: Protection) -> Bool {
-  listed = Protection { tops: protection.tops.filter(top => listing.has(top)) }
+  named = protection.tops.filter(top => listing.has(top))
   listing.all((path, node) => {
     other.get(path) == node
-      or protection.covers(path)
-      or layout.is_own(path)
-      or (not other.has(path) and listed.has_any_below(path))
+      or protection.ignores(path)
+      or (not other.has(path) and named.any(top => paths.is_above(path, top)))
   })
 }
 
