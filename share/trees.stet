@@ -9,6 +9,10 @@ pub data Content { size: Size, checksum: Checksum }
 pub type Node = file(Content) | folder | special
 
 // Everything below a folder, by its path. The folders above each path are in it too.
+//
+// The server names three of them. `found` is what a scan found, and `wanted` is what a run aims
+// for.
+// The `stock` is what it has to work with: all that was found, and the files that are held.
 pub type Tree = Map<Text, Node>
 
 pub data File { path: Text, content: Content }
@@ -18,13 +22,13 @@ pub data File { path: Text, content: Content }
 pub fn differing_paths(tree: Tree, other: Tree) -> List<Text> {
   claim every path, node in tree { other.get(path) == node or result.has(path) }
 
-  var found = List<Text>()
+  var differing = List<Text>()
   for path, node in tree {
-    if other.get(path) != node { found.push(path) }
+    if other.get(path) != node { differing.push(path) }
   }
 
-  found.sort()
-  found
+  differing.sort()
+  differing
 }
 
 pub spec fn holds(tree: Tree, content: Content) -> Bool {
@@ -40,10 +44,10 @@ pub fn contents(tree: Tree) -> Set<Content> {
     any _, node in tree { node == :file(content) }
   }
 
-  var found = Set<Content>()
+  var distinct = Set<Content>()
   for _, node in tree {
-    if node is :file(content) { found.add(content) }
+    if node is :file(content) { distinct.add(content) }
   }
 
-  found
+  distinct
 }

@@ -7,14 +7,14 @@ const pieces_per_batch = 8  // counted by their bytes, so small files share one
 const max_files_per_batch = 1000
 
 // One wanted file for each content that the server lacks.
-pub fn missing_files(found: Tree, wanted: Tree) -> List<File> {
+pub fn missing_files(stock: Tree, wanted: Tree) -> List<File> {
   // **Renames are free.** Content that the server has, under any name, isn't asked for.
-  claim every file in result { not trees.holds(found, file.content) }
+  claim every file in result { not trees.holds(stock, file.content) }
 
   // Everything else that's wanted is.
   claim every _, node in wanted {
     if node is :file(content) {
-      trees.holds(found, content) or result.any(file => file.content == content)
+      trees.holds(stock, content) or result.any(file => file.content == content)
     }
   }
 
@@ -24,9 +24,9 @@ pub fn missing_files(found: Tree, wanted: Tree) -> List<File> {
     every j in 0..i { result[j].content != result[i].content }
   }
 
-  present = trees.contents(found)
+  present = trees.contents(stock)
   var missing = List<File>(), asked = Set<Content>()
-  paths = trees.differing_paths(wanted, found)
+  paths = trees.differing_paths(wanted, stock)
   for at, path in paths {
     invariant every file in missing { asked.has(file.content) and not present.has(file.content) }
     invariant every file in missing { wanted.get(file.path) == :file(file.content) }

@@ -1,10 +1,10 @@
 import ./samples { Sketch, drawn_listing, drawn_tree }
 
 test "every content that the server lacks is asked for" (before: [Sketch], after: [Sketch]) {
-  (found, wanted) = (drawn_tree(before), drawn_listing(after))
+  (stock, wanted) = (drawn_tree(before), drawn_listing(after))
   lacking =
-    Set.of(wanted.values().filter(node => node is :file(_) and not found.values().has(node)))
-  expect Set.of(missing_files(found, wanted).map(file => trees.Node.file(file.content))) == lacking
+    Set.of(wanted.values().filter(node => node is :file(_) and not stock.values().has(node)))
+  expect Set.of(missing_files(stock, wanted).map(file => trees.Node.file(file.content))) == lacking
 }
 
 fn download(size: Size, received: Size = 0) -> Download {

@@ -27,20 +27,20 @@ pub fn details_of(metadata: unix.Metadata) -> Details {
 // Completes a scan, for the files of `tree` that aren't wanted where they are. It leaves out one
 // that has gone meanwhile.
 pub fn read_details(root: io.Folder, tree: Tree, wanted: Tree) -> Map<Text, Details> {
-  var found = Map<Text, Details>()
+  var details = Map<Text, Details>()
   for path, node in tree {
     if node is not :file(_) or wanted.get(path) == node { continue }
     if not tasks.yield_now() { fail root.error(path, :canceled) }
     if file_details.metadata_in(root, path) is some(metadata) and metadata.kind is :file {
-      found[path] = details_of(metadata)
+      details[path] = details_of(metadata)
     }
   }
 
-  found
+  details
 }
 
 pub data Modes {
-  found: Map<Text, Details>,  // of the files that may be moved or overwritten, held ones included
+  files: Map<Text, Details>,  // of the files that may be moved or overwritten, held ones included
   new_file: Details,
 
   // What cut-off steps were going to end with. They may have emptied a path, or changed the mode of
@@ -50,7 +50,7 @@ pub data Modes {
 
 // The mode that any file has to have at this path, if there is one.
 pub fn Modes.required_at(self, path: Str) -> Mode? {
-  if @found.get(path) is some(file) { permissions_in(file.mode) } else { @promised.get(path) }
+  if @files.get(path) is some(file) { permissions_in(file.mode) } else { @promised.get(path) }
 }
 
 // No step grants a special bit, since the file that got it might have a different owner.
@@ -63,20 +63,20 @@ pub fn Modes.allows(self, path: Str, mode: Mode?) -> Bool {
 // those that `listed` has matched. One above a protected path won't do, since it moves by a copy.
 pub fn Modes.reserved_moves(
   self,
-  found: Tree,
+  stock: Tree,
   wanted: Tree,
   protection: Protection,
   listed: [Route],
 ) -> List<Route> {
   var arriving = Map<Mode, Tree>(), leaving = Map<Mode, Tree>()
   for path, mode in @promised {
-    if mode == permissions_in(mode) or found.get(path) is some(:file(_)) { continue }
+    if mode == permissions_in(mode) or stock.get(path) is some(:file(_)) { continue }
     if wanted.get(path) is some(node) { arriving.get_or_insert(mode, Tree())[path] = node }
   }
 
-  for path, file in @found {
+  for path, file in @files {
     if not arriving.has(file.mode) or protection.has_any_below(path) { continue }
-    leaving.get_or_insert(file.mode, Tree())[path] = found[path]
+    leaving.get_or_insert(file.mode, Tree())[path] = stock[path]
   }
 
   for route in listed {
@@ -84,7 +84,7 @@ pub fn Modes.reserved_moves(
       files.swap_remove(route.to)
     }
 
-    if @found.get(route.from) is some(file) and edit leaving.get(file.mode) is some(files) {
+    if @files.get(route.from) is some(file) and edit leaving.get(file.mode) is some(files) {
       files.swap_remove(route.from)
     }
   }
@@ -94,13 +94,13 @@ pub fn Modes.reserved_moves(
 
 // The permissions to give a file that's renamed, or none if it's right as it is.
 pub fn Modes.change_for_rename(self, route: Route) -> Permissions? {
-  change(@found.get(route.from)?.mode, try (@required_at(route.to) else noted_mode(route.from)))
+  change(@files.get(route.from)?.mode, try (@required_at(route.to) else noted_mode(route.from)))
 }
 
 // Whether a file needs other permissions, and can't be given them. Any other name for it would show
 // them too, and only root may change a file that's someone else's.
 pub fn Modes.forbids_rename(self, route: Route) -> Bool {
-  file = @found.get(route.from) else return false
+  file = @files.get(route.from) else return false
   may_change =
     file.hard_links <= 1 and (@new_file.owner == root_user or @new_file.owner == file.owner)
   not may_change and @change_for_rename(route) is not none
@@ -113,7 +113,7 @@ pub fn Modes.change_for_copy(self, route: Route) -> Permissions? {
 // Ends the name that a file is held under while its mode is changed. If the steps are cut off, and
 // a different listing moves it to a new path, it can then have its own permissions back.
 pub fn Modes.note_for(self, path: Str) -> Text {
-  ".{(@found.get(path) else @new_file).mode.to_radix(8, 3)}"
+  ".{(@files.get(path) else @new_file).mode.to_radix(8, 3)}"
 }
 
 pub fn noted_mode(path: Str) -> Mode? {

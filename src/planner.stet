@@ -7,24 +7,24 @@ import ./matching { Route }
 import ./modes { Modes, Permissions, noted_mode }
 import ./steps { Step }
 
-// `found` has to hold every content that's wanted, in the tree or among the held files. Each of the
+// `stock` has to hold every content that's wanted, in the tree or among the held files. Each of the
 // `listed` moves is made with just that file.
 pub fn propose(
-  found: Tree,
+  stock: Tree,
   wanted: Tree,
   protection: Protection,
   modes: Modes,
   listed: [Route] = [],
 ) -> List<Step> {
-  reserved = listed + modes.reserved_moves(found, wanted, protection, listed)
-  files = matching.match_files(found, wanted, reserved)
+  reserved = listed + modes.reserved_moves(stock, wanted, protection, listed)
+  files = matching.match_files(stock, wanted, reserved)
   if not files.new.is_empty() {
     panic("new content has to be fetched before the steps are planned")
   }
 
   moves_by_copy = files.moves.filter(route => needs_stand_in(route, protection, modes))
   renames = files.moves.filter(route => not needs_stand_in(route, protection, modes))
-  var draft = Draft { found, wanted, modes, moving: Set.of(renames.map(route => route.from)) }
+  var draft = Draft { stock, wanted, modes, moving: Set.of(renames.map(route => route.from)) }
   for route in files.copies + moves_by_copy {
     if modes.change_for_copy(route) is some(change) { draft.mode_changes[route.to] = change }
   }
@@ -54,10 +54,10 @@ fn needs_stand_in(route: Route, protection: Protection, modes: Modes) -> Bool {
 }
 
 type Draft {
-  found: read Tree,
+  stock: read Tree,
   wanted: read Tree,
   modes: read Modes,
-  moving: Set<Text>,                             // the found files that are renamed
+  moving: Set<Text>,                             // the files that are renamed
   mode_changes: Map<Text, Permissions> = Map(),  // by destination
   names_tried: Int = 0,
   steps: List<Step> = [],
@@ -74,7 +74,7 @@ fn Draft.temporary_name(edit self, folder: Str, ending: Str = "") -> Text {
   loop {
     @names_tried += 1
     name = "{folder}/{@names_tried}{ending}"
-    if not @found.has(name) { return name }
+    if not @stock.has(name) { return name }
   }
 }
 
@@ -120,9 +120,9 @@ fn Draft.set_modes(edit self, routes: [Route]) {
   @add_wave(routes.filter_map(route => Step.set_mode(route.from, try @mode_changes.get(route.to))))
 }
 
-// Whether a found path has to go before a file can become a folder, or a folder a file.
+// Whether a path of the stock has to go before a file can become a folder, or a folder a file.
 fn Draft.is_in_the_way(self, path: Str) -> Bool {
-  if @wanted.get(path) is some(node) { return (node is :folder) != (@found[path] is :folder) }
+  if @wanted.get(path) is some(node) { return (node is :folder) != (@stock[path] is :folder) }
 
   var above = paths.parent(path)
   while not above.is_empty() {
@@ -136,13 +136,13 @@ fn Draft.is_in_the_way(self, path: Str) -> Bool {
 // Whether a move to this path finds something there that nobody needs, and can simply replace it.
 fn Draft.is_replaced(self, path: Str) -> Bool {
   @wanted.get(path) is some(:file(_))
-    and @found.get(path) is some(:file(_) | :special)
+    and @stock.get(path) is some(:file(_) | :special)
     and not @moving.has(path)
 }
 
 // What has to be removed, with each folder after what's in it.
 fn Draft.leftovers(self) -> List<Text> {
-  trees.differing_paths(@found, @wanted)
+  trees.differing_paths(@stock, @wanted)
     .filter(path => not @moving.has(path) and not @is_replaced(path))
     .reversed()
 }
@@ -152,7 +152,7 @@ fn Draft.remove(edit self, leftovers: [Text]) {
 }
 
 fn Draft.make_folders(edit self) {
-  folders = trees.differing_paths(@wanted, @found).filter(path => @wanted[path] is :folder)
+  folders = trees.differing_paths(@wanted, @stock).filter(path => @wanted[path] is :folder)
   @add_wave(folders.map(path => Step.make_folder(path)))
 }
 

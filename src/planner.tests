@@ -27,8 +27,8 @@ fn steps_between(
   protection: Protection = Protection {},
   given: [(Text, Mode)] = [],
 ) -> Text {
-  (found, wanted) = (tree_of(before), tree_of(after))
-  propose(found, wanted, protection, modes_of(found, wanted, given))
+  (stock, wanted) = (tree_of(before), tree_of(after))
+  propose(stock, wanted, protection, modes_of(stock, wanted, given))
     .map(describe)
     .join(" ")
     .replace(".mirror/", "")
@@ -63,9 +63,9 @@ test "a file above a protected path isn't renamed, and stays until its copy is h
 }
 
 test "a temporary name that an interrupted run left isn't used again" {
-  found = tree_of("a=1 b=2 .mirror/held/1=3")
+  stock = tree_of("a=1 b=2 .mirror/held/1=3")
   wanted = tree_of("a=2 b=1 c=3 .mirror/held/")
-  expect describe(propose(found, wanted, Protection {}, modes_of(found, wanted))[1])
+  expect describe(propose(stock, wanted, Protection {}, modes_of(stock, wanted))[1])
     == "move b .mirror/held/2"
 }
 
@@ -119,9 +119,9 @@ test "any tree can be reached, and no wanted content is lost on the way" (
   accesses: [Access; 8],
 ) {
   wanted = drawn_listing(after)
-  found = with_new_content_held(drawn_tree(before), wanted)
-  var disk = ModelDisk { tree: found }
-  for step in propose(found, wanted, each_protection(), drawn_modes(found, wanted, accesses)) {
+  stock = with_new_content_held(drawn_tree(before), wanted)
+  var disk = ModelDisk { tree: stock }
+  for step in propose(stock, wanted, each_protection(), drawn_modes(stock, wanted, accesses)) {
     disk.perform(step)
     expect wanted.values().all(node => node is :folder or disk.tree.values().has(node))
   }
@@ -158,10 +158,10 @@ test "whichever unsynced steps a power failure keeps, a new plan needs no conten
   is_kept: [Bool; 8],
 ) {
   (old_tree, wanted) = (drawn_tree(before), drawn_listing(after))
-  found = with_new_content_held(old_tree, wanted)
+  stock = with_new_content_held(old_tree, wanted)
   list = changes.between(old_tree, wanted)
-  var latest = copy found, surviving = copy found
-  for i, step in propose(found, wanted, each_protection(), drawn_modes(found, wanted, accesses)) {
+  var latest = copy stock, surviving = copy stock
+  for i, step in propose(stock, wanted, each_protection(), drawn_modes(stock, wanted, accesses)) {
     force(edit latest, step)
     if step is :sync {
       surviving = copy latest
@@ -195,9 +195,9 @@ test "however long its chains, a plan has few syncs, and a path has one step bet
     }
   }
 
-  (found, wanted) = (tree_of(before), tree_of(after))
-  known = each(modes_of(found, wanted), drawn_modes(found, wanted, accesses))
-  steps = plans.make(found, wanted, Protection {}, known).steps
+  (stock, wanted) = (tree_of(before), tree_of(after))
+  known = each(modes_of(stock, wanted), drawn_modes(stock, wanted, accesses))
+  steps = plans.make(stock, wanted, Protection {}, known).steps
   expect steps.count(step => step is :sync) <= 100
 
   // So a power failure can keep any of the unsynced moves without the others.
@@ -213,13 +213,13 @@ test "however long its chains, a plan has few syncs, and a path has one step bet
 // What a scan would find of the modes once a step has been taken.
 fn follow(edit known: Modes, step: Step) {
   match step {
-    :duplicate(route) => known.found[route.to] = known.new_file
+    :duplicate(route) => known.files[route.to] = known.new_file
     :move(route) | :replace(route) =>
-      known.found[route.to] = known.found.swap_remove(route.from) else panic("no such file")
-    :remove(path) => known.found.swap_remove(path)
+      known.files[route.to] = known.files.swap_remove(route.from) else panic("no such file")
+    :remove(path) => known.files.swap_remove(path)
     :set_mode(path, permissions) => {
-      expect known.found[path].hard_links == 1 and known.found[path].owner == known.new_file.owner
-      known.found[path].mode = permissions
+      expect known.files[path].hard_links == 1 and known.files[path].owner == known.new_file.owner
+      known.files[path].mode = permissions
     }
     :make_folder(_) | :sync => {}
   }
@@ -234,7 +234,7 @@ fn cut_off(tree: Tree, wanted: Tree, known: Modes, plan: plans.Plan, count: Int)
   }
 
   left.retain((path, _) => paths.parent(path) != layout.incoming)
-  scanned.found.retain((path, _) => left.has(path) and left.get(path) != wanted.get(path))
+  scanned.files.retain((path, _) => left.has(path) and left.get(path) != wanted.get(path))
   (left, scanned)
 }
 
@@ -245,31 +245,31 @@ test "each path keeps its permissions, and wherever a plan is cut off, the next 
 ) {
   set_time_limit(120s)
   (wanted, protection) = (drawn_listing(after), each_protection())
-  found = with_new_content_held(drawn_tree(before), wanted)
-  known = drawn_modes(found, wanted, accesses)
-  plan = plans.make(found, wanted, protection, known)
+  stock = with_new_content_held(drawn_tree(before), wanted)
+  known = drawn_modes(stock, wanted, accesses)
+  plan = plans.make(stock, wanted, protection, known)
 
   var finished = copy known
   for step in plan.steps { follow(edit finished, step) }
-  for path, file in known.found {
-    if wanted.get(path) is some(:file(_)) { expect finished.found[path].mode == file.mode & 0o777 }
+  for path, file in known.files {
+    if wanted.get(path) is some(:file(_)) { expect finished.files[path].mode == file.mode & 0o777 }
   }
 
   for count in 0..plan.steps.size {
-    (left, scanned) = cut_off(found, wanted, known, plan, count)
+    (left, scanned) = cut_off(stock, wanted, known, plan, count)
     var resumed = copy scanned
     for step in propose(left, wanted, protection, scanned) { follow(edit resumed, step) }
-    for path, file in resumed.found { expect file.mode == finished.found[path].mode }
+    for path, file in resumed.files { expect file.mode == finished.files[path].mode }
   }
 }
 
 test "a special bit that was promised comes from a file that can be renamed" {
-  (found, wanted) = (tree_of("a=1 c=1"), tree_of("x=1 y=1"))
-  known = modes_of(found, wanted, [("a", 0o4755), ("c", 0o4755)])
+  (stock, wanted) = (tree_of("a=1 c=1"), tree_of("x=1 y=1"))
+  known = modes_of(stock, wanted, [("a", 0o4755), ("c", 0o4755)])
   protection = Protection { tops: ["a/keep"] }
-  promised = plans.make(found, wanted, protection, known).final_modes
+  promised = plans.make(stock, wanted, protection, known).final_modes
   expect promised == Map.of_pairs([("x", 0o644), ("y", 0o4755)])
-  expect plans.make(found, wanted, protection, Modes { ..known, promised }).final_modes == promised
+  expect plans.make(stock, wanted, protection, Modes { ..known, promised }).final_modes == promised
 }
 
 // Notes where each of the tree's first files is once a step has been taken.

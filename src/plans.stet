@@ -17,9 +17,9 @@ pub type Plan {
   claim every step in @steps { step.avoids(@protection) }
   claim every step in @steps { not step.writes_in_tree() }
 
-// `found` has to hold every content that's wanted, and neither tree may have a protected path.
+// `stock` has to hold every content that's wanted, and neither tree may have a protected path.
 pub fn make(
-  found: Tree,
+  stock: Tree,
   wanted: Tree,
   protection: Protection,
   modes: Modes,
@@ -29,23 +29,23 @@ pub fn make(
 
   // **Exact match.** The steps end at the wanted tree, with no temporary name left over.
   claim every path: Text {
-    node_after(found, result.steps, result.steps.size, path) == wanted.get(path)
+    node_after(stock, result.steps, result.steps.size, path) == wanted.get(path)
   }
 
   // **Nothing needed is overwritten.** Each copy and move finds the content that it was planned
   // for.
-  claim every i in 0..result.steps.size { finds_its_content(found, result.steps, i) }
+  claim every i in 0..result.steps.size { finds_its_content(stock, result.steps, i) }
 
   // Wherever the steps are cut off, every content that the caller wants is still on the disk.
   claim every count in 0..=result.steps.size {
     every path: Text {
-      if wanted.get(path) is some(:file(content)) { survives(found, result.steps, count, content) }
+      if wanted.get(path) is some(:file(content)) { survives(stock, result.steps, count, content) }
     }
   }
 
   // **Permissions are kept.** That holds wherever the steps are cut off, and at their end.
   claim every count in 0..=result.steps.size {
-    every path: Text { keeps_permissions(found, modes, result.steps, count, path) }
+    every path: Text { keeps_permissions(stock, modes, result.steps, count, path) }
   }
 
   // The plan knows the modes that it ends with, and keeps an earlier plan's promises.
@@ -55,37 +55,37 @@ pub fn make(
 
   claim every i in 0..result.steps.size { brings_its_mode(modes, result.steps, i) }
 
-  proposal = planner.propose(found, wanted, protection, modes, listed)
+  proposal = planner.propose(stock, wanted, protection, modes, listed)
   if not proposal.all(step => step.avoids(protection)) {
     panic("a step could reach a protected path")
   }
 
   if proposal.any(step => step.writes_in_tree()) { panic("a file is written in the tree") }
-  if not rehearse(found, proposal, wanted) { panic("the steps don't lead to the wanted tree") }
+  if not rehearse(stock, proposal, wanted) { panic("the steps don't lead to the wanted tree") }
   final_modes = rehearse_modes(modes, proposal) else panic("a file arrives with the wrong mode")
 
   prove every count in 0..=proposal.size {
     every path: Text {
-      if wanted.get(path) is some(:file(content)) { survives(found, proposal, count, content) }
+      if wanted.get(path) is some(:file(content)) { survives(stock, proposal, count, content) }
     }
   } by {
     if wanted.get(path) is some(:file(content)) {
-      steps.survives_earlier(found, proposal, count, proposal.size, path, content)
+      steps.survives_earlier(stock, proposal, count, proposal.size, path, content)
     }
   }
 
   prove every count in 0..=proposal.size {
-    every path: Text { keeps_permissions(found, modes, proposal, count, path) }
+    every path: Text { keeps_permissions(stock, modes, proposal, count, path) }
   } by {
-    permissions_last(found, modes, proposal, count, path)
+    permissions_last(stock, modes, proposal, count, path)
   }
 
   Plan { steps: proposal, protection, final_modes }
 }
 
-spec fn finds_its_content(found: Tree, proposal: [Step], i: Int) -> Bool {
+spec fn finds_its_content(stock: Tree, proposal: [Step], i: Int) -> Bool {
   if proposal.get(i) is some(:duplicate(route) | :move(route) | :replace(route)) {
-    node_after(found, proposal, i, route.from) == some(:file(route.content))
+    node_after(stock, proposal, i, route.from) == some(:file(route.content))
   } else {
     true
   }
@@ -94,18 +94,18 @@ spec fn finds_its_content(found: Tree, proposal: [Step], i: Int) -> Bool {
 // Whether a path of the tree that had a file now has none, or that file as it was, or one with the
 // same nine permission bits and no others.
 spec fn keeps_permissions(
-  found: Tree,
+  stock: Tree,
   modes: Modes,
   proposal: [Step],
   count: Int,
   path: Text,
 ) -> Bool {
-  file = modes.found.get(path) else return true
-  node = node_after(found, proposal, count, path)
+  file = modes.files.get(path) else return true
+  node = node_after(stock, proposal, count, path)
   mode = mode_after(modes, proposal, count, path)
   layout.is_own(path)
     or node is not some(:file(_))
-    or (node == found.get(path) and mode == some(file.mode))
+    or (node == stock.get(path) and mode == some(file.mode))
     or (mode is some(bits) and bits == file.mode % 0o1000)
 }
 
@@ -113,7 +113,7 @@ spec fn keeps_permissions(
 spec fn brings_its_mode(modes: Modes, proposal: [Step], i: Int) -> Bool {
   some(:move(route) | :replace(route)) = proposal.get(i) else return true
   mode = mode_after(modes, proposal, i, route.from)
-  if modes.found.get(route.to) is some(file) {
+  if modes.files.get(route.to) is some(file) {
     mode is some(bits) and bits == file.mode % 0o1000
   } else if modes.promised.get(route.to) is some(promised) {
     mode is some(bits) and bits % 0o1000 == promised % 0o1000
@@ -122,32 +122,32 @@ spec fn brings_its_mode(modes: Modes, proposal: [Step], i: Int) -> Bool {
   }
 }
 
-proof fn permissions_last(found: Tree, modes: Modes, proposal: [Step], count: Int, path: Text) {
+proof fn permissions_last(stock: Tree, modes: Modes, proposal: [Step], count: Int, path: Text) {
   require 0 <= count <= proposal.size
   require every step in proposal { not step.writes_in_tree() }
   require every i in 0..proposal.size { brings_its_mode(modes, proposal, i) }
-  claim keeps_permissions(found, modes, proposal, count, path)
+  claim keeps_permissions(stock, modes, proposal, count, path)
   decreases count
 
   if count == 0 { return }
-  permissions_last(found, modes, proposal, count - 1, path)
+  permissions_last(stock, modes, proposal, count - 1, path)
 }
 
-fn rehearse(found: Tree, proposal: [Step], wanted: Tree) -> Bool {
+fn rehearse(stock: Tree, proposal: [Step], wanted: Tree) -> Bool {
   claim if result {
     every path: Text {
-      node_after(found, proposal, proposal.size, path) == wanted.get(path)
+      node_after(stock, proposal, proposal.size, path) == wanted.get(path)
     }
   }
 
   claim if result {
-    every i in 0..proposal.size { finds_its_content(found, proposal, i) }
+    every i in 0..proposal.size { finds_its_content(stock, proposal, i) }
   }
 
-  var tree = copy found
+  var tree = copy stock
   for at, step in proposal {
-    invariant every path: Text { tree.get(path) == node_after(found, proposal, at, path) }
-    invariant every i in 0..at { finds_its_content(found, proposal, i) }
+    invariant every path: Text { tree.get(path) == node_after(stock, proposal, at, path) }
+    invariant every i in 0..at { finds_its_content(stock, proposal, i) }
 
     if not is_possible(tree, step) { return false }
     match step {
@@ -194,7 +194,7 @@ fn rehearse_modes(modes: Modes, proposal: [Step]) -> Map<Text, Mode>? {
   }
 
   var current = Map<Text, Mode>()
-  for path, file in modes.found { current[path] = file.mode }
+  for path, file in modes.files { current[path] = file.mode }
   for at, step in proposal {
     invariant every path: Text { current.get(path) == mode_after(modes, proposal, at, path) }
     invariant every i in 0..at { brings_its_mode(modes, proposal, i) }

@@ -7,15 +7,15 @@ import ./samples {
 fn route(from: Str, to: Str, bytes: Str) -> Route { Route { from, to, content: content_of(bytes) } }
 
 test "a swap passes its rehearsal only with a temporary name" {
-  (found, wanted) = (tree_of("a=1 b=2"), tree_of("a=2 b=1"))
+  (stock, wanted) = (tree_of("a=1 b=2"), tree_of("a=2 b=1"))
   careful: List<Step> = [
     :move(route("a", "t", "1")),
     :move(route("b", "a", "2")),
     :move(route("t", "b", "1")),
   ]
-  expect rehearse(found, careful, wanted)
-  expect not rehearse(found, careful[..2], wanted)
-  expect not rehearse(found, [:replace(route("a", "b", "1")), :move(route("b", "a", "2"))], wanted)
+  expect rehearse(stock, careful, wanted)
+  expect not rehearse(stock, careful[..2], wanted)
+  expect not rehearse(stock, [:replace(route("a", "b", "1")), :move(route("b", "a", "2"))], wanted)
 }
 
 test "a copy can't come after its source has gone" {
@@ -47,9 +47,9 @@ test "the planner's steps pass their rehearsal" (
   accesses: [Access; 8],
 ) {
   wanted = drawn_listing(after)
-  found = with_new_content_held(drawn_tree(before), wanted)
-  plan = make(found, wanted, each_protection(), drawn_modes(found, wanted, accesses))
-  expect plan.steps.is_empty() == (found == wanted)
+  stock = with_new_content_held(drawn_tree(before), wanted)
+  plan = make(stock, wanted, each_protection(), drawn_modes(stock, wanted, accesses))
+  expect plan.steps.is_empty() == (stock == wanted)
 }
 
 test "a file passes its rehearsal only if it has its mode before it arrives" {

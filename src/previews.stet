@@ -23,29 +23,27 @@ pub fn make(mirror: Mirror, listing: Tree) -> Preview {
 
   // Its losses and its mark come from one scan.
   claim before Approval.new(from, listed, wanted, skipped) {
-    last survey.scan returned found
-      and identical((from, listed, skipped), (found.tree, listing, mirror.protection))
-      and targets.is_mirror(wanted, listing, mirror.protection, found.protected)
+    last survey.scan returned scan
+      and identical((from, listed, skipped), (scan.tree, listing, mirror.protection))
+      and targets.is_mirror(wanted, listing, mirror.protection, scan.protected)
   }
 
   Mirror { root, protection, .. } = mirror
   var checksums = Checksums()
-  found = survey.scan(root, protection, edit checksums)
-  targets.refuse_links_above(found.tree, protection)
-  wanted = targets.wanted_tree(listing, protection, found.protected)
+  scan = survey.scan(root, protection, edit checksums)
+  targets.refuse_links_above(scan.tree, protection)
+  wanted = targets.wanted_tree(listing, protection, scan.protected)
 
   held = inbox.held_contents(root, edit checksums)
-  var missing =
-    cores.compute(() => downloads.missing_files(found.tree, wanted)) else fail stopping()
+  var missing = cores.compute(() => downloads.missing_files(scan.tree, wanted)) else fail stopping()
   missing.retain(file => not held.has(file.content))
   var bytes: i128 = 0
   for download in inbox.find_downloads(root, missing) {
     bytes += download.file.content.size - download.received
   }
 
-  list = cores.compute(() => changes.between(found.tree, wanted)) else fail stopping()
-  offer =
-    cores.compute(() => Approval(found.tree, listing, wanted, protection)) else fail stopping()
+  list = cores.compute(() => changes.between(scan.tree, wanted)) else fail stopping()
+  offer = cores.compute(() => Approval(scan.tree, listing, wanted, protection)) else fail stopping()
   Preview { changes: list, bytes, offer }
 }
 

@@ -42,9 +42,9 @@ pub fn take_turn<E>(timeout: Duration, work: fn() fails E) {
 
 // Whether the latest scan found a mirror of `listing`, and no plan has been carried out since.
 pub spec fn is_confirmed(listing: Tree, protection: Protection) -> Bool {
-  last survey.scan(_, skipped, _) returned found
+  last survey.scan(_, skipped, _) returned scan
     and skipped == protection
-    and targets.is_mirror(found.tree, listing, protection, found.protected)
+    and targets.is_mirror(scan.tree, listing, protection, scan.protected)
     and after executor.apply returned _ { survey.scan called }
 }
 
@@ -87,10 +87,10 @@ pub fn Run.advance(edit self) -> Outcome {
 
 // Whether the latest scan's losses have passed the operator's limit, or an approval.
 spec fn has_checked_losses(run: Run) -> Bool {
-  last survey.scan returned found
+  last survey.scan returned scan
     and last targets.wanted_tree returned wanted
     and any losses.check(from, to, _, limit) returned _ {
-      identical(from, found.tree) and identical(to, wanted) and limit == run.mirror.max_loss
+      identical(from, scan.tree) and identical(to, wanted) and limit == run.mirror.max_loss
     }
 }
 
@@ -98,9 +98,9 @@ spec fn has_checked_losses(run: Run) -> Bool {
 // do.
 spec fn may_go_on(run: Run) -> Bool {
   run.has_caller
-    or (last survey.scan returned found
+    or (last survey.scan returned scan
       and last targets.wanted_tree returned wanted
-      and changes.accounts_for(run.report, found.tree, wanted))
+      and changes.accounts_for(run.report, scan.tree, wanted))
 }
 
 // Whether `approval` is what a preview of these trees would offer, and has the caller's mark.
@@ -117,14 +117,14 @@ fn Run.play_round(edit self) -> Outcome? {
 
   // **Renames are free.** Content is only needed if the latest scan didn't find it under any name.
   claim if succeeds and result is some(:needs(needed)) {
-    last survey.scan returned found
-      and every download in needed { not trees.holds(found.tree, download.file.content) }
+    last survey.scan returned scan
+      and every download in needed { not trees.holds(scan.tree, download.file.content) }
   }
 
   // **Links above protected paths.** No plan is carried out on a tree that has one.
   claim before executor.apply(_, _, _) {
-    last survey.scan returned found
-      and not targets.has_link_above(found.tree, (old self).mirror.protection)
+    last survey.scan returned scan
+      and not targets.has_link_above(scan.tree, (old self).mirror.protection)
   }
 
   // No steps are taken until a plan has been rehearsed, and that's for the wanted tree.
@@ -191,24 +191,24 @@ fn Run.play_round(edit self) -> Outcome? {
   claim after executor.apply returned _ { journal.mark_finished called }
 
   Mirror { root, protection, .. } = @mirror
-  found = survey.scan(root, protection, edit @checksums)
-  targets.refuse_links_above(found.tree, protection)
-  wanted = targets.wanted_tree(@listing, protection, found.protected)
+  scan = survey.scan(root, protection, edit @checksums)
+  targets.refuse_links_above(scan.tree, protection)
+  wanted = targets.wanted_tree(@listing, protection, scan.protected)
 
   // A mark is only compared with the trees once, since the run's own steps change the folder.
   if @mark is some(mark) and @approval?.mark != mark {
     offer =
-      cores.compute(() => Approval(found.tree, @listing, wanted, protection)) else fail stopping()
+      cores.compute(() => Approval(scan.tree, @listing, wanted, protection)) else fail stopping()
     if offer.mark != mark { fail stale() }
     @approval = offer
   }
 
-  cores.compute(() => losses.check(found.tree, wanted, @approval, @mirror.max_loss))
+  cores.compute(() => losses.check(scan.tree, wanted, @approval, @mirror.max_loss))
     else fail stopping()
 
-  if not @has_caller { refuse_new_lines(@report, found.tree, wanted) }
+  if not @has_caller { refuse_new_lines(@report, scan.tree, wanted) }
 
-  var details = modes.read_details(root, found.tree, wanted)
+  var details = modes.read_details(root, scan.tree, wanted)
 
   // Nothing has been changed so far, so a listing that's refused leaves the remembered run alone.
   if @rounds == 1 {
@@ -218,36 +218,33 @@ fn Run.play_round(edit self) -> Outcome? {
   var stock = inbox.keep_held(root, wanted, edit @checksums)
   for path, held_file in modes.read_details(root, stock, wanted) { details[path] = held_file }
   spec held = stock
-  for path, node in found.tree { stock[path] = node }
-  prove every path: Text {
-    stock.get(path) == (found.tree.get(path) else held.get(path))
-  }
+  for path, node in scan.tree { stock[path] = node }
+  prove every path: Text { stock.get(path) == (scan.tree.get(path) else held.get(path)) }
 
   if @rounds == 1 { sync_earlier_steps(root, stock) }
 
   needed = start_missing(root, stock, wanted)
-  prove every download in needed { not trees.holds(found.tree, download.file.content) } by {
-    prove every path, node in found.tree { stock.get(path) == node }
+  prove every download in needed { not trees.holds(scan.tree, download.file.content) } by {
+    prove every path, node in scan.tree { stock.get(path) == node }
   }
 
   if not needed.is_empty() { return :needs(needed) }
   if stock == wanted {
     // No wanted file is in .mirror, so nothing is held, and the folder itself is the wanted tree.
-    prove every path: Text { found.tree.get(path) == wanted.get(path) }
+    prove every path: Text { scan.tree.get(path) == wanted.get(path) }
 
     journal.mark_finished()  // An earlier try may have stopped just after its last step.
     return :done(@report.changes)
   }
 
   known_modes = Modes {
-    found: details,
+    files: details,
     new_file: inbox.sample_new_file(root),
     promised: journal.promised_modes(),
   }
 
   if @has_caller {
-    @report =
-      cores.compute(() => @report.updated(copy found.tree, copy wanted)) else fail stopping()
+    @report = cores.compute(() => @report.updated(copy scan.tree, copy wanted)) else fail stopping()
   }
 
   (plan, set_aside) = make_plan(stock, wanted, protection, known_modes, @report)

@@ -72,17 +72,17 @@ pub fn with_new_content_held(take tree: Tree, wanted: Tree) -> Tree {
 
 const new_file = Details { mode: 0o644, owner: 1000, hard_links: 1 }
 
-// Each found file is like a new one, apart from the modes that are given.
-pub fn modes_of(found: Tree, wanted: Tree, given: [(Text, Mode)] = []) -> Modes {
+// Each file of the stock is like a new one, apart from the modes that are given.
+pub fn modes_of(stock: Tree, wanted: Tree, given: [(Text, Mode)] = []) -> Modes {
   chosen = Map.of_pairs(given)
   var details = Map<Text, Details>()
-  for path, node in found {
+  for path, node in stock {
     if node is :file(_) and wanted.get(path) != node {
       details[path] = Details { ..new_file, mode: chosen.get(path) else new_file.mode }
     }
   }
 
-  Modes { found: details, new_file }
+  Modes { files: details, new_file }
 }
 
 pub table Access | mode: Mode | owner: Int | hard_links: Int {
@@ -94,12 +94,12 @@ pub table Access | mode: Mode | owner: Int | hard_links: Int {
   foreign        | 0o664      | 1001       | 1
 }
 
-// Gives the found files these details in turn.
-pub fn drawn_modes(found: Tree, wanted: Tree, accesses: [Access; 8]) -> Modes {
-  var drawn = modes_of(found, wanted)
-  for i, path in drawn.found.keys() {
+// Gives the stock's files these details in turn.
+pub fn drawn_modes(stock: Tree, wanted: Tree, accesses: [Access; 8]) -> Modes {
+  var drawn = modes_of(stock, wanted)
+  for i, path in drawn.files.keys() {
     access = accesses[i % 8]
-    drawn.found[path] = Details {
+    drawn.files[path] = Details {
       mode: access.mode,
       owner: access.owner,
       hard_links: access.hard_links,

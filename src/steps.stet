@@ -36,18 +36,18 @@ pub fn Step.writes_in_tree(self) -> Bool {
   }
 }
 
-// What a disk has at `path` after the first `count` steps, if it starts with `found`.
-pub spec fn node_after(found: Tree, steps: [Step], count: Int, path: Text) -> Node? {
-  if count <= 0 or count > steps.size { return found.get(path) }
-  unchanged = node_after(found, steps, count - 1, path)
+// What a disk has at `path` after the first `count` steps, if it starts with `stock`.
+pub spec fn node_after(stock: Tree, steps: [Step], count: Int, path: Text) -> Node? {
+  if count <= 0 or count > steps.size { return stock.get(path) }
+  unchanged = node_after(stock, steps, count - 1, path)
   match steps[count - 1] {
     :duplicate(route) => if path == route.to {
-      node_after(found, steps, count - 1, route.from)
+      node_after(stock, steps, count - 1, route.from)
     } else {
       unchanged
     }
     :move(route) | :replace(route) => if path == route.to {
-      node_after(found, steps, count - 1, route.from)
+      node_after(stock, steps, count - 1, route.from)
     } else if path == route.from {
       none
     } else {
@@ -61,7 +61,7 @@ pub spec fn node_after(found: Tree, steps: [Step], count: Int, path: Text) -> No
 
 // The mode of the file at `path` after the first `count` steps, if `modes` tells.
 pub spec fn mode_after(modes: Modes, steps: [Step], count: Int, path: Text) -> Mode? {
-  if count <= 0 or count > steps.size { return modes.found.get(path)?.mode }
+  if count <= 0 or count > steps.size { return modes.files.get(path)?.mode }
   unchanged = mode_after(modes, steps, count - 1, path)
   match steps[count - 1] {
     :duplicate(route) => if path == route.to { modes.new_file.mode } else { unchanged }
@@ -79,15 +79,15 @@ pub spec fn mode_after(modes: Modes, steps: [Step], count: Int, path: Text) -> M
 }
 
 // Whether some file has this content after the first `count` steps.
-pub spec fn survives(found: Tree, steps: [Step], count: Int, content: Content) -> Bool {
+pub spec fn survives(stock: Tree, steps: [Step], count: Int, content: Content) -> Bool {
   any path: Text {
-    node_after(found, steps, count, path) == some(:file(content))
+    node_after(stock, steps, count, path) == some(:file(content))
   }
 }
 
 // No step creates content. So what's there at the end was never lost on the way.
 pub proof fn survives_earlier(
-  found: Tree,
+  stock: Tree,
   steps: [Step],
   earlier: Int,
   count: Int,
@@ -95,14 +95,14 @@ pub proof fn survives_earlier(
   content: Content,
 ) {
   require 0 <= earlier <= count <= steps.size
-  require node_after(found, steps, count, path) == some(:file(content))
-  claim survives(found, steps, earlier, content)
+  require node_after(stock, steps, count, path) == some(:file(content))
+  claim survives(stock, steps, earlier, content)
   decreases count
 
   if earlier == count { return }
   if steps[count - 1] is :duplicate(route) | :move(route) | :replace(route) and path == route.to {
-    survives_earlier(found, steps, earlier, count - 1, route.from, content)
+    survives_earlier(stock, steps, earlier, count - 1, route.from, content)
   } else {
-    survives_earlier(found, steps, earlier, count - 1, path, content)
+    survives_earlier(stock, steps, earlier, count - 1, path, content)
   }
 }
