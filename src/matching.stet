@@ -11,21 +11,42 @@ pub data Matching {
   new: List<File>,      // No file has this content.
 }
 
-// `reserved` has moves that are already decided.
-pub fn match_files(found: Tree, wanted: Tree, reserved: [Route] = []) -> Matching {
-  var leaving = differing_files(found, wanted), arriving = differing_files(wanted, found)
-  drop_paths(edit leaving, reserved.map(route => route.from))
-  drop_paths(edit arriving, reserved.map(route => route.to))
+// What a list of changes says. A plan has more to go by, so it asks `moves.choose`.
+pub fn match_files(found: Tree, wanted: Tree) -> Matching {
+  var pool = Pool(found, wanted)
+  pool.pair_by_content()
+  pool.into_matching(found)
+}
 
-  // Among files with the same content, one that keeps its name is likeliest to be the one that
-  // moved.
-  var moves = copy reserved
-  moves.append(pair_up(edit leaving, edit arriving, paths.name))
-  moves.append(pair_up(edit leaving, edit arriving, _ => ""))
+// The moves that have been chosen so far, and the files that they leave, in order of path.
+pub data Pool {
+  moves: List<Route> = [],
+  leaving: List<File> = [],   // These aren't wanted where they are.
+  arriving: List<File> = [],  // These are wanted, and aren't in place.
+}
 
-  var matching = Matching { moves, copies: [], new: [] }
-  sources = first_paths(found)
-  for file in take arriving {
+pub fn Pool.new(tree: Tree, wanted: Tree) -> Pool {
+  Pool { leaving: differing_files(tree, wanted), arriving: differing_files(wanted, tree) }
+}
+
+pub fn Pool.add_moves(edit self, take chosen: List<Route>) {
+  if chosen.is_empty() { return }
+  drop_paths(edit @leaving, chosen.map(route => route.from))
+  drop_paths(edit @arriving, chosen.map(route => route.to))
+  @moves.append(chosen)
+}
+
+// Among files with the same content, one that keeps its name is likeliest to be the one that moved.
+pub fn Pool.pair_by_content(edit self) {
+  @moves.append(pair_up(edit @leaving, edit @arriving, paths.name))
+  @moves.append(pair_up(edit @leaving, edit @arriving, _ => ""))
+}
+
+// A file that no move brings is a copy, if `tree` has its content.
+pub fn Pool.into_matching(take self, tree: Tree) -> Matching {
+  var matching = Matching { moves: take @moves, copies: [], new: [] }
+  sources = first_paths(tree)
+  for file in take @arriving {
     if sources.get(file.content) is some(from) {
       matching.copies.push(Route { from, to: file.path, content: file.content })
     } else {

@@ -3,11 +3,9 @@ import file_details
 import io
 import tasks
 import unix
-import /share/layout
-import /share/paths
-import /share/protection { Protection }
 import /share/trees { Tree }
 import ./matching { Route }
+import ./origins { noted_mode }
 
 pub type Mode = Int where 0 <= it <= 0o7777
 
@@ -15,6 +13,8 @@ pub type Mode = Int where 0 <= it <= 0o7777
 pub type Permissions = Int where 0 <= it <= 0o777
 
 pub fn permissions_in(mode: Mode) -> Permissions { mode % 0o1000 }
+
+pub fn has_special_bit(mode: Mode) -> Bool { mode != permissions_in(mode) }
 
 const root_user = 0
 
@@ -48,6 +48,9 @@ pub data Modes {
   promised: Map<Text, Mode> = Map(),
 }
 
+// A file that has no details is a copy that the steps make.
+pub fn Modes.mode_of(self, path: Str) -> Mode { (@files.get(path) else @new_file).mode }
+
 // The mode that any file has to have at this path, if there is one.
 pub fn Modes.required_at(self, path: Str) -> Mode? {
   if @files.get(path) is some(file) { permissions_in(file.mode) } else { @promised.get(path) }
@@ -57,39 +60,6 @@ pub fn Modes.required_at(self, path: Str) -> Mode? {
 pub fn Modes.allows(self, path: Str, mode: Mode?) -> Bool {
   required = @required_at(path) else return true
   mode == required or mode == permissions_in(required)
-}
-
-// Matches each path that was promised a special bit with a file that has it already, apart from
-// those that `listed` has matched. One above a protected path won't do, since it moves by a copy.
-pub fn Modes.reserved_moves(
-  self,
-  stock: Tree,
-  wanted: Tree,
-  protection: Protection,
-  listed: [Route],
-) -> List<Route> {
-  var arriving = Map<Mode, Tree>(), leaving = Map<Mode, Tree>()
-  for path, mode in @promised {
-    if mode == permissions_in(mode) or stock.get(path) is some(:file(_)) { continue }
-    if wanted.get(path) is some(node) { arriving.get_or_insert(mode, Tree())[path] = node }
-  }
-
-  for path, file in @files {
-    if not arriving.has(file.mode) or protection.has_any_below(path) { continue }
-    leaving.get_or_insert(file.mode, Tree())[path] = stock[path]
-  }
-
-  for route in listed {
-    if @promised.get(route.to) is some(mode) and edit arriving.get(mode) is some(files) {
-      files.swap_remove(route.to)
-    }
-
-    if @files.get(route.from) is some(file) and edit leaving.get(file.mode) is some(files) {
-      files.swap_remove(route.from)
-    }
-  }
-
-  leaving.keys().flat_map(mode => matching.match_files(leaving[mode], arriving[mode]).moves)
 }
 
 // The permissions to give a file that's renamed, or none if it's right as it is.
@@ -108,18 +78,6 @@ pub fn Modes.forbids_rename(self, route: Route) -> Bool {
 
 pub fn Modes.change_for_copy(self, route: Route) -> Permissions? {
   change(@new_file.mode, try @required_at(route.to))
-}
-
-// Ends the name that a file is held under while its mode is changed. If the steps are cut off, and
-// a different listing moves it to a new path, it can then have its own permissions back.
-pub fn Modes.note_for(self, path: Str) -> Text {
-  ".{(@files.get(path) else @new_file).mode.to_radix(8, 3)}"
-}
-
-pub fn noted_mode(path: Str) -> Mode? {
-  if paths.parent(path) != layout.held { return none }
-  (_, note) = paths.name(path).cut('.')
-  Mode.of(try (try note).parse_digits(8))
 }
 
 fn change(mode: Mode?, goal: Mode) -> Permissions? {

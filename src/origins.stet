@@ -1,32 +1,17 @@
-// Keeps track of the files that a run's list says are moved. Another with the same content would
-// give the right tree, but with its own mode and owner.
+// Where a set-aside file came from. That's kept in two ways, since it's needed for two spans.
+//
+// Its path only matters to the list that names it, so that's in the journal, and goes with the run.
+// Its mode matters to a different listing too, after the run is forgotten, so that's in its name.
 import /share/layout
 import /share/paths
 import /share/trees { Tree }
-import ./changes { Report }
-import ./matching { Route }
+import ./modes { Mode }
 import ./steps { Step }
+
+// ## Its path
 
 // The path of the tree that each set-aside file came from, by its name among the held files.
 pub type Origins = Map<Text, Text>
-
-// The list's moves that are still to be made, each from wherever its file is now. `stock` has the
-// tree and the held files.
-pub fn listed_moves(report: Report, origins: Origins, stock: Tree, wanted: Tree) -> List<Route> {
-  var held_as = Map<Text, Text>()
-  for name, origin in origins {
-    if stock.has(name) { held_as[origin] = name }
-  }
-
-  report.changes[report.settled..].filter_map(change => {
-    :moved(origin, to) = change else return none
-    from = held_as.get(origin) else origin
-    some(:file(content)) = stock.get(from) else return none
-    is_leaving = wanted.get(from) != :file(content)
-    is_awaited = wanted.get(to) == :file(content) and stock.get(to) != :file(content)
-    if is_leaving and is_awaited { Route { from, to, content } } else { none }
-  })
-}
 
 // Adds the names that these steps hold files under, so it's right wherever they're cut off.
 pub fn extended(earlier: Origins, stock: Tree, plan: [Step]) -> Origins {
@@ -42,4 +27,16 @@ pub fn extended(earlier: Origins, stock: Tree, plan: [Step]) -> Origins {
   // A copy is only held if it stands in for a moving file.
   origins.retain((name, _) => paths.parent(name) == layout.held)
   origins
+}
+
+// ## Its mode
+
+// Ends the name that a file is held under while its mode is changed. If the steps are cut off, and
+// a different listing moves it to a new path, it can then have its own permissions back.
+pub fn note_for(mode: Mode) -> Text { ".{mode.to_radix(8, 3)}" }
+
+pub fn noted_mode(path: Str) -> Mode? {
+  if paths.parent(path) != layout.held { return none }
+  (_, note) = paths.name(path).cut('.')
+  Mode.of(try (try note).parse_digits(8))
 }

@@ -3,21 +3,19 @@ import /share/layout
 import /share/paths
 import /share/protection { Protection }
 import /share/trees { Tree }
-import ./matching { Route }
-import ./modes { Modes, Permissions, noted_mode }
+import ./matching { Matching, Route }
+import ./modes { Modes, Permissions }
+import ./origins { note_for, noted_mode }
 import ./steps { Step }
 
-// `stock` has to hold every content that's wanted, in the tree or among the held files. Each of the
-// `listed` moves is made with just that file.
+// `files` says where in the stock each wanted file comes from.
 pub fn propose(
   stock: Tree,
   wanted: Tree,
   protection: Protection,
   modes: Modes,
-  listed: [Route] = [],
+  take files: Matching,
 ) -> List<Step> {
-  reserved = listed + modes.reserved_moves(stock, wanted, protection, listed)
-  files = matching.match_files(stock, wanted, reserved)
   if not files.new.is_empty() {
     panic("new content has to be fetched before the steps are planned")
   }
@@ -105,7 +103,7 @@ fn Draft.move_aside(edit self, take moves: List<Route>) -> List<Route> {
   var wave = List<Step>()
   for edit route in moves {
     if not @has_to_be_held(route) { continue }
-    note = if @mode_changes.has(route.to) { @modes.note_for(route.from) } else { "" }
+    note = if @mode_changes.has(route.to) { note_for(@modes.mode_of(route.from)) } else { "" }
     name = @temporary_name(layout.held, note)
     wave.push(:move(Route { ..route, to: name }))
     route.from = name

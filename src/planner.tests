@@ -4,8 +4,8 @@ import ./modes { Mode }
 import ./origins { Origins }
 import ./plans
 import ./samples {
-  Access, Sketch, drawn_modes, modes_of, each_protection, drawn_listing, drawn_tree, tree_of,
-  with_new_content_held,
+  Access, Sketch, drawn_listing, drawn_modes, drawn_tree, each_protection, each_report, modes_of,
+  plan_for, report_of, tree_of, with_new_content_held,
 }
 
 fn describe(step: Step) -> Text {
@@ -28,10 +28,9 @@ fn steps_between(
   given: [(Text, Mode)] = [],
 ) -> Text {
   (stock, wanted) = (tree_of(before), tree_of(after))
-  propose(stock, wanted, protection, modes_of(stock, wanted, given))
-    .map(describe)
-    .join(" ")
-    .replace(".mirror/", "")
+  known = modes_of(stock, wanted, given)
+  plan = plan_for(stock, wanted, protection, known, each_report(stock, wanted))
+  plan.steps.map(describe).join(" ").replace(".mirror/", "")
 }
 
 expect steps_between("a=1 d/", "a=1 d/") == ""
@@ -65,8 +64,8 @@ test "a file above a protected path isn't renamed, and stays until its copy is h
 test "a temporary name that an interrupted run left isn't used again" {
   stock = tree_of("a=1 b=2 .mirror/held/1=3")
   wanted = tree_of("a=2 b=1 c=3 .mirror/held/")
-  expect describe(propose(stock, wanted, Protection {}, modes_of(stock, wanted))[1])
-    == "move b .mirror/held/2"
+  plan = plan_for(stock, wanted, Protection {}, modes_of(stock, wanted), each_report(stock, wanted))
+  expect describe(plan.steps[1]) == "move b .mirror/held/2"
 }
 
 test "a mode is set while its file is out of the tree, and synced before it's in place" {
@@ -120,8 +119,9 @@ test "any tree can be reached, and no wanted content is lost on the way" (
 ) {
   wanted = drawn_listing(after)
   stock = with_new_content_held(drawn_tree(before), wanted)
+  known = drawn_modes(stock, wanted, accesses)
   var disk = ModelDisk { tree: stock }
-  for step in propose(stock, wanted, each_protection(), drawn_modes(stock, wanted, accesses)) {
+  for step in plan_for(stock, wanted, each_protection(), known, each_report(stock, wanted)).steps {
     disk.perform(step)
     expect wanted.values().all(node => node is :folder or disk.tree.values().has(node))
   }
@@ -160,8 +160,10 @@ test "whichever unsynced steps a power failure keeps, a new plan needs no conten
   (old_tree, wanted) = (drawn_tree(before), drawn_listing(after))
   stock = with_new_content_held(old_tree, wanted)
   list = changes.between(old_tree, wanted)
+  known = drawn_modes(stock, wanted, accesses)
+  plan = plan_for(stock, wanted, each_protection(), known, each_report(stock, wanted))
   var latest = copy stock, surviving = copy stock
-  for i, step in propose(stock, wanted, each_protection(), drawn_modes(stock, wanted, accesses)) {
+  for i, step in plan.steps {
     force(edit latest, step)
     if step is :sync {
       surviving = copy latest
@@ -197,7 +199,7 @@ test "however long its chains, a plan has few syncs, and a path has one step bet
 
   (stock, wanted) = (tree_of(before), tree_of(after))
   known = each(modes_of(stock, wanted), drawn_modes(stock, wanted, accesses))
-  steps = plans.make(stock, wanted, Protection {}, known).steps
+  steps = plan_for(stock, wanted, Protection {}, known, each_report(stock, wanted)).steps
   expect steps.count(step => step is :sync) <= 100
 
   // So a power failure can keep any of the unsynced moves without the others.
@@ -226,7 +228,13 @@ fn follow(edit known: Modes, step: Step) {
 }
 
 // Takes the first `count` steps, and returns what the next round would start from.
-fn cut_off(tree: Tree, wanted: Tree, known: Modes, plan: plans.Plan, count: Int) -> (Tree, Modes) {
+fn state_after(
+  tree: Tree,
+  wanted: Tree,
+  known: Modes,
+  plan: plans.Plan,
+  count: Int,
+) -> (Tree, Modes) {
   var left = copy tree, scanned = Modes { ..known, promised: plan.final_modes }
   for step in plan.steps[..count] {
     force(edit left, step)
@@ -247,7 +255,9 @@ test "each path keeps its permissions, and wherever a plan is cut off, the next 
   (wanted, protection) = (drawn_listing(after), each_protection())
   stock = with_new_content_held(drawn_tree(before), wanted)
   known = drawn_modes(stock, wanted, accesses)
-  plan = plans.make(stock, wanted, protection, known)
+  report = each_report(stock, wanted)
+  plan = plan_for(stock, wanted, protection, known, report)
+  set_aside = origins.extended(Origins(), stock, plan.steps)
 
   var finished = copy known
   for step in plan.steps { follow(edit finished, step) }
@@ -256,9 +266,10 @@ test "each path keeps its permissions, and wherever a plan is cut off, the next 
   }
 
   for count in 0..plan.steps.size {
-    (left, scanned) = cut_off(stock, wanted, known, plan, count)
+    (left, scanned) = state_after(stock, wanted, known, plan, count)
     var resumed = copy scanned
-    for step in propose(left, wanted, protection, scanned) { follow(edit resumed, step) }
+    next = plan_for(left, wanted, protection, scanned, report, set_aside)
+    for step in next.steps { follow(edit resumed, step) }
     for path, file in resumed.files { expect file.mode == finished.files[path].mode }
   }
 }
@@ -267,9 +278,11 @@ test "a special bit that was promised comes from a file that can be renamed" {
   (stock, wanted) = (tree_of("a=1 c=1"), tree_of("x=1 y=1"))
   known = modes_of(stock, wanted, [("a", 0o4755), ("c", 0o4755)])
   protection = Protection { tops: ["a/keep"] }
-  promised = plans.make(stock, wanted, protection, known).final_modes
+  report = each_report(stock, wanted)
+  promised = plan_for(stock, wanted, protection, known, report).final_modes
   expect promised == Map.of_pairs([("x", 0o644), ("y", 0o4755)])
-  expect plans.make(stock, wanted, protection, Modes { ..known, promised }).final_modes == promised
+  resumed = plan_for(stock, wanted, protection, Modes { ..known, promised }, report)
+  expect resumed.final_modes == promised
 }
 
 // Notes where each of the tree's first files is once a step has been taken.
@@ -293,7 +306,7 @@ test "whatever is held, and wherever plans are cut off, each listed move is made
   cuts: [u8; 3],
 ) {
   (old_tree, wanted, protection) = (drawn_tree(before), drawn_listing(after), each_protection())
-  report = changes.Report { changes: changes.between(old_tree, wanted) }
+  report = report_of(old_tree, wanted)
   var stock = with_new_content_held(old_tree, wanted)
   for i, node in drawn_listing(waiting).values() {
     if node is :file(_) { stock["{layout.held}/left-{i}"] = node }
@@ -302,8 +315,7 @@ test "whatever is held, and wherever plans are cut off, each listed move is made
   var known = drawn_modes(stock, wanted, accesses), set_aside = Origins()
   var first_paths = Map.of(old_tree.keys(), path => (path, path)), promised = Map<Text, Mode>()
   for round in 0..=cuts.size {
-    listed = origins.listed_moves(report, set_aside, stock, wanted)
-    plan = plans.make(stock, wanted, protection, known, listed)
+    plan = plan_for(stock, wanted, protection, known, report, set_aside)
     if round == 0 { promised = copy plan.final_modes }
     for path, mode in plan.final_modes { expect mode == promised[path] }
 
@@ -315,7 +327,7 @@ test "whatever is held, and wherever plans are cut off, each listed move is made
     }
 
     for step in plan.steps[..count] { track(edit first_paths, step) }
-    (stock, known) = cut_off(stock, wanted, known, plan, count)
+    (stock, known) = state_after(stock, wanted, known, plan, count)
   }
 
   expect stock == wanted

@@ -3,7 +3,7 @@
 import /share/layout
 import /share/protection { Protection }
 import /share/trees { Content, Tree }
-import ./matching { Route }
+import ./matching { Matching }
 import ./modes { Mode, Modes }
 import ./planner
 import ./steps { Step, mode_after, node_after, survives }
@@ -23,7 +23,7 @@ pub fn make(
   wanted: Tree,
   protection: Protection,
   modes: Modes,
-  listed: [Route] = [],
+  take files: Matching,
 ) -> Plan {
   claim result.protection == protection
 
@@ -55,7 +55,7 @@ pub fn make(
 
   claim every i in 0..result.steps.size { brings_its_mode(modes, result.steps, i) }
 
-  proposal = planner.propose(stock, wanted, protection, modes, listed)
+  proposal = planner.propose(stock, wanted, protection, modes, files)
   if not proposal.all(step => step.avoids(protection)) {
     panic("a step could reach a protected path")
   }

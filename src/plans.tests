@@ -1,7 +1,7 @@
 import ./matching { Route }
 import ./samples {
-  Access, Sketch, drawn_modes, content_of, drawn_listing, drawn_tree, each_protection, tree_of,
-  with_new_content_held,
+  Access, Sketch, drawn_modes, content_of, drawn_listing, drawn_tree, each_protection, each_report,
+  plan_for, tree_of, with_new_content_held,
 }
 
 fn route(from: Str, to: Str, bytes: Str) -> Route { Route { from, to, content: content_of(bytes) } }
@@ -48,7 +48,8 @@ test "the planner's steps pass their rehearsal" (
 ) {
   wanted = drawn_listing(after)
   stock = with_new_content_held(drawn_tree(before), wanted)
-  plan = make(stock, wanted, each_protection(), drawn_modes(stock, wanted, accesses))
+  known = drawn_modes(stock, wanted, accesses)
+  plan = plan_for(stock, wanted, each_protection(), known, each_report(stock, wanted))
   expect plan.steps.is_empty() == (stock == wanted)
 }
 

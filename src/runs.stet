@@ -18,6 +18,7 @@ import ./inbox
 import ./journal { EarlierTry }
 import ./losses { Approval }
 import ./modes { Modes }
+import ./moves
 import ./origins { Origins }
 import ./plans { Plan }
 import ./refusal { Refusal, stale, stopping }
@@ -285,10 +286,11 @@ fn make_plan(
   claim if succeeds { identical(result.0.protection, protection) }
 
   earlier = journal.held_origins()
-  listed =
-    cores.compute(() => origins.listed_moves(report, earlier, stock, wanted)) else fail stopping()
-  plan = cores.compute(() => plans.make(stock, wanted, protection, known_modes, listed))
-    else fail stopping()
+  plan = cores.compute(() => {
+    files = moves.choose(stock, wanted, protection, known_modes, report, earlier)
+    plans.make(stock, wanted, protection, known_modes, files)
+  }) else fail stopping()
+
   set_aside = cores.compute(() => origins.extended(earlier, stock, plan.steps)) else fail stopping()
   (plan, set_aside)
 }

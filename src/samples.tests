@@ -3,8 +3,12 @@ import sha256
 import /share/layout
 import /share/protection { Protection }
 import /share/trees { Content, Node, Tree }
+import ./changes { Report }
 import ./listing { Listing }
 import ./modes { Details, Mode, Modes }
+import ./moves
+import ./origins { Origins }
+import ./plans { Plan }
 
 pub fn content_of(bytes: [u8]) -> Content {
   Content { size: bytes.size, checksum: sha256.sha256(bytes) }
@@ -107,4 +111,29 @@ pub fn drawn_modes(stock: Tree, wanted: Tree, accesses: [Access; 8]) -> Modes {
   }
 
   drawn
+}
+
+// The list that a fresh run has. It's from the tree that was found, without the held files.
+pub fn report_of(stock: Tree, wanted: Tree) -> Report {
+  var found = copy stock
+  found.retain((path, _) => not layout.is_own(path))
+  Report { changes: changes.between(found, wanted) }
+}
+
+// A resumed run's list may also name none of the moves that are left, if others have made edits.
+pub fn each_report(stock: Tree, wanted: Tree) -> Report {
+  each(report_of(stock, wanted), Report {})
+}
+
+// Plans as the server does.
+pub fn plan_for(
+  stock: Tree,
+  wanted: Tree,
+  protection: Protection,
+  known: Modes,
+  report: Report,
+  set_aside: Origins = Origins(),
+) -> Plan {
+  files = moves.choose(stock, wanted, protection, known, report, set_aside)
+  plans.make(stock, wanted, protection, known, files)
 }
