@@ -19,20 +19,21 @@ import ./targets
 data Progress { received: Size }
 
 // A run can have millions of paths, which the store saves far faster in pages than in a row each.
+// Each kind of page has its own type, since its field's name is saved with it.
 const page_size = 1000
-data ListingPage { entries: List<(Text, Node)> }
+data TreePage { entries: List<(Text, Node)> }
 data ChangePage { changes: List<Change> }
 data ModePage { modes: List<(Text, Mode)> }
 data OriginPage { origins: List<(Text, Text)> }
 
 pub type Journal {
   // A run is recorded before its first step, and kept until its caller has the list of changes.
-  listing: store.Table<Int, ListingPage> = store.Table(),
+  listing: store.Table<Int, TreePage> = store.Table(),
   changes: store.Table<Int, ChangePage> = store.Table(),
   is_unfinished: Bool = false,
   settled: Size = 0,  // how many of the changes had been carried out before the latest steps began
   approved_mark: Mark? = none,
-  approved_losses: store.Table<Int, ListingPage> = store.Table(),
+  approved_losses: store.Table<Int, TreePage> = store.Table(),
   promised_modes: store.Table<Int, ModePage> = store.Table(),  // only while it's unfinished
   origins: store.Table<Int, OriginPage> = store.Table(),       // likewise
 
@@ -49,100 +50,41 @@ pub const database = saved_state.Database<Journal>.new()
 
 // ## The run
 
-pub data EarlierTry { report: Report = Report {}, approval: Approval? = none }
+// All that's remembered of a run.
+pub data RunRecord {
+  listing: Tree = Map(),
+  report: Report = Report {},
+  approval: Approval? = none,
+  unfinished: UnfinishedSteps? = none,
+}
+
+// What a new plan needs to know about steps that may be partly done.
+pub data UnfinishedSteps {
+  promised_modes: Map<Text, Mode> = Map(),  // that they were going to end with
+  set_aside: Origins = Map(),
+}
 
 // Returns none unless the remembered run has this listing, apart from what the server ignores.
-pub fn recall(listing: Tree, protection: Protection) -> EarlierTry? {
+pub fn recall(listing: Tree, protection: Protection) -> RunRecord? {
   journal = database.state()
   if not journal.has_run() { return none }
-  if not targets.is_same_listing(tree_in(journal.listing), listing, protection) { return none }
-  changes = journal.changes.all().values().flat_map(page => page.changes)
-  settled = if journal.is_unfinished { journal.settled } else { changes.size }
-  EarlierTry {
-    report: Report { changes, settled },
-    approval: journal.approved_mark.map(mark => Approval {
-      mark,
-      lost: tree_in(journal.approved_losses),
-    }),
-  }
+  remembered = tree_in(journal.listing)
+  if not targets.is_same_listing(remembered, listing, protection) { return none }
+  journal.run_with(remembered)
 }
 
-// The listing of a run that stopped among its steps.
-pub fn unfinished_listing() -> Tree? {
+// The run that stopped among its steps, if there is one.
+pub fn unfinished_run() -> RunRecord? {
   journal = database.state()
-  if journal.is_unfinished { tree_in(journal.listing) } else { none }
+  if journal.is_unfinished { journal.run_with(tree_in(journal.listing)) } else { none }
 }
 
-// The modes that the remembered run's unfinished steps were going to end with.
-pub fn promised_modes() -> Map<Text, Mode> {
-  Map.of_pairs(database.state().promised_modes.all().values().flat_map(page => page.modes))
+pub fn record(run: RunRecord) {
+  database.change(rules.no_caller(), (journal, _) => journal.put_run(run))
 }
 
-// Where the files that those steps set aside came from.
-pub fn held_origins() -> Origins {
-  Map.of_pairs(database.state().origins.all().values().flat_map(page => page.origins))
-}
-
-// A run with an empty listing is only recorded if it has something to remove.
-fn Journal.has_run(self) -> Bool { @listing.size() > 0 or @changes.size() > 0 }
-
-fn tree_in(pages: store.Table<Int, ListingPage>) -> Tree {
-  Map.of_pairs(pages.all().values().flat_map(page => page.entries))
-}
-
-fn put_tree(edit pages: store.Table<Int, ListingPage>, tree: Tree) {
-  pages.clear()
-  entries = tree.map((path, node) => (Text(path), node))
-  for page in entries.chunks(page_size) {
-    pages.insert(pages.size(), ListingPage { entries: page })
-  }
-}
-
-fn Journal.put_approval(edit self, approval: Approval?) {
-  @approved_mark = approval?.mark
-  if approval is some(approved) {
-    put_tree(edit @approved_losses, approved.lost)
-  } else {
-    @approved_losses.clear()
-  }
-}
-
-fn Journal.put_modes(edit self, final_modes: Map<Text, Mode>) {
-  @promised_modes.clear()
-  entries = final_modes.map((path, mode) => (Text(path), mode))
-  for page in entries.chunks(page_size) {
-    @promised_modes.insert(@promised_modes.size(), ModePage { modes: page })
-  }
-}
-
-fn Journal.put_origins(edit self, set_aside: Origins) {
-  @origins.clear()
-  entries = set_aside.map((name, origin) => (Text(name), Text(origin)))
-  for page in entries.chunks(page_size) {
-    @origins.insert(@origins.size(), OriginPage { origins: page })
-  }
-}
-
-pub fn record(
-  listing: Tree,
-  report: Report,
-  approval: Approval?,
-  final_modes: Map<Text, Mode>,
-  set_aside: Origins,
-) {
-  database.change(rules.no_caller(), (journal, _) => {
-    put_tree(edit journal.listing, listing)
-    journal.put_approval(approval)
-    journal.put_modes(final_modes)
-    journal.put_origins(set_aside)
-    journal.changes.clear()
-    for page in report.changes.chunks(page_size) {
-      journal.changes.insert(journal.changes.size(), ChangePage { changes: page })
-    }
-
-    journal.settled = report.settled
-    journal.is_unfinished = true
-  })
+pub fn forget() {
+  database.change(rules.no_caller(), (journal, _) => journal.put_run(RunRecord {}))
 }
 
 // Gives the remembered run this approval, and keeps the rest of it.
@@ -157,24 +99,84 @@ pub fn mark_finished() {
 
   // A shutdown can't stop the last sync of the steps, so it mustn't stop this either.
   tasks.uncanceled(forever, () => {
-    database.change(rules.no_caller(), (journal, _) => {
-      journal.promised_modes.clear()
-      journal.origins.clear()
-      journal.is_unfinished = false
-    })
+    database.change(rules.no_caller(), (journal, _) => journal.put_unfinished(none))
   })
 }
 
-pub fn forget() {
-  database.change(rules.no_caller(), (journal, _) => {
-    journal.listing.clear()
-    journal.changes.clear()
-    journal.put_approval(none)
-    journal.promised_modes.clear()
-    journal.origins.clear()
-    journal.settled = 0
-    journal.is_unfinished = false
-  })
+// ## The run's tables
+
+// A run with an empty listing is only recorded if it has something to remove.
+fn Journal.has_run(self) -> Bool { @listing.size() > 0 or @changes.size() > 0 }
+
+// Reads the rest of the run, once its listing has been read.
+fn Journal.run_with(self, take listing: Tree) -> RunRecord {
+  changes = items_in(@changes, page => page.changes)
+  settled = if @is_unfinished { @settled } else { changes.size }
+  approval = @approved_mark.map(mark => Approval { mark, lost: tree_in(@approved_losses) })
+  var run = RunRecord { listing, report: Report { changes, settled }, approval }
+  if @is_unfinished {
+    run.unfinished = UnfinishedSteps {
+      promised_modes: Map.of_pairs(items_in(@promised_modes, page => page.modes)),
+      set_aside: Map.of_pairs(items_in(@origins, page => page.origins)),
+    }
+  }
+
+  run
+}
+
+fn Journal.put_run(edit self, run: RunRecord) {
+  put_pages(edit @listing, pairs_in(run.listing), entries => TreePage { entries })
+  put_pages(edit @changes, run.report.changes, changes => ChangePage { changes })
+  @settled = run.report.settled
+  @put_approval(run.approval)
+  @put_unfinished(run.unfinished)
+}
+
+fn Journal.put_approval(edit self, approval: Approval?) {
+  @approved_mark = approval?.mark
+  lost = approval.map(approved => pairs_in(approved.lost)) else []
+  put_pages(edit @approved_losses, lost, entries => TreePage { entries })
+}
+
+fn Journal.put_unfinished(edit self, unfinished: UnfinishedSteps?) {
+  @is_unfinished = unfinished is not none
+  promised = unfinished.map(steps => pairs_in(steps.promised_modes)) else []
+  put_pages(edit @promised_modes, promised, modes => ModePage { modes })
+  set_aside = unfinished.map(steps => pairs_in(steps.set_aside)) else []
+  put_pages(edit @origins, set_aside, origins => OriginPage { origins })
+}
+
+// ## Pages
+
+// Replaces all that the table holds. The items are moved, since there can be millions.
+fn put_pages<Item, Page: Copy + Owned>(
+  edit pages: store.Table<Int, Page>,
+  take items: List<Item>,
+  page_of: fn(take List<Item>) -> Page,
+) {
+  pages.clear()
+  var page = List<Item>()
+  for item in take items {
+    page.push(item)
+    if page.size == page_size { pages.insert(pages.size(), page_of(replace(edit page, []))) }
+  }
+
+  if not page.is_empty() { pages.insert(pages.size(), page_of(page)) }
+}
+
+fn items_in<Item: Owned, Page: Copy + Owned>(
+  pages: store.Table<Int, Page>,
+  items_of: fn(Page) -> List<Item>,
+) -> List<Item> {
+  pages.all().values().flat_map(items_of)
+}
+
+fn tree_in(pages: store.Table<Int, TreePage>) -> Tree {
+  Map.of_pairs(items_in(pages, page => page.entries))
+}
+
+fn pairs_in<Value: Copy>(by_path: Map<Text, Value>) -> List<(Text, Value)> {
+  by_path.map((path, value) => (Text(path), value))
 }
 
 // ## Incoming files

@@ -15,7 +15,7 @@ import ./changes { Change, Report }
 import ./downloads { Download }
 import ./executor
 import ./inbox
-import ./journal { EarlierTry }
+import ./journal { RunRecord, UnfinishedSteps }
 import ./losses { Approval }
 import ./modes { Modes }
 import ./moves
@@ -51,24 +51,23 @@ pub spec fn is_confirmed(listing: Tree, protection: Protection) -> Bool {
 
 pub type Run {
   mirror: read Mirror,
-  listing: Tree,
+  record: RunRecord,
   mark: Mark?,  // that the listing came with
   has_caller: Bool,
-  approval: Approval?,
   pub checksums: Checksums = Checksums(),
-  report: Report,
   is_resumed: Bool,  // whether the journal had this listing when the run was made
   rounds: Int = 0,
 }
 
 pub type Outcome = needs(List<Download>) | done(List<Change>)
 
-// Starts a run, or continues the journal's if that has the same listing.
-pub fn Run.new(mirror: Mirror, take listing: Tree, take mark: Mark?, has_caller: Bool) -> Run {
+// Starts a caller's run, or continues the journal's if that has the same listing.
+pub fn Run.new(mirror: Mirror, take listing: Tree, take mark: Mark?) -> Run {
   earlier = journal.recall(listing, mirror.protection)
   is_resumed = earlier is not none
-  EarlierTry { report, approval } = (earlier else EarlierTry {})
-  Run { mirror, listing, mark, has_caller, approval, report, is_resumed }
+  var record = earlier else RunRecord {}
+  record.listing = listing  // It may differ in the folders above a protected path.
+  Run { mirror, record, mark, has_caller: true, is_resumed }
 }
 
 // Goes on until the run needs content from the caller, or a scan finds the wanted tree.
@@ -101,20 +100,25 @@ spec fn may_go_on(run: Run) -> Bool {
   run.has_caller
     or (last survey.scan returned scan
       and last targets.wanted_tree returned wanted
-      and changes.accounts_for(run.report, scan.tree, wanted))
+      and changes.accounts_for(run.record.report, scan.tree, wanted))
 }
 
 // Whether `approval` is what a preview of these trees would offer, and has the caller's mark.
 spec fn is_fresh(approval: Approval?, run: Run, found: Tree, wanted: Tree) -> Bool {
   any Approval.new(from, listed, to, skipped) returned offer {
-    identical((from, listed, to, skipped), (found, run.listing, wanted, run.mirror.protection))
+    identical(
+      (from, listed, to, skipped),
+      (found, run.record.listing, wanted, run.mirror.protection),
+    )
       and identical(approval, some(offer))
       and run.mark == offer.mark
   }
 }
 
 fn Run.play_round(edit self) -> Outcome? {
-  claim if succeeds and result is some(:done(_)) { is_confirmed(@listing, @mirror.protection) }
+  claim if succeeds and result is some(:done(_)) {
+    is_confirmed(@record.listing, @mirror.protection)
+  }
 
   // **Renames are free.** Content is only needed if the latest scan didn't find it under any name.
   claim if succeeds and result is some(:needs(needed)) {
@@ -136,7 +140,7 @@ fn Run.play_round(edit self) -> Outcome? {
 
   // **The journal comes first.** It has the listing before any step is taken.
   claim before executor.apply(_, _, _) {
-    last journal.record(listing, _, _, _, _) returned _ and identical(listing, (old self).listing)
+    last journal.record(saved) returned _ and identical(saved.listing, (old self).record.listing)
   }
 
   // **Losses are checked first.** Until then, a round changes neither a file nor the journal.
@@ -163,28 +167,30 @@ fn Run.play_round(edit self) -> Outcome? {
   claim before inbox.start_downloads(_, _) { may_go_on(old self) }
   claim before inbox.sample_new_file(_) { may_go_on(old self) }
   claim before saved_state.Database.change { may_go_on(old self) }
-  claim before journal.record(_, report, _, _, _) {
-    (old self).has_caller or report == (old self).report
+  claim before journal.record(saved) {
+    (old self).has_caller or saved.report == (old self).record.report
   }
 
   // That goes for the next round too.
   claim @has_caller == old @has_caller
-  claim @has_caller or @report.changes == old @report.changes
+  claim @has_caller or @record.report.changes == old @record.report.changes
 
   // **Approval.** A run only gets a new one from its caller's mark.
   claim before losses.check(found, wanted, approval, _) {
-    identical(approval, (old self).approval) or is_fresh(approval, old self, found, wanted)
+    identical(approval, (old self).record.approval) or is_fresh(approval, old self, found, wanted)
   }
 
   // The journal has that approval before any step is taken.
   claim before executor.apply(_, _, _) {
-    last journal.record(_, _, recorded, _, _) returned _
-      and any losses.check(_, _, approval, _) returned _ { identical(recorded, approval) }
+    last journal.record(saved) returned _
+      and any losses.check(_, _, approval, _) returned _ { identical(saved.approval, approval) }
   }
 
   // It also has the modes that those steps end with.
   claim before executor.apply(_, plan, _) {
-    last journal.record(_, _, _, promised, _) returned _ and identical(promised, plan.final_modes)
+    last journal.record(saved) returned _
+      and saved.unfinished is some(steps)
+      and identical(steps.promised_modes, plan.final_modes)
   }
 
   // **Finished steps.** The journal is told as soon as they're all carried out, so that a later
@@ -194,26 +200,26 @@ fn Run.play_round(edit self) -> Outcome? {
   Mirror { root, protection, .. } = @mirror
   scan = survey.scan(root, protection, edit @checksums)
   targets.refuse_links_above(scan.tree, protection)
-  wanted = targets.wanted_tree(@listing, protection, scan.protected)
+  wanted = targets.wanted_tree(@record.listing, protection, scan.protected)
 
   // A mark is only compared with the trees once, since the run's own steps change the folder.
-  if @mark is some(mark) and @approval?.mark != mark {
-    offer =
-      cores.compute(() => Approval(scan.tree, @listing, wanted, protection)) else fail stopping()
+  if @mark is some(mark) and @record.approval?.mark != mark {
+    offer = cores.compute(() => Approval(scan.tree, @record.listing, wanted, protection))
+      else fail stopping()
     if offer.mark != mark { fail stale() }
-    @approval = offer
+    @record.approval = offer
   }
 
-  cores.compute(() => losses.check(scan.tree, wanted, @approval, @mirror.max_loss))
+  cores.compute(() => losses.check(scan.tree, wanted, @record.approval, @mirror.max_loss))
     else fail stopping()
 
-  if not @has_caller { refuse_new_lines(@report, scan.tree, wanted) }
+  if not @has_caller { refuse_new_lines(@record.report, scan.tree, wanted) }
 
   var details = modes.read_details(root, scan.tree, wanted)
 
   // Nothing has been changed so far, so a listing that's refused leaves the remembered run alone.
   if @rounds == 1 {
-    if @is_resumed { journal.replace_approval(@approval) } else { journal.forget() }
+    if @is_resumed { journal.replace_approval(@record.approval) } else { journal.forget() }
   }
 
   var stock = inbox.keep_held(root, wanted, edit @checksums)
@@ -235,24 +241,29 @@ fn Run.play_round(edit self) -> Outcome? {
     prove every path: Text { scan.tree.get(path) == wanted.get(path) }
 
     journal.mark_finished()  // An earlier try may have stopped just after its last step.
-    return :done(@report.changes)
+    return :done(@record.report.changes)
   }
 
+  UnfinishedSteps { promised_modes, set_aside: earlier } =
+    (@record.unfinished.take() else UnfinishedSteps {})
   known_modes = Modes {
     files: details,
     new_file: inbox.sample_new_file(root),
-    promised: journal.promised_modes(),
+    promised: promised_modes,
   }
 
   if @has_caller {
-    @report = cores.compute(() => @report.updated(copy scan.tree, copy wanted)) else fail stopping()
+    @record.report =
+      cores.compute(() => @record.report.updated(copy scan.tree, copy wanted)) else fail stopping()
   }
 
-  (plan, set_aside) = make_plan(stock, wanted, protection, known_modes, @report)
-  journal.record(@listing, @report, @approval, plan.final_modes, set_aside)
+  (plan, set_aside) = make_plan(stock, wanted, protection, known_modes, @record.report, earlier)
+  @record.unfinished = UnfinishedSteps { promised_modes: plan.final_modes, set_aside }
+  journal.record(@record)
   executor.apply(root, plan, edit @checksums)
   journal.mark_finished()
-  @report.settle()
+  @record.report.settle()
+  @record.unfinished = none
   none
 }
 
@@ -282,10 +293,10 @@ fn make_plan(
   protection: Protection,
   known_modes: Modes,
   report: Report,
+  earlier: Origins,
 ) -> (Plan, Origins) {
   claim if succeeds { identical(result.0.protection, protection) }
 
-  earlier = journal.held_origins()
   plan = cores.compute(() => {
     files = moves.choose(stock, wanted, protection, known_modes, report, earlier)
     plans.make(stock, wanted, protection, known_modes, files)
@@ -305,16 +316,17 @@ fn sync_earlier_steps(root: io.Folder, stock: Tree) {
 // Finishes steps that were cut off, so that the folder isn't left half reorganized until the caller
 // comes back.
 pub fn finish_interrupted(mirror: Mirror) {
-  // There's no caller here, so the only listing that it may act on is the journal's.
+  // There's no caller here, so the only run that it may act on is the journal's.
   claim never uses files except [Run.advance, saved_state.Store]
   claim before Run.advance(run) {
-    last journal.unfinished_listing returned some(listing)
-      and identical(run.listing, listing)
+    last journal.unfinished_run returned some(record)
+      and identical(run.record, record)
       and not run.has_caller
   }
 
   take_turn(forever, () => {
-    var run = Run(mirror, journal.unfinished_listing() else return, none, has_caller: false)
+    record = journal.unfinished_run() else return
+    var run = Run { mirror, record, mark: none, has_caller: false, is_resumed: true }
     outcome = run.advance() catch Refusal(refusal) {
       Log.line("an interrupted run is waiting, after {refusal.line().trim_end()}")
       return

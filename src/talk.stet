@@ -88,7 +88,7 @@ fn serve_turn(edit connection: Connection, mirror: Mirror) {
 }
 
 fn serve_run(edit connection: Connection, mirror: Mirror, take listing: Tree, mark: Mark?) {
-  var run = Run(mirror, listing, mark, has_caller: true), bytes_received = 0
+  var run = Run(mirror, listing, mark), bytes_received = 0
   loop {
     match take run.advance() {
       :needs(downloads) =>
