@@ -17,8 +17,9 @@ import ./executor
 import ./inbox
 import ./journal { database }
 import ./losses
+import ./mirrors { Mirror }
 import ./previews
-import ./runs { Mirror }
+import ./runs
 import ./talk
 import ./tokens as caller_tokens
 import ./transfer

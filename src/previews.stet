@@ -1,17 +1,14 @@
 // Works out what a fresh run would do, without doing any of it.
-import cores
 import server/saved_state
 import /share/hashing { Checksums }
 import /share/paths
-import /share/survey
 import /share/trees { Tree }
 import ./changes { Change }
 import ./downloads
 import ./inbox
 import ./losses { Approval }
-import ./refusal { stopping }
-import ./runs { Mirror }
-import ./targets
+import ./mirrors { Mirror }
+import ./refusal { compute_or_stop }
 
 // A listing's sizes can add up to more than an Int holds.
 pub data Preview { changes: List<Change>, bytes: i128, offer: Approval }
@@ -22,28 +19,25 @@ pub fn make(mirror: Mirror, listing: Tree) -> Preview {
   claim saved_state.Database.change never called
 
   // Its losses and its mark come from one scan.
-  claim before Approval.new(from, listed, wanted, skipped) {
-    last survey.scan returned scan
-      and identical((from, listed, skipped), (scan.tree, listing, mirror.protection))
-      and targets.is_mirror(wanted, listing, mirror.protection, scan.protected)
+  claim before Approval.new(found, listed, wanted, skipped) {
+    identical((listed, skipped), (listing, mirror.protection))
+      and mirrors.is_latest_comparison(found, wanted, listing, mirror.protection)
   }
 
   Mirror { root, protection, .. } = mirror
   var checksums = Checksums()
-  scan = survey.scan(root, protection, edit checksums)
-  targets.refuse_links_above(scan.tree, protection)
-  wanted = targets.wanted_tree(listing, protection, scan.protected)
+  (found, wanted) = mirror.compare(listing, edit checksums)
 
   held = inbox.held_contents(root, edit checksums)
-  var missing = cores.compute(() => downloads.missing_files(scan.tree, wanted)) else fail stopping()
+  var missing = compute_or_stop(() => downloads.missing_files(found, wanted))
   missing.retain(file => not held.has(file.content))
   var bytes: i128 = 0
   for download in inbox.find_downloads(root, missing) {
     bytes += download.file.content.size - download.received
   }
 
-  list = cores.compute(() => changes.between(scan.tree, wanted)) else fail stopping()
-  offer = cores.compute(() => Approval(scan.tree, listing, wanted, protection)) else fail stopping()
+  list = compute_or_stop(() => changes.between(found, wanted))
+  offer = compute_or_stop(() => Approval(found, listing, wanted, protection))
   Preview { changes: list, bytes, offer }
 }
 

@@ -1,4 +1,6 @@
 // Why the server ends a conversation early. The caller gets ERR, the reason's name and the detail.
+import cores
+import tasks
 
 pub type Reason =
   | bad        // A line is malformed or out of turn.
@@ -24,3 +26,10 @@ pub fn expected(what: Str) -> Refusal { Refusal { reason: :bad, detail: "expecte
 pub fn stopping() -> Refusal { Refusal { reason: :busy, detail: "the server is stopping" } }
 
 pub fn stale() -> Refusal { Refusal { reason: :stale, detail: "preview again" } }
+
+// Does long work on another thread, so that the server can still answer and shut down.
+pub fn compute_or_stop<R: Copy + Owned, E: Copy>(
+  work: pure fn() -> R fails E allowing tasks.Pauses,
+) -> R {
+  cores.compute(work) else fail stopping()
+}

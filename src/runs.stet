@@ -1,5 +1,4 @@
 // A run makes the folder match a listing. Each round starts from a scan of what's really on disk.
-import cores
 import io
 import server/listener
 import server/saved_state
@@ -10,30 +9,24 @@ import /share/paths
 import /share/protection { Protection }
 import /share/survey
 import /share/trees { Tree }
-import /share/wire { Mark, PieceSize }
+import /share/wire { Mark }
 import ./changes { Change, Report }
 import ./downloads { Download }
 import ./executor
 import ./inbox
 import ./journal { RunRecord, UnfinishedSteps }
 import ./losses { Approval }
+import ./mirrors { Mirror }
 import ./modes { Modes }
 import ./moves
 import ./origins { Origins }
 import ./plans { Plan }
-import ./refusal { Refusal, stale, stopping }
+import ./refusal { Refusal, compute_or_stop, stale }
 import ./targets
 
 // A run takes a round to fetch, one to apply and one to confirm. It takes more only if another
 // program changes the folder meanwhile.
 const max_rounds = 7
-
-pub data Mirror {
-  root: io.Folder,
-  protection: Protection,
-  piece_size: PieceSize,
-  max_loss: losses.Limit?,
-}
 
 // Calls `work` once no other run is going on.
 pub fn take_turn<E>(timeout: Duration, work: fn() fails E) {
@@ -198,24 +191,20 @@ fn Run.play_round(edit self) -> Outcome? {
   claim after executor.apply returned _ { journal.mark_finished called }
 
   Mirror { root, protection, .. } = @mirror
-  scan = survey.scan(root, protection, edit @checksums)
-  targets.refuse_links_above(scan.tree, protection)
-  wanted = targets.wanted_tree(@record.listing, protection, scan.protected)
+  (found, wanted) = @mirror.compare(@record.listing, edit @checksums)
 
   // A mark is only compared with the trees once, since the run's own steps change the folder.
   if @mark is some(mark) and @record.approval?.mark != mark {
-    offer = cores.compute(() => Approval(scan.tree, @record.listing, wanted, protection))
-      else fail stopping()
+    offer = compute_or_stop(() => Approval(found, @record.listing, wanted, protection))
     if offer.mark != mark { fail stale() }
     @record.approval = offer
   }
 
-  cores.compute(() => losses.check(scan.tree, wanted, @record.approval, @mirror.max_loss))
-    else fail stopping()
+  compute_or_stop(() => losses.check(found, wanted, @record.approval, @mirror.max_loss))
 
-  if not @has_caller { refuse_new_lines(@record.report, scan.tree, wanted) }
+  if not @has_caller { refuse_new_lines(@record.report, found, wanted) }
 
-  var details = modes.read_details(root, scan.tree, wanted)
+  var details = modes.read_details(root, found, wanted)
 
   // Nothing has been changed so far, so a listing that's refused leaves the remembered run alone.
   if @rounds == 1 {
@@ -225,20 +214,20 @@ fn Run.play_round(edit self) -> Outcome? {
   var stock = inbox.keep_held(root, wanted, edit @checksums)
   for path, held_file in modes.read_details(root, stock, wanted) { details[path] = held_file }
   spec held = stock
-  for path, node in scan.tree { stock[path] = node }
-  prove every path: Text { stock.get(path) == (scan.tree.get(path) else held.get(path)) }
+  for path, node in found { stock[path] = node }
+  prove every path: Text { stock.get(path) == (found.get(path) else held.get(path)) }
 
   if @rounds == 1 { sync_earlier_steps(root, stock) }
 
   needed = start_missing(root, stock, wanted)
-  prove every download in needed { not trees.holds(scan.tree, download.file.content) } by {
-    prove every path, node in scan.tree { stock.get(path) == node }
+  prove every download in needed { not trees.holds(found, download.file.content) } by {
+    prove every path, node in found { stock.get(path) == node }
   }
 
   if not needed.is_empty() { return :needs(needed) }
   if stock == wanted {
     // No wanted file is in .mirror, so nothing is held, and the folder itself is the wanted tree.
-    prove every path: Text { scan.tree.get(path) == wanted.get(path) }
+    prove every path: Text { found.get(path) == wanted.get(path) }
 
     journal.mark_finished()  // An earlier try may have stopped just after its last step.
     return :done(@record.report.changes)
@@ -253,8 +242,7 @@ fn Run.play_round(edit self) -> Outcome? {
   }
 
   if @has_caller {
-    @record.report =
-      cores.compute(() => @record.report.updated(copy scan.tree, copy wanted)) else fail stopping()
+    @record.report = compute_or_stop(() => @record.report.updated(copy found, copy wanted))
   }
 
   (plan, set_aside) = make_plan(stock, wanted, protection, known_modes, @record.report, earlier)
@@ -271,7 +259,7 @@ fn Run.play_round(edit self) -> Outcome? {
 fn refuse_new_lines(report: Report, found: Tree, wanted: Tree) {
   claim if succeeds { changes.accounts_for(report, found, wanted) }
 
-  unlisted = cores.compute(() => report.unlisted_path(found, wanted)) else fail stopping()
+  unlisted = compute_or_stop(() => report.unlisted_path(found, wanted))
   if unlisted is some(path) {
     fail Refusal { reason: :unlisted, detail: "{paths.to_wire(path)} would be added to its list" }
   }
@@ -282,7 +270,7 @@ fn start_missing(root: io.Folder, stock: Tree, wanted: Tree) -> List<Download> {
     every download in result { not trees.holds(stock, download.file.content) }
   }
 
-  missing = cores.compute(() => downloads.missing_files(stock, wanted)) else fail stopping()
+  missing = compute_or_stop(() => downloads.missing_files(stock, wanted))
   inbox.start_downloads(root, missing)
 }
 
@@ -297,12 +285,12 @@ fn make_plan(
 ) -> (Plan, Origins) {
   claim if succeeds { identical(result.0.protection, protection) }
 
-  plan = cores.compute(() => {
+  plan = compute_or_stop(() => {
     files = moves.choose(stock, wanted, protection, known_modes, report, earlier)
     plans.make(stock, wanted, protection, known_modes, files)
-  }) else fail stopping()
+  })
 
-  set_aside = cores.compute(() => origins.extended(earlier, stock, plan.steps)) else fail stopping()
+  set_aside = compute_or_stop(() => origins.extended(earlier, stock, plan.steps))
   (plan, set_aside)
 }
 

@@ -14,9 +14,10 @@ import /share/wire { Ending, Mark, Request }
 import ./changes { Change }
 import ./journal
 import ./listing { Listing }
+import ./mirrors { Mirror }
 import ./previews
 import ./refusal { Refusal, expected, stopping }
-import ./runs { Mirror, Run }
+import ./runs { Run }
 import ./transfer
 
 const hello_timeout = 10s

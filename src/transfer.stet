@@ -5,8 +5,8 @@ import /share/hashing { Checksums }
 import /share/wire { Piece }
 import ./downloads { Download, Portion }
 import ./inbox
+import ./mirrors { Mirror }
 import ./refusal { Refusal, expected }
-import ./runs { Mirror }
 
 const max_fruitless_batches = 3
 
