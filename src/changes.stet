@@ -52,11 +52,14 @@ pub data Report { changes: List<Change> = [], settled: Size = 0 } where settled 
 // Adds what it takes to turn `found` into `wanted`. A path whose step may be half done stays as
 // it's listed. A difference anywhere else is someone else's edit, which the run has to undo too.
 pub fn Report.updated(self, take found: Tree, take wanted: Tree) -> Report {
+  claim if accounts_for(self, old found, old wanted) { result == self }
+
   for path in @unsettled_paths() {
     found.swap_remove(path)
     wanted.swap_remove(path)
   }
 
+  if found == wanted { return self }
   Report { changes: @changes + between(found, wanted), settled: @settled }
 }
 

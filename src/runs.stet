@@ -17,7 +17,7 @@ import ./inbox
 import ./journal { RunRecord, UnfinishedSteps }
 import ./losses { Approval }
 import ./mirrors { Mirror }
-import ./modes { Modes }
+import ./modes { Details, Modes }
 import ./moves
 import ./origins { Origins }
 import ./plans { Plan }
@@ -78,229 +78,6 @@ pub fn Run.advance(edit self) -> Outcome {
   fail Refusal { reason: :unstable, detail: "the folder keeps changing" }
 }
 
-// Whether the latest scan's losses have passed the operator's limit, or an approval.
-spec fn has_checked_losses(run: Run) -> Bool {
-  last survey.scan returned scan
-    and last targets.wanted_tree returned wanted
-    and any losses.check(from, to, _, limit) returned _ {
-      identical(from, scan.tree) and identical(to, wanted) and limit == run.mirror.max_loss
-    }
-}
-
-// Whether the run has a caller to tell, or its list already has all that the latest scan found to
-// do.
-spec fn may_go_on(run: Run) -> Bool {
-  run.has_caller
-    or (last survey.scan returned scan
-      and last targets.wanted_tree returned wanted
-      and changes.accounts_for(run.record.report, scan.tree, wanted))
-}
-
-// Whether `approval` is what a preview of these trees would offer, and has the caller's mark.
-spec fn is_fresh(approval: Approval?, run: Run, found: Tree, wanted: Tree) -> Bool {
-  any Approval.new(from, listed, to, skipped) returned offer {
-    identical(
-      (from, listed, to, skipped),
-      (found, run.record.listing, wanted, run.mirror.protection),
-    )
-      and identical(approval, some(offer))
-      and run.mark == offer.mark
-  }
-}
-
-fn Run.play_round(edit self) -> Outcome? {
-  claim if succeeds and result is some(:done(_)) {
-    is_confirmed(@record.listing, @mirror.protection)
-  }
-
-  // **Renames are free.** Content is only needed if the latest scan didn't find it under any name.
-  claim if succeeds and result is some(:needs(needed)) {
-    last survey.scan returned scan
-      and every download in needed { not trees.holds(scan.tree, download.file.content) }
-  }
-
-  // **Links above protected paths.** No plan is carried out on a tree that has one.
-  claim before executor.apply(_, _, _) {
-    last survey.scan returned scan
-      and not targets.has_link_above(scan.tree, (old self).mirror.protection)
-  }
-
-  // No steps are taken until a plan has been rehearsed, and that's for the wanted tree.
-  claim before executor.apply(_, _, _) { plans.make returned _ }
-  claim before plans.make(_, goal, _, _, _) {
-    any targets.wanted_tree returned tree { identical(goal, tree) }
-  }
-
-  // **The journal comes first.** It has the listing before any step is taken.
-  claim before executor.apply(_, _, _) {
-    last journal.record(saved) returned _ and identical(saved.listing, (old self).record.listing)
-  }
-
-  // **Losses are checked first.** Until then, a round changes neither a file nor the journal.
-  claim before executor.apply(_, _, _) { has_checked_losses(old self) }
-  claim before inbox.keep_held(_, _, _) { has_checked_losses(old self) }
-  claim before inbox.start_downloads(_, _) { has_checked_losses(old self) }
-  claim before inbox.sample_new_file(_) { has_checked_losses(old self) }
-  claim before saved_state.Database.change { has_checked_losses(old self) }
-  claim if succeeds { has_checked_losses(old self) }
-  claim never uses files except [
-    files.read,
-    executor.apply,
-    inbox.keep_held,
-    inbox.start_downloads,
-    inbox.sample_new_file,
-    io.Folder.sync_all,
-    saved_state.Store,
-  ]
-
-  // **No new lines without a caller.** A round then changes nothing unless its list names each path
-  // that has to change, and the list stays as it is.
-  claim before executor.apply(_, _, _) { may_go_on(old self) }
-  claim before inbox.keep_held(_, _, _) { may_go_on(old self) }
-  claim before inbox.start_downloads(_, _) { may_go_on(old self) }
-  claim before inbox.sample_new_file(_) { may_go_on(old self) }
-  claim before saved_state.Database.change { may_go_on(old self) }
-  claim before journal.record(saved) {
-    (old self).has_caller or saved.report == (old self).record.report
-  }
-
-  // That goes for the next round too.
-  claim @has_caller == old @has_caller
-  claim @has_caller or @record.report.changes == old @record.report.changes
-
-  // **Approval.** A run only gets a new one from its caller's mark.
-  claim before losses.check(found, wanted, approval, _) {
-    identical(approval, (old self).record.approval) or is_fresh(approval, old self, found, wanted)
-  }
-
-  // The journal has that approval before any step is taken.
-  claim before executor.apply(_, _, _) {
-    last journal.record(saved) returned _
-      and any losses.check(_, _, approval, _) returned _ { identical(saved.approval, approval) }
-  }
-
-  // It also has the modes that those steps end with.
-  claim before executor.apply(_, plan, _) {
-    last journal.record(saved) returned _
-      and saved.unfinished is some(steps)
-      and identical(steps.promised_modes, plan.final_modes)
-  }
-
-  // **Finished steps.** The journal is told as soon as they're all carried out, so that a later
-  // edit can't pass for a half-done step.
-  claim after executor.apply returned _ { journal.mark_finished called }
-
-  Mirror { root, protection, .. } = @mirror
-  (found, wanted) = @mirror.compare(@record.listing, edit @checksums)
-
-  // A mark is only compared with the trees once, since the run's own steps change the folder.
-  if @mark is some(mark) and @record.approval?.mark != mark {
-    offer = compute_or_stop(() => Approval(found, @record.listing, wanted, protection))
-    if offer.mark != mark { fail stale() }
-    @record.approval = offer
-  }
-
-  compute_or_stop(() => losses.check(found, wanted, @record.approval, @mirror.max_loss))
-
-  if not @has_caller { refuse_new_lines(@record.report, found, wanted) }
-
-  var details = modes.read_details(root, found, wanted)
-
-  // Nothing has been changed so far, so a listing that's refused leaves the remembered run alone.
-  if @rounds == 1 {
-    if @is_resumed { journal.replace_approval(@record.approval) } else { journal.forget() }
-  }
-
-  var stock = inbox.keep_held(root, wanted, edit @checksums)
-  for path, held_file in modes.read_details(root, stock, wanted) { details[path] = held_file }
-  spec held = stock
-  for path, node in found { stock[path] = node }
-  prove every path: Text { stock.get(path) == (found.get(path) else held.get(path)) }
-
-  if @rounds == 1 { sync_earlier_steps(root, stock) }
-
-  needed = start_missing(root, stock, wanted)
-  prove every download in needed { not trees.holds(found, download.file.content) } by {
-    prove every path, node in found { stock.get(path) == node }
-  }
-
-  if not needed.is_empty() { return :needs(needed) }
-  if stock == wanted {
-    // No wanted file is in .mirror, so nothing is held, and the folder itself is the wanted tree.
-    prove every path: Text { found.get(path) == wanted.get(path) }
-
-    journal.mark_finished()  // An earlier try may have stopped just after its last step.
-    return :done(@record.report.changes)
-  }
-
-  UnfinishedSteps { promised_modes, set_aside: earlier } =
-    (@record.unfinished.take() else UnfinishedSteps {})
-  known_modes = Modes {
-    files: details,
-    new_file: inbox.sample_new_file(root),
-    promised: promised_modes,
-  }
-
-  if @has_caller {
-    @record.report = compute_or_stop(() => @record.report.updated(copy found, copy wanted))
-  }
-
-  (plan, set_aside) = make_plan(stock, wanted, protection, known_modes, @record.report, earlier)
-  @record.unfinished = UnfinishedSteps { promised_modes: plan.final_modes, set_aside }
-  journal.record(@record)
-  executor.apply(root, plan, edit @checksums)
-  journal.mark_finished()
-  @record.report.settle()
-  @record.unfinished = none
-  none
-}
-
-// Nobody may ever be told of a line that's added with no caller there.
-fn refuse_new_lines(report: Report, found: Tree, wanted: Tree) {
-  claim if succeeds { changes.accounts_for(report, found, wanted) }
-
-  unlisted = compute_or_stop(() => report.unlisted_path(found, wanted))
-  if unlisted is some(path) {
-    fail Refusal { reason: :unlisted, detail: "{paths.to_wire(path)} would be added to its list" }
-  }
-}
-
-fn start_missing(root: io.Folder, stock: Tree, wanted: Tree) -> List<Download> {
-  claim if succeeds {
-    every download in result { not trees.holds(stock, download.file.content) }
-  }
-
-  missing = compute_or_stop(() => downloads.missing_files(stock, wanted))
-  inbox.start_downloads(root, missing)
-}
-
-// This is a function of its own to keep a plan's other claims out of a round's proofs.
-fn make_plan(
-  stock: Tree,
-  wanted: Tree,
-  protection: Protection,
-  known_modes: Modes,
-  report: Report,
-  earlier: Origins,
-) -> (Plan, Origins) {
-  claim if succeeds { identical(result.0.protection, protection) }
-
-  plan = compute_or_stop(() => {
-    files = moves.choose(stock, wanted, protection, known_modes, report, earlier)
-    plans.make(stock, wanted, protection, known_modes, files)
-  })
-
-  set_aside = compute_or_stop(() => origins.extended(earlier, stock, plan.steps))
-  (plan, set_aside)
-}
-
-// The last steps of a run that was killed can be visible without being on the disk yet.
-// They can have changed a folder, or the mode of a held file.
-fn sync_earlier_steps(root: io.Folder, stock: Tree) {
-  changed = stock.keys().filter(path => stock[path] is :folder or layout.is_own(path))
-  root.sync_all(changed + ["", layout.held])
-}
-
 // Finishes steps that were cut off, so that the folder isn't left half reorganized until the caller
 // comes back.
 pub fn finish_interrupted(mirror: Mirror) {
@@ -324,5 +101,237 @@ pub fn finish_interrupted(mirror: Mirror) {
       :done(_) => Log.line("finished an interrupted run")
       :needs(_) => Log.line("an interrupted run is waiting for its caller's content")
     }
+  })
+}
+
+// ## A round
+
+// Compares the folder with the listing, checks that the run may go on, and only then acts. Returns
+// none if it has carried out a plan, which the next round has to confirm.
+fn Run.play_round(edit self) -> Outcome? {
+  // **Exact match.** A run is only done if a scan has found the wanted tree.
+  claim if succeeds and result is some(:done(_)) {
+    is_confirmed(@record.listing, @mirror.protection)
+  }
+
+  // **Renames are free.** Content is only needed if the latest scan didn't find it under any name.
+  claim if succeeds and result is some(:needs(needed)) {
+    last survey.scan returned scan
+      and every download in needed { not trees.holds(scan.tree, download.file.content) }
+  }
+
+  // **The checks come first.** Only `act_on` changes a file or the journal, or gives an outcome.
+  claim never uses files except [files.read, Run.act_on, saved_state.Store]
+  claim never uses saved_state.Database.change except [Run.act_on]
+  claim if succeeds { Run.act_on returned _ }
+
+  // It acts on the latest scan, and not if that found a link above a protected path.
+  claim before Run.act_on(run, found, wanted) {
+    mirrors.is_latest_comparison(found, wanted, run.record.listing, (old self).mirror.protection)
+      and identical(run.record.listing, (old self).record.listing)
+      and not targets.has_link_above(found, (old self).mirror.protection)
+  }
+
+  // **Losses.** That scan's have passed the run's approval, or else the operator's limit.
+  claim before Run.act_on(run, found, wanted) {
+    any losses.check(from, to, approval, limit) returned _ {
+      identical((from, to, approval), (found, wanted, run.record.approval))
+        and limit == (old self).mirror.max_loss
+    }
+  }
+
+  // **Approval.** A run only gets a new one from its caller's mark.
+  claim before losses.check(found, wanted, approval, _) {
+    identical(approval, (old self).record.approval) or is_fresh(approval, old self, found, wanted)
+  }
+
+  // **No new lines without a caller.** The list then names each path that has to change already,
+  // and it stays as it is, in the journal and for the next round.
+  claim before Run.act_on(_, found, wanted) {
+    (old self).has_caller or changes.accounts_for((old self).record.report, found, wanted)
+  }
+
+  claim before journal.record(saved) {
+    (old self).has_caller or saved.report == (old self).record.report
+  }
+
+  claim @has_caller == old @has_caller
+  claim @has_caller or @record.report.changes == old @record.report.changes
+
+  (found, wanted) = @mirror.compare(@record.listing, edit @checksums)
+  @accept_mark(found, wanted)
+  compute_or_stop(() => losses.check(found, wanted, @record.approval, @mirror.max_loss))
+  if not @has_caller { refuse_new_lines(@record.report, found, wanted) }
+  @act_on(found, wanted)
+}
+
+// ## Its checks
+
+// Whether `approval` is what a preview of these trees would offer, and has the caller's mark.
+spec fn is_fresh(approval: Approval?, run: Run, found: Tree, wanted: Tree) -> Bool {
+  any Approval.new(from, listed, to, skipped) returned offer {
+    identical((from, to), (found, wanted))
+      and identical((listed, skipped), (run.record.listing, run.mirror.protection))
+      and identical(approval, some(offer))
+      and run.mark == offer.mark
+  }
+}
+
+// A mark is only compared with the trees once, since the run's own steps change the folder.
+fn Run.accept_mark(edit self, found: Tree, wanted: Tree) {
+  if @mark is some(mark) and @record.approval?.mark != mark {
+    offer = compute_or_stop(() => Approval(found, @record.listing, wanted, @mirror.protection))
+    if offer.mark != mark { fail stale() }
+    @record.approval = offer
+  }
+}
+
+// Nobody may ever be told of a line that's added with no caller there.
+fn refuse_new_lines(report: Report, found: Tree, wanted: Tree) {
+  claim if succeeds { changes.accounts_for(report, found, wanted) }
+
+  if compute_or_stop(() => report.unlisted_path(found, wanted)) is some(path) {
+    fail Refusal { reason: :unlisted, detail: "{paths.to_wire(path)} would be added to its list" }
+  }
+}
+
+// ## What it does once they've passed
+
+// Asks for the content that's missing, or else carries out a plan if there's anything left to do.
+fn Run.act_on(edit self, found: Tree, wanted: Tree) -> Outcome? {
+  // Steps are only taken for the run and the trees that were checked.
+  claim survey.scan never called
+  claim before Run.carry_out(run, from, _, to, _) {
+    identical((run.record, from, to), ((old self).record, found, wanted))
+  }
+
+  claim never uses executor.apply except [Run.carry_out]
+  claim never uses files except [
+    files.read,
+    executor.apply,
+    inbox.keep_held,
+    inbox.start_downloads,
+    inbox.sample_new_file,
+    io.Folder.sync_all,
+    saved_state.Store,
+  ]
+
+  var details = modes.read_details(@mirror.root, found, wanted)
+  stock = if @rounds == 1 {
+    @take_over(found, wanted, edit details)
+  } else {
+    @gather_stock(found, wanted, edit details)
+  }
+
+  needed = start_missing(@mirror.root, stock, wanted)
+  prove every download in needed { not trees.holds(found, download.file.content) } by {
+    prove every path, node in found { stock.get(path) == node }
+  }
+
+  if not needed.is_empty() { return :needs(needed) }
+  if stock == wanted {
+    // No wanted file is in .mirror, so nothing is held, and the folder itself is the wanted tree.
+    journal.mark_finished()  // An earlier try may have stopped just after its last step.
+    return :done(@record.report.changes)
+  }
+
+  @carry_out(found, stock, wanted, details)
+  none
+}
+
+// Gathers the first round's stock, and deals with what earlier tries left. Until then nothing has
+// been changed, so a listing that's refused leaves the remembered run alone.
+fn Run.take_over(edit self, found: Tree, wanted: Tree, edit details: Map<Text, Details>) -> Tree {
+  if @is_resumed { journal.replace_approval(@record.approval) } else { journal.forget() }
+  stock = @gather_stock(found, wanted, edit details)
+
+  // The last steps of a run that was killed can be visible without being on the disk yet.
+  // They can have changed a folder, or the mode of a held file.
+  changed = stock.keys().filter(path => stock[path] is :folder or layout.is_own(path))
+  @mirror.root.sync_all(changed + ["", layout.held])
+  stock
+}
+
+// Adds the held files that are wanted to what was found, and their details to the others'.
+fn Run.gather_stock(
+  edit self,
+  found: Tree,
+  wanted: Tree,
+  edit details: Map<Text, Details>,
+) -> Tree {
+  var stock = inbox.keep_held(@mirror.root, wanted, edit @checksums)
+  for path, file in modes.read_details(@mirror.root, stock, wanted) { details[path] = file }
+  spec held = stock
+  for path, node in found { stock[path] = node }
+  prove every path: Text { stock.get(path) == (found.get(path) else held.get(path)) }
+
+  stock
+}
+
+fn start_missing(root: io.Folder, stock: Tree, wanted: Tree) -> List<Download> {
+  claim if succeeds {
+    every download in result { not trees.holds(stock, download.file.content) }
+  }
+
+  inbox.start_downloads(root, compute_or_stop(() => downloads.missing_files(stock, wanted)))
+}
+
+// Brings the list up to date, plans, and takes the steps.
+fn Run.carry_out(
+  edit self,
+  found: Tree,
+  stock: Tree,
+  wanted: Tree,
+  take details: Map<Text, Details>,
+) {
+  // No steps are taken until a plan has been rehearsed, and that's for the wanted tree.
+  claim before executor.apply(_, _, _) { plans.make returned _ }
+  claim before plans.make(_, goal, _, _, _) { identical(goal, wanted) }
+
+  // **The journal comes first.** Before any step, it has the listing, the approval, and the modes
+  // that the steps end with.
+  claim before executor.apply(_, plan, _) {
+    last journal.record(saved) returned _
+      and identical(saved.listing, (old self).record.listing)
+      and identical(saved.approval, (old self).record.approval)
+      and saved.unfinished is some(steps)
+      and identical(steps.promised_modes, plan.final_modes)
+  }
+
+  // **Finished steps.** The journal is told as soon as they're all carried out, so that a later
+  // edit can't pass for a half-done step.
+  claim after executor.apply returned _ { journal.mark_finished called }
+
+  Mirror { root, protection, .. } = @mirror
+  UnfinishedSteps { promised_modes: promised, set_aside: earlier } =
+    (@record.unfinished.take() else UnfinishedSteps {})
+  known_modes = Modes { files: details, new_file: inbox.sample_new_file(root), promised }
+  @record.report = compute_or_stop(() => @record.report.updated(copy found, copy wanted))
+
+  plan = make_plan(stock, wanted, protection, known_modes, @record.report, earlier)
+  set_aside = compute_or_stop(() => origins.extended(earlier, stock, plan.steps))
+  @record.unfinished = UnfinishedSteps { promised_modes: plan.final_modes, set_aside }
+  journal.record(@record)
+
+  executor.apply(root, plan, edit @checksums)
+  journal.mark_finished()
+  @record.unfinished = none
+  @record.report.settle()
+}
+
+// This is a function of its own to keep a plan's other claims out of a round's proofs.
+fn make_plan(
+  stock: Tree,
+  wanted: Tree,
+  protection: Protection,
+  known_modes: Modes,
+  report: Report,
+  set_aside: Origins,
+) -> Plan {
+  claim if succeeds { identical(result.protection, protection) }
+
+  compute_or_stop(() => {
+    files = moves.choose(stock, wanted, protection, known_modes, report, set_aside)
+    plans.make(stock, wanted, protection, known_modes, files)
   })
 }
