@@ -49,4 +49,8 @@ pub fn is_within(path: Str, top: Str) -> Bool {
 }
 
 // Whether `path` is anywhere below `folder`.
-pub fn is_above(folder: Str, path: Str) -> Bool { path != folder and is_within(path, folder) }
+pub fn is_above(folder: Str, path: Str) -> Bool {
+  claim result == path.bytes.starts_with(folder.bytes + ['/'])
+
+  path != folder and is_within(path, folder)
+}

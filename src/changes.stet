@@ -54,7 +54,16 @@ pub data Report { changes: List<Change> = [], settled: Size = 0 } where settled 
 pub fn Report.updated(self, take found: Tree, take wanted: Tree) -> Report {
   claim if accounts_for(self, old found, old wanted) { result == self }
 
-  for path in @unsettled_paths() {
+  listed = @unsettled_paths()
+  for at, path in listed {
+    invariant every other: Text {
+      if listed[..at].has(other) {
+        not found.has(other) and not wanted.has(other)
+      } else {
+        found.get(other) == (old found).get(other) and wanted.get(other) == (old wanted).get(other)
+      }
+    }
+
     found.swap_remove(path)
     wanted.swap_remove(path)
   }

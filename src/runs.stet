@@ -1,4 +1,5 @@
 // A run makes the folder match a listing. Each round starts from a scan of what's really on disk.
+import file_details
 import io
 import server/listener
 import server/saved_state
@@ -65,7 +66,9 @@ pub fn Run.new(mirror: Mirror, take listing: Tree, take mark: Mark?) -> Run {
 
 // Goes on until the run needs content from the caller, or a scan finds the wanted tree.
 pub fn Run.advance(edit self) -> Outcome {
-  // The proof of the same rule for the whole server, in main.stet, needs it repeated here.
+  // The proofs of the same rules for the whole server, in main.stet, need them repeated here.
+  claim before io.Folder.create_new(_, path, _, _, _) { layout.is_own(path) }
+  claim before file_details.set_metadata(_, path, _, _, _, _, _) { layout.is_own(path) }
   claim before io.Folder.make_folders(_, path, _, _) {
     not (old self).mirror.protection.covers(path)
   }
@@ -199,6 +202,17 @@ fn refuse_new_lines(report: Report, found: Tree, wanted: Tree) {
 
 // Asks for the content that's missing, or else carries out a plan if there's anything left to do.
 fn Run.act_on(edit self, found: Tree, wanted: Tree) -> Outcome? {
+  proved require every path, node in wanted { node is :folder or not layout.is_own(path) }
+
+  claim if succeeds and result is some(:done(_)) { found == wanted and Run.carry_out never called }
+  claim if succeeds and result is some(:needs(needed)) {
+    every download in needed { not trees.holds(found, download.file.content) }
+  }
+
+  claim if changes.accounts_for(old @record.report, found, wanted) {
+    @record.report.changes == old @record.report.changes
+  }
+
   // Steps are only taken for the run and the trees that were checked.
   claim survey.scan never called
   claim before Run.carry_out(run, from, _, to, _) {
@@ -231,6 +245,8 @@ fn Run.act_on(edit self, found: Tree, wanted: Tree) -> Outcome? {
   if not needed.is_empty() { return :needs(needed) }
   if stock == wanted {
     // No wanted file is in .mirror, so nothing is held, and the folder itself is the wanted tree.
+    prove every path: Text { found.get(path) == wanted.get(path) }
+
     journal.mark_finished()  // An earlier try may have stopped just after its last step.
     return :done(@record.report.changes)
   }
@@ -239,9 +255,19 @@ fn Run.act_on(edit self, found: Tree, wanted: Tree) -> Outcome? {
   none
 }
 
+// Whether `stock` has all that was found, and otherwise only files of the server's own.
+spec fn is_stock_for(stock: Tree, found: Tree) -> Bool {
+  every path: Text {
+    stock.get(path) == found.get(path)
+      or (not found.has(path) and layout.is_own(path) and stock.get(path) is some(:file(_)))
+  }
+}
+
 // Gathers the first round's stock, and deals with what earlier tries left. Until then nothing has
 // been changed, so a listing that's refused leaves the remembered run alone.
 fn Run.take_over(edit self, found: Tree, wanted: Tree, edit details: Map<Text, Details>) -> Tree {
+  claim if succeeds { is_stock_for(result, found) }
+
   if @is_resumed { journal.replace_approval(@record.approval) } else { journal.forget() }
   stock = @gather_stock(found, wanted, edit details)
 
@@ -259,6 +285,8 @@ fn Run.gather_stock(
   wanted: Tree,
   edit details: Map<Text, Details>,
 ) -> Tree {
+  claim if succeeds { is_stock_for(result, found) }
+
   var stock = inbox.keep_held(@mirror.root, wanted, edit @checksums)
   for path, file in modes.read_details(@mirror.root, stock, wanted) { details[path] = file }
   spec held = stock
@@ -284,6 +312,10 @@ fn Run.carry_out(
   wanted: Tree,
   take details: Map<Text, Details>,
 ) {
+  claim if changes.accounts_for(old @record.report, found, wanted) {
+    @record.report.changes == old @record.report.changes
+  }
+
   // No steps are taken until a plan has been rehearsed, and that's for the wanted tree.
   claim before executor.apply(_, _, _) { plans.make returned _ }
   claim before plans.make(_, goal, _, _, _) { identical(goal, wanted) }

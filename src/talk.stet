@@ -89,6 +89,9 @@ fn serve_turn(edit connection: Connection, mirror: Mirror) {
 }
 
 fn serve_run(edit connection: Connection, mirror: Mirror, take listing: Tree, mark: Mark?) {
+  // The proof of the same rule for the whole server, in main.stet, needs it repeated here.
+  claim before io.Folder.make_folders(_, path, _, _) { not mirror.protection.covers(path) }
+
   var run = Run(mirror, listing, mark), bytes_received = 0
   loop {
     match take run.advance() {
