@@ -1,6 +1,7 @@
 # Notes
 
 ## Rules that must always hold
+README.md's limits say where the program is known to fall short of these.
 1. Reorganizing never destroys my content: no step overwrites or removes content that a later step still needs.
 2. A file that I only renamed or copied costs no content bytes. Within the limit that README.md gives, it stays on the server even if I rename it during a push. A folder that nobody is changing is never refused for that.
 3. When I'm told that a run is done, the two trees match exactly, apart from protected paths.
