@@ -60,7 +60,7 @@ pub data RunRecord {
 
 // What a new plan needs to know about steps that may be partly done.
 pub data UnfinishedSteps {
-  promised_modes: Map<Text, Mode> = Map(),  // that they were going to end with
+  promised_modes: Frozen<Map<Text, Mode>> = Frozen.of(Map()),  // that they were going to end with
   set_aside: Origins = Map(),
 }
 
@@ -116,7 +116,7 @@ fn Journal.run_with(self, take listing: Tree) -> RunRecord {
   var run = RunRecord { listing, report: Report { changes, settled }, approval }
   if @is_unfinished {
     run.unfinished = UnfinishedSteps {
-      promised_modes: Map.of_pairs(items_in(@promised_modes, page => page.modes)),
+      promised_modes: Frozen.of(Map.of_pairs(items_in(@promised_modes, page => page.modes))),
       set_aside: Map.of_pairs(items_in(@origins, page => page.origins)),
     }
   }

@@ -279,10 +279,10 @@ test "a special bit that was promised comes from a file that can be renamed" {
   known = modes_of(stock, wanted, [("a", 0o4755), ("c", 0o4755)])
   protection = Protection { tops: ["a/keep"] }
   report = each_report(stock, wanted)
-  promised = plan_for(stock, wanted, protection, known, report).final_modes
+  promised = plan_for(stock, wanted, protection, known, report).final_modes.value
   expect promised == Map.of_pairs([("x", 0o644), ("y", 0o4755)])
   resumed = plan_for(stock, wanted, protection, Modes { ..known, promised }, report)
-  expect resumed.final_modes == promised
+  expect resumed.final_modes.value == promised
 }
 
 // Notes where each of the tree's first files is once a step has been taken.

@@ -11,7 +11,9 @@ import ./steps { Step, mode_after, node_after, survives }
 pub type Plan {
   pub readonly steps: List<Step>,
   pub readonly protection: Protection,
-  pub readonly final_modes: Map<Text, Mode>,  // of the files that the steps put in place
+
+  // Of the files that the steps put in place. The run's record shares it, since it can be large.
+  pub readonly final_modes: Frozen<Map<Text, Mode>>,
 }
   // **Protected paths.** No step of a plan names a protected path, or renames a path above one.
   claim every step in @steps { step.avoids(@protection) }
@@ -80,7 +82,7 @@ pub fn make(
     permissions_last(stock, modes, proposal, count, path)
   }
 
-  Plan { steps: proposal, protection, final_modes }
+  Plan { steps: proposal, protection, final_modes: Frozen.of(final_modes) }
 }
 
 spec fn finds_its_content(stock: Tree, proposal: [Step], i: Int) -> Bool {

@@ -335,9 +335,14 @@ fn Run.carry_out(
   claim after executor.apply returned _ { journal.mark_finished called }
 
   Mirror { root, protection, .. } = @mirror
-  UnfinishedSteps { promised_modes: promised, set_aside: earlier } =
+  UnfinishedSteps { promised_modes, set_aside: earlier } =
     (@record.unfinished.take() else UnfinishedSteps {})
-  known_modes = Modes { files: details, new_file: inbox.sample_new_file(root), promised }
+  known_modes = Modes {
+    files: details,
+    new_file: inbox.sample_new_file(root),
+    promised: promised_modes.into_owned(),
+  }
+
   @record.report = compute_or_stop(() => @record.report.updated(copy found, copy wanted))
 
   plan = make_plan(stock, wanted, protection, known_modes, @record.report, earlier)
