@@ -21,7 +21,8 @@ pub fn propose(
   }
 
   moves_by_copy = files.moves.filter(route => needs_stand_in(route, protection, modes))
-  renames = files.moves.filter(route => not needs_stand_in(route, protection, modes))
+  var renames = take files.moves
+  renames.retain(route => not needs_stand_in(route, protection, modes))
   var draft = Draft { stock, wanted, modes, moving: Set.of(renames.map(route => route.from)) }
   for route in files.copies + moves_by_copy {
     if modes.change_for_copy(route) is some(change) { draft.mode_changes[route.to] = change }

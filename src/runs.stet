@@ -308,7 +308,7 @@ fn start_missing(root: io.Folder, stock: Tree, wanted: Tree) -> List<Download> {
 fn Run.carry_out(
   edit self,
   found: Tree,
-  stock: Tree,
+  take stock: Tree,
   wanted: Tree,
   take details: Map<Text, Details>,
 ) {
@@ -345,8 +345,7 @@ fn Run.carry_out(
 
   @record.report = compute_or_stop(() => @record.report.updated(copy found, copy wanted))
 
-  plan = make_plan(stock, wanted, protection, known_modes, @record.report, earlier)
-  set_aside = compute_or_stop(() => origins.extended(earlier, stock, plan.steps))
+  (plan, set_aside) = make_plan(stock, wanted, protection, known_modes, @record.report, earlier)
   @record.unfinished = UnfinishedSteps { promised_modes: plan.final_modes, set_aside }
   journal.record(@record)
 
@@ -356,19 +355,23 @@ fn Run.carry_out(
   @record.report.settle()
 }
 
-// This is a function of its own to keep a plan's other claims out of a round's proofs.
+// This is a function of its own to keep a plan's other claims out of a round's proofs. What it
+// takes is freed before the run is recorded, which is when the server needs the most memory.
 fn make_plan(
-  stock: Tree,
+  take stock: Tree,
   wanted: Tree,
   protection: Protection,
-  known_modes: Modes,
+  take known_modes: Modes,
   report: Report,
-  set_aside: Origins,
-) -> Plan {
-  claim if succeeds { identical(result.protection, protection) }
+  take earlier: Origins,
+) -> (Plan, Origins) {
+  claim if succeeds { identical(result.0.protection, protection) }
 
-  compute_or_stop(() => {
-    files = moves.choose(stock, wanted, protection, known_modes, report, set_aside)
+  plan = compute_or_stop(() => {
+    files = moves.choose(stock, wanted, protection, known_modes, report, earlier)
     plans.make(stock, wanted, protection, known_modes, files)
   })
+
+  set_aside = compute_or_stop(() => origins.extended(earlier, stock, plan.steps))
+  (plan, set_aside)
 }
